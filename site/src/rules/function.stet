@@ -1,0 +1,32 @@
+// A function, as its signature describes it.
+
+// `name` is empty if the signature gave only a type.
+pub data Parameter { name: Text = "", type_name: Text }
+
+pub data Function {
+  name: Text,
+  // A method's receiver is the first of its needs.
+  is_method: Bool = false,
+  needs: List<Parameter> = [],
+  // Optional parameters are shown in the reference, but a call leaves them out.
+  options: List<Parameter> = [],
+  returns: Text? = none,
+  note: Text = "",
+} where not is_method or needs.size > 0
+
+// The name with its receiver's type, as in "Image.resize".
+pub fn Function.title(self) -> Text {
+  if @is_method { "{@needs[0].type_name}.{@name}" } else { @name }
+}
+
+// The needs that are written between the parentheses.
+pub fn Function.listed_needs(self) -> [Parameter] {
+  if @is_method { @needs[1..] } else { @needs[..] }
+}
+
+// Tells a function from its overloads, and stays the same when a note or a parameter's name is
+// edited. Saved calls refer to their functions by this.
+pub fn Function.signature(self) -> Text {
+  call = "{@title()}({@listed_needs().map(need => need.type_name).join(", ")})"
+  if @returns is some(made) { "{call} -> {made}" } else { call }
+}

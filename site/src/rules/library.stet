@@ -1,0 +1,89 @@
+// A library's types and functions, and the links between them. A function's id is its position.
+import ./function { Function }
+import ./hierarchy { Hierarchy }
+
+pub data TypeInfo { parents: List<Text> = [], note: Text = "" }
+
+pub type Library {
+  pub readonly types: Map<Text, TypeInfo>,
+  pub readonly functions: List<Function>,
+  pub readonly hierarchy: Hierarchy,
+}
+
+pub fn Library.new() -> Library {
+  Library { types: Map(), functions: [], hierarchy: Hierarchy() }
+}
+
+// Adds a type, unless it's there already. An empty note doesn't replace an earlier one.
+pub fn Library.add_type(edit self, name: Str, note: Str = "") {
+  edit info = @types.get_or_insert(name, TypeInfo {})
+  if not note.is_empty() { info.note = note }
+}
+
+// Returns false if the link would make a type its own ancestor.
+pub fn Library.add_parent(edit self, child: Str, parent: Str) -> Bool {
+  if not @hierarchy.extend(child, parent) { return false }
+  @add_type(parent)
+  edit info = @types.get_or_insert(child, TypeInfo {})
+  if not info.parents.has(parent) { info.parents.push(parent) }
+  true
+}
+
+// Adds a function, and any type that it's the first to mention.
+pub fn Library.add_function(edit self, take function: Function) {
+  for parameter in function.needs + function.options { @add_type(parameter.type_name) }
+  if function.returns is some(made) { @add_type(made) }
+  @functions.push(function)
+}
+
+pub fn Library.fits(self, given: Str, wanted: Str) -> Bool { @hierarchy.fits(given, wanted) }
+
+// The functions that return this type or one of its subtypes.
+pub fn Library.makers(self, name: Str) -> List<Int> {
+  claim every id: Int {
+    result.has(id)
+      == (0 <= id < @functions.size and @functions[id].returns is some(made) and @fits(made, name))
+  }
+
+  var ids = List<Int>()
+  for id, function in @functions {
+    if function.returns is some(made) and @fits(made, name) { ids.push(id) }
+  }
+
+  ids
+}
+
+// The functions that accept this type, including those that it inherits from its ancestors.
+pub fn Library.users(self, name: Str) -> List<Int> {
+  claim every id: Int {
+    result.has(id) == (0 <= id < @functions.size and @accepts(@functions[id], name))
+  }
+
+  var ids = List<Int>()
+  for id, function in @functions {
+    if @accepts(function, name) { ids.push(id) }
+  }
+
+  ids
+}
+
+fn Library.accepts(self, function: Function, name: Str) -> Bool {
+  claim result
+    == (any parameter in function.needs + function.options { @fits(name, parameter.type_name) })
+
+  function.needs.any(need => @fits(name, need.type_name))
+    or function.options.any(option => @fits(name, option.type_name))
+}
+
+// The types that name this one as a parent.
+pub fn Library.children(self, name: Str) -> List<Text> {
+  @types.filter((_, info) => info.parents.has(name)).keys().sorted()
+}
+
+// Each function's id, by its signature.
+pub fn Library.ids(self) -> Map<Text, Int> {
+  var ids = Map<Text, Int>()
+  for id, function in @functions { ids[function.signature()] = id }
+
+  ids
+}
