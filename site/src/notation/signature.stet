@@ -1,0 +1,105 @@
+// Reads one function's signature, such as "Image.resize(size: Size) -> Image".
+import ../rules/function { Function, Parameter }
+import ./words { Unreadable, is_name, is_path, read_type, split_list }
+
+// Words that come along when a signature is pasted from real code, and that mean nothing here.
+const ignored_words: List<Text> = [
+  "async", "def", "export", "fn", "func", "function", "pub", "public",
+]
+
+const words_for_nothing: List<Text> = ["void", "None", "Unit", "()"]
+const words_for_receiver: List<Text> = ["self", "&self", "&mut self", "this"]
+
+pub fn read_signature(line: Str) -> Function {
+  (head, some(rest)) = line.cut('(') else fail Unreadable {
+    reason: "Write a function like open(FileName) -> File, or begin with “type”.",
+  }
+
+  close = closing_parenthesis(rest) else fail Unreadable { reason: "A “)” is missing." }
+
+  var function = read_head(head)
+  for item in split_list(rest[..close]) { add_parameter(edit function, item) }
+  if read_result(rest[close + 1..]) is some(made) { function.returns = made }
+  function
+}
+
+fn closing_parenthesis(text: Str) -> Int? {
+  var depth = 1
+  for at, byte in text.bytes {
+    if byte == '(' { depth += 1 }
+    if byte == ')' { depth -= 1 }
+    if depth == 0 { return at }
+  }
+
+  none
+}
+
+// Reads what comes before the parameters.
+fn read_head(head: Str) -> Function {
+  var kept = head.words().list()
+  while kept.size > 1 and ignored_words.has(kept[0]) { _ = kept.remove(0) }
+
+  name = kept.join(" ")
+  if name.is_empty() {
+    fail Unreadable { reason: "The function's name is missing." }
+  }
+
+  if name.strip_prefix("new ") is some(made) {
+    return Function { name: "new {read_type(made)}", returns: read_type(made) }
+  }
+
+  if name.strip_prefix("static ") is some(path) and is_path(path) { return Function { name: path } }
+  if method_named(name) is some(method) { return method }
+  if not is_path(name) {
+    fail Unreadable { reason: "“{name}” isn't a function's name." }
+  }
+
+  Function { name }
+}
+
+// A capital tells a method, such as Image.resize, from a module's function, such as os.open.
+fn method_named(path: Str) -> Function? {
+  (owner, some(name)) = path.cut_last('.') else return none
+  last_part = owner.cut_last('.').1 else owner
+  if not is_name(name) or last_part.bytes.first() is not some('A'..='Z') { return none }
+  Function { name, is_method: true, needs: [Parameter { type_name: read_type(owner) }] }
+}
+
+fn add_parameter(edit function: Function, text: Str) {
+  if words_for_receiver.has(text) {
+    if function.is_method { return }
+    fail Unreadable { reason: "Say whose method this is, as in Image.{function.name}(…)." }
+  }
+
+  (declaration, default) = text.cut('=')
+  (label, type_text) = cut_label(declaration)
+  name = label.strip_suffix("?") else label
+  if not label.is_empty() and not is_name(name) {
+    fail Unreadable { reason: "“{label}” isn't a parameter's name." }
+  }
+
+  parameter = Parameter { name, type_name: read_type(type_text) }
+  if default is not none or label.ends_with("?") {
+    function.options.push(parameter)
+  } else if function.options.is_empty() {
+    function.needs.push(parameter)
+  } else {
+    // A call leaves the optional ones out, which would move this one to the wrong position.
+    fail Unreadable { reason: "Put the optional parameters last." }
+  }
+}
+
+// Cuts "size: Size" in two. A bare type has no label, even if it's written fs::File.
+fn cut_label(text: Str) -> (Str, Str) {
+  (label, some(rest)) = text.cut(':') else return ("", text)
+  if rest.starts_with(":") { ("", text) } else { (label.trim(), rest) }
+}
+
+// Reads what comes after the parameters. Returns none if the function returns nothing.
+fn read_result(tail: Str) -> Text? {
+  text = tail.trim()
+  if text.is_empty() { return none }
+  made = (text.strip_prefix("->") else text.strip_prefix("→") else text.strip_prefix(":"))
+    else fail Unreadable { reason: "Put “->” before the result, “{text}”." }
+  if words_for_nothing.has(made.trim()) { none } else { read_type(made) }
+}

@@ -1,0 +1,70 @@
+fn reading(line: Str) -> Text {
+  read_signature(line).signature() catch e { e.reason }
+}
+
+test "a method's receiver is its first need" {
+  expect read_signature("Image.resize(size: Size, Filter) -> Image") == Function {
+    name: "resize",
+    is_method: true,
+    needs: [
+      Parameter { type_name: "Image" },
+      Parameter { name: "size", type_name: "Size" },
+      Parameter { type_name: "Filter" },
+    ],
+    returns: "Image",
+  }
+}
+
+test "a parameter with a question mark or a default isn't needed" {
+  function =
+    read_signature(`save(image: Image, quality?: Quality, sep: Text = ",", at: Point = (0, 0))`)
+  expect function.needs.map(need => need.name) == ["image"]
+  expect function.options.map(option => option.name) == ["quality", "sep", "at"]
+}
+
+test "modules, static functions and constructors need no receiver" {
+  line = each(
+    "os.path.home() -> Path",
+    "static Path.home() -> Path",
+    "Path::home() -> Path",
+    "new Path()",
+  )
+  function = read_signature(line)
+  expect function.needs.is_empty() and function.returns == "Path"
+}
+
+test "the spellings of other languages are understood" {
+  expect reading("export function open(name: string): File") == "open(string) -> File"
+  expect reading("def Image.show(self) -> None") == "Image.show()"
+  expect reading("pub fn read(fs::File, into: io::Buffer,) -> ()") == "read(fs::File, io::Buffer)"
+  expect reading("größe(Bild) → Größe") == "größe(Bild) -> Größe"
+  expect reading("export(Image) -> File") == "export(Image) -> File"
+}
+
+test "spacing doesn't make a different type" {
+  expect reading("f(a: Map< K,List<V> >, dict[str,int]) -> Row []")
+    == "f(Map<K, List<V>>, dict[str, int]) -> Row[]"
+  expect reading("List<Image>.first() -> Image") == "List<Image>.first() -> Image"
+  expect reading("Map<K, V>.keys() -> List<K>") == "Map<K, V>.keys() -> List<K>"
+  expect reading("new Map<K, V>()") == "new Map<K, V>() -> Map<K, V>"
+}
+
+test "each mistake is explained" {
+  expect reading("open(FileName -> File") == "A “)” is missing."
+  expect reading("(FileName) -> File") == "The function's name is missing."
+  expect reading("File open(FileName)") == "“File open” isn't a function's name."
+  expect reading("open(FileName) File") == "Put “->” before the result, “File”."
+  expect reading("open(FileName) ->") == "A type is missing."
+  expect reading("open(A,, B)") == "A type is missing."
+  expect reading("open(my name: A)") == "“my name” isn't a parameter's name."
+  expect reading("open(FileName name)")
+    == "“FileName name” isn't a type. Write one like Image or List<Image>."
+  expect reading("show(self)") == "Say whose method this is, as in Image.show(…)."
+  expect reading("f(a: A = 1 < 2, b: B)")
+    == "The brackets or quotes in “a: A = 1 < 2, b: B” don't pair up."
+  expect reading("f(a?: A, b: B)") == "Put the optional parameters last."
+}
+
+test "a type that's nested absurdly deep is refused" {
+  expect read_signature("f({"A<".repeat(5000)}B{">".repeat(5000)})") fails Unreadable { .. }
+}

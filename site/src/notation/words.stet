@@ -1,0 +1,75 @@
+// The smallest pieces of the notation: names, types, and lists of them.
+
+// Why a line can't be read, in words for whoever wrote it.
+pub data Unreadable { reason: Text }
+
+// Every byte outside ASCII counts as a letter, so that names can be in any alphabet.
+fn is_name_byte(byte: u8) -> Bool {
+  byte is 'a'..='z' | 'A'..='Z' | '0'..='9' | '_' | '$' or byte >= 128
+}
+
+pub fn is_name(text: Str) -> Bool {
+  not text.is_empty() and not text[0].is_digit() and text.bytes.all(is_name_byte)
+}
+
+// A name that may be inside modules, such as "os.path.join" or "fs::File".
+pub fn is_path(text: Str) -> Bool { text.replace("::", ".").split('.').all(is_name) }
+
+// Splits at the commas that are outside brackets and quotes. A comma may follow the last item.
+pub fn split_list(text: Str) -> List<Text> {
+  var items = List<Text>(), start = 0, depth = 0
+  var open_quote: u8? = none
+  for at, byte in text.bytes {
+    if open_quote is some(quote) {
+      if byte == quote { open_quote = none }
+      continue
+    }
+
+    match byte {
+      '"' | '\'' => open_quote = byte
+      '(' | '[' | '<' | '{' => depth += 1
+      ')' | ']' | '>' | '}' => depth -= 1
+      ',' if depth == 0 => {
+        items.push(text[start..at].trim())
+        start = at + 1
+      }
+      else => {}
+    }
+  }
+
+  // Otherwise a stray bracket in a default value would swallow the parameters after it.
+  if depth != 0 or open_quote is not none {
+    fail Unreadable { reason: "The brackets or quotes in “{text.trim()}” don't pair up." }
+  }
+
+  if not text[start..].is_blank() { items.push(text[start..].trim()) }
+  items
+}
+
+// Returns a type's name with its spacing made regular, so that Map<K,V> and Map< K, V > are one
+// type.
+pub fn read_type(text: Str) -> Text {
+  if text.is_blank() { fail Unreadable { reason: "A type is missing." } }
+  spell_type(text.trim(), levels_left: 16) else fail Unreadable {
+    reason: "“{text.trim()}” isn't a type. Write one like Image or List<Image>.",
+  }
+}
+
+pub fn read_types(text: Str) -> List<Text> { split_list(text).map(item => read_type(item)) }
+
+fn spell_type(text: Str, levels_left: Int) -> Text? fails Unreadable {
+  if is_path(text) { return text }
+  if levels_left == 0 { return none }
+  if text.strip_suffix("[]") is some(item) {
+    return "{try spell_type(item.trim(), levels_left - 1)}[]"
+  }
+
+  (open, close) = if text.ends_with(">") { ("<", ">") } else { ("[", "]") }
+  (head, some(inside)) = (try text.strip_suffix(close)).cut_text(open) else return none
+  if not is_path(head.trim()) or inside.is_blank() { return none }
+
+  var parts = List<Text>()
+  for part in split_list(inside) { parts.push(try spell_type(part, levels_left - 1)) }
+
+  "{head.trim()}{open}{parts.join(", ")}{close}"
+}
