@@ -1,0 +1,111 @@
+// Reads a whole listing: a function, a type or a question on each line.
+import ../rules/library { Library }
+import ./signature { read_signature }
+import ./words { Unreadable, read_type, read_types }
+
+// A starting tray and a goal that the listing's author thought worth trying.
+pub data Question { key line: Size, have: List<Text>, goal: Text }
+
+// A line that was skipped, and why. `width` is its size in bytes, for marking it in the editor.
+pub data Problem { key line: Size, width: Size, reason: Text }
+
+pub data Listing { library: Library, questions: List<Question> = [], problems: List<Problem> = [] }
+
+// `lines` has the line on which each signature was first given.
+type Reader { listing: Listing, lines: Map<Text, Int> = Map() }
+
+// One bad line in a long paste shouldn't lose the rest, so it's reported and skipped.
+pub fn read_listing(source: Str) -> Listing {
+  var reader = Reader { listing: Listing { library: Library() } }
+  lines = source.lines()
+  for index, text in lines {
+    reader.read_line(text, index + 1) catch e {
+      reader.listing.problems.push(Problem { line: index + 1, width: text.size, reason: e.reason })
+    }
+  }
+
+  var listing = take reader.listing
+  listing.check_questions(lines)
+  listing.problems.sort_by(problem => problem.line)
+  listing
+}
+
+fn Reader.read_line(edit self, text: Str, line: Size) {
+  // Text that's copied from a web page or a file often has no-break spaces or a byte order mark.
+  plain = text.replace("\u{a0}", " ").replace("\u{feff}", "").replace("\t", " ")
+  (code, note) = cut_note(plain)
+  if code.is_empty() { return }
+
+  if code.strip_prefix("type ") is some(rest) {
+    @read_declaration(rest, note)
+  } else if code.strip_prefix("try ") is some(rest) {
+    @listing.questions.push(read_question(rest, line))
+  } else {
+    @read_function(code, note, line)
+  }
+}
+
+// Parts a line's code from its comment, and drops any ";" or ":" that ended the code.
+fn cut_note(text: Str) -> (Str, Str) {
+  (code, note) = find_note(text)
+  bare = code.trim()
+  (bare.strip_suffix(";") else bare.strip_suffix(":") else bare, note.trim())
+}
+
+// A comment's sign has to begin a word, so that a default such as "#fff" isn't taken for one.
+fn find_note(text: Str) -> (Str, Str) {
+  for at, byte in text.bytes {
+    if at > 0 and text[at - 1] is not ' ' | ';' { continue }
+    if byte == '#' { return (text[..at], text[at + 1..]) }
+    if text.bytes[at..].starts_with("//") { return (text[..at], text[at + 2..]) }
+  }
+
+  (text, "")
+}
+
+fn Reader.read_declaration(edit self, text: Str, note: Str) {
+  (child_text, parents_text) = text.cut_text(" extends ")
+  child = read_type(child_text)
+  parents = read_types(parents_text else "")
+
+  // All the parents are checked first, so that a skipped line leaves nothing behind.
+  edit library = @listing.library
+  if parents.first_where(parent => library.fits(parent, child)) is some(parent) {
+    fail Unreadable { reason: "Extending {parent} would make {child} its own ancestor." }
+  }
+
+  library.add_type(child, note)
+  for parent in parents { _ = library.add_parent(child, parent) }
+}
+
+fn Reader.read_function(edit self, text: Str, note: Str, line: Size) {
+  var function = read_signature(text)
+  signature = function.signature()
+  if @lines.get(signature) is some(first) {
+    fail Unreadable { reason: "This repeats line {first}." }
+  }
+
+  @lines[signature] = line
+  function.note = note
+  @listing.library.add_function(function)
+}
+
+fn read_question(text: Str, line: Size) -> Question {
+  spelled = text.replace("→", "->")
+  (have, some(goal)) = spelled.cut_text("->")
+    else fail Unreadable { reason: "Write a question like try FileName -> Thumbnail." }
+  Question { line, have: read_types(have), goal: read_type(goal) }
+}
+
+// A question may come before the lines that mention its types, so this waits until the end.
+fn Listing.check_questions(edit self, lines: [Str]) {
+  for question in replace(edit @questions, []) {
+    names = question.have + [question.goal]
+    if names.first_where(name => not @library.types.has(name)) is some(unknown) {
+      reason = "No other line mentions {unknown}."
+      @problems.push(Problem { line: question.line, width: lines[question.line - 1].size, reason })
+    } else {
+      @questions.push(question)
+    }
+  }
+}

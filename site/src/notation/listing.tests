@@ -1,0 +1,82 @@
+import ../rules/library { TypeInfo }
+
+fn problems(source: Str) -> List<Text> {
+  read_listing(source).problems.map(problem => "{problem.line}: {problem.reason}")
+}
+
+test "types, functions, notes and questions are read" {
+  listing = read_listing("""
+    # A heading
+    try FileName, Size -> File
+
+    type File extends Reader, Writer  # An open file.
+    open(FileName) -> File;// Opens it.
+    def fill(size: Size, color: Text = "#fff") -> Image:
+    """)
+  library = listing.library
+  expect listing.problems.is_empty()
+  expect listing.questions == [Question { line: 2, have: ["FileName", "Size"], goal: "File" }]
+  expect library.types.keys().sorted()
+    == ["File", "FileName", "Image", "Reader", "Size", "Text", "Writer"]
+  expect library.types.get("File")
+    == TypeInfo { parents: ["Reader", "Writer"], note: "An open file." }
+  expect library.functions.map(function => function.note) == ["Opens it.", ""]
+  expect library.fits("File", "Writer") and not library.fits("Writer", "File")
+}
+
+test "bad lines are reported in order, and the rest are kept" {
+  source = "try A -> Nope\nf(A) -> B\nwhat?\nf(other: A) -> B\nf(B) -> B\ntry A"
+  expect problems(source) == [
+    "1: No other line mentions Nope.",
+    "3: Write a function like open(FileName) -> File, or begin with “type”.",
+    "4: This repeats line 2.",
+    "6: Write a question like try FileName -> Thumbnail.",
+  ]
+  expect read_listing(source).library.functions.size == 2
+}
+
+test "a line that would close a circle is skipped whole" {
+  source = "type A extends B\ntype B extends C, A"
+  expect problems(source) == ["2: Extending A would make B its own ancestor."]
+  expect read_listing(source).library.types.keys() == ["A", "B"]
+}
+
+expect problems("\u{feff}type\tA\r\nf(a:\u{a0}A) -> B\r\n").is_empty()
+
+type Digit = Int where 0 <= it <= 4
+
+// Follows the parents that the reference shows, one link at a time.
+fn descends(library: Library, low: Str, high: Str) -> Bool {
+  low == high
+    or (library.types.get(low) is some(info)
+      and info.parents.any(parent => descends(library, parent, high)))
+}
+
+test "a type fits just the types that its “extends” lines lead to" (links: List<(Digit, Digit)>) {
+  listing = read_listing(links.map(((low, high)) => "type T{low} extends T{high}").join("\n"))
+  for index, (low, high) in links {
+    is_skipped = listing.problems.any(problem => problem.line == index + 1)
+    expect if is_skipped {
+      listing.library.fits("T{high}", "T{low}")
+    } else {
+      listing.library.fits("T{low}", "T{high}")
+    }
+  }
+
+  for low in 0..=4 {
+    for high in 0..=4 {
+      expect listing.library.fits("T{low}", "T{high}")
+        == descends(listing.library, "T{low}", "T{high}")
+    }
+  }
+}
+
+const scraps: List<Text> = [
+  "type ", "try ", " extends ", "new ", "A", "é", "f", ".", "(", ")", "<", ">", "[", "]", ",", ":",
+  "->", "?", "=", "\"", " ", "#", "//", "\n",
+]
+
+test "no jumble of the notation's pieces makes the reader panic" (picks: List<u8>) {
+  source = picks.map(pick => scraps[Int(pick) % scraps.size]).join("")
+  expect read_listing(source).problems.size <= source.lines().size
+}
