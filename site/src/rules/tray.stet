@@ -1,0 +1,137 @@
+// The things that someone has. Each was given at the start, or was made by a call from things
+// before it. A suggested sequence is a longer tray, so the one claim here covers both.
+import ./library { Library }
+
+// `function` is an id in the library, and `arguments` are positions in the tray.
+pub data Call { function: Int, arguments: List<Int> }
+pub data Thing { type_name: Text, call: Call? = none }
+
+pub type Tray { pub readonly library: Frozen<Library>, pub readonly things: List<Thing> }
+  // Every argument comes from earlier in the tray, and may stand in for its parameter.
+  claim every at in 0..@things.size { is_sound(@library, @things, at) }
+
+spec fn is_sound(library: Library, things: [Thing], at: Int) -> Bool {
+  require 0 <= at < things.size
+
+  call = things[at].call else return true
+  function = library.functions.get(call.function) else return false
+  function.returns == things[at].type_name
+    and call.arguments.size == function.needs.size
+    and every slot, source in call.arguments {
+      0 <= source < at and library.fits(things[source].type_name, function.needs[slot].type_name)
+    }
+}
+
+// A starting tray, with one thing of each of these types.
+pub fn Tray.new(take library: Frozen<Library>, have: [Text]) -> Tray {
+  claim identical(result.library, library)
+  claim result.things == have.map(type_name => Thing { type_name })
+
+  Tray { library, things: have.map(type_name => Thing { type_name }) }
+}
+
+// Whether anything in the tray may stand in for `wanted`.
+pub fn Tray.has(self, wanted: Str) -> Bool {
+  @things.any(thing => @library.fits(thing.type_name, wanted))
+}
+
+// The types of the things that no call made.
+pub fn Tray.given(self) -> List<Text> {
+  @things.filter(thing => thing.call is none).map(thing => thing.type_name)
+}
+
+// Whether this tray is `start` followed by nothing but calls.
+pub spec fn Tray.continues(self, start: Tray) -> Bool {
+  identical(@library, start.library)
+    and @things.size >= start.things.size
+    and (every at in 0..start.things.size { @things[at] == start.things[at] })
+    and (every at in start.things.size..@things.size { @things[at].call is not none })
+}
+
+// Whether the thing at `source` exists and may stand in for `wanted`.
+pub fn Tray.offers(self, source: Int, wanted: Str) -> Bool {
+  0 <= source < @things.size and @library.fits(@things[source].type_name, wanted)
+}
+
+// Whether this call has a result, and has the right arguments.
+pub fn Tray.allows(self, call: Call) -> Bool {
+  function = @library.functions.get(call.function) else return false
+  if function.returns is none or call.arguments.size != function.needs.size { return false }
+  for slot, need in function.needs {
+    if not @offers(call.arguments[slot], need.type_name) { return false }
+  }
+
+  true
+}
+
+// Adds a call's result. Returns false, and changes nothing, if the call isn't allowed.
+pub fn Tray.add(edit self, take call: Call) -> Bool {
+  claim result == (old self).allows(call)
+  claim @continues(old self)
+  claim @things.size == old @things.size + (if result { 1 } else { 0 })
+  claim if result { @things[@things.size - 1].call == call }
+
+  if not @allows(call) { return false }
+  type_name = @library.functions[call.function].returns else return false
+  @things.push(Thing { type_name, call })
+  true
+}
+
+// Calls a function with things from the tray. Returns false if it can't be called, or has no
+// result.
+pub fn Tray.follow(edit self, id: Int) -> Bool {
+  require 0 <= id < @library.functions.size
+  spec function = old @library.functions[id]
+  claim result
+    == (function.returns is not none
+      and every need in function.needs { (old self).has(need.type_name) })
+  claim @continues(old self)
+  claim @things.size == old @things.size + (if result { 1 } else { 0 })
+  claim if result { @things[@things.size - 1].call?.function == id }
+
+  var arguments = List<Int>()
+  for done, need in @library.functions[id].needs {
+    invariant arguments.size == done
+    invariant every slot in 0..done { @offers(arguments[slot], function.needs[slot].type_name) }
+
+    source = @choose(need.type_name, arguments) else return false
+    arguments.push(source)
+  }
+
+  @add(Call { function: id, arguments })
+}
+
+// The newest thing that fits is usually the one that's being worked on. One that the call hasn't
+// `taken` yet is better, so that blend(Image, Image) gets two images if there are two.
+pub fn Tray.choose(self, wanted: Str, taken: [Int]) -> Int? {
+  claim if result is some(source) { @offers(source, wanted) } else { not @has(wanted) }
+
+  fitting = @sources_for(wanted, @things.size)
+  fitting.last_where(source => not taken.has(source)) else fitting.last()
+}
+
+// The positions before `end` whose things may stand in for `wanted`.
+pub fn Tray.sources_for(self, wanted: Str, end: Int) -> List<Int> {
+  claim every source: Int {
+    result.has(source) == (source < end and @offers(source, wanted))
+  }
+
+  var sources = List<Int>()
+  for source in 0..end {
+    if @offers(source, wanted) { sources.push(source) }
+  }
+
+  sources
+}
+
+// Gives the call at `at` another argument. Returns false unless that's earlier, and fits.
+pub fn Tray.pass(edit self, at: Int, slot: Int, source: Int) -> Bool {
+  thing = @things.get(at) else return false
+  var call = thing.call else return false
+  need = @library.functions[call.function].needs.get(slot) else return false
+  if source >= at or not @offers(source, need.type_name) { return false }
+
+  call.arguments[slot] = source
+  @things[at].call = call
+  true
+}
