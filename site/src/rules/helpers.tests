@@ -11,3 +11,23 @@ pub fn calls(tray: Tray) -> List<Text> {
     "{tray.library.functions[call.function].name}({call.arguments.map(at => "{at}").join(", ")})"
   })
 }
+
+// Generated libraries have only eight types, so that their functions often meet.
+pub type Letter = a | b | c | d | e | f | g | h
+
+pub type Line =
+  | link(Letter, Letter)
+  | one(Letter, Letter)
+  | two(Letter, Letter, Letter)
+  | free(Letter)
+
+pub fn generated_tray(lines: [Line], have: [Letter]) -> Tray {
+  written = lines.map(line => match line {
+    :link(child, parent) => "type {child.name} extends {parent.name}"
+    :one(need, made) => "one({need.name}) -> {made.name}"
+    :two(first, second, made) => "two({first.name}, {second.name}) -> {made.name}"
+    :free(made) => "free() -> {made.name}"
+  })
+
+  tray_of(written.join("\n"), have.map(letter => Text(letter.name)))
+}
