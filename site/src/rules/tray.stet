@@ -30,6 +30,14 @@ pub fn Tray.new(take library: Frozen<Library>, have: [Text]) -> Tray {
   Tray { library, things: have.map(type_name => Thing { type_name }) }
 }
 
+// This tray as it would be if it were handed one more thing of each of these types.
+pub fn Tray.supplied(self, names: [Text]) -> Tray {
+  claim identical(result.library, @library)
+  claim result.things == @things + names.map(type_name => Thing { type_name })
+
+  Tray { library: @library, things: @things + names.map(type_name => Thing { type_name }) }
+}
+
 // Whether anything in the tray may stand in for `wanted`.
 pub fn Tray.has(self, wanted: Str) -> Bool {
   @things.any(thing => @library.fits(thing.type_name, wanted))

@@ -1,0 +1,138 @@
+// Explains a goal that's out of reach, by naming the inputs that are missing.
+//
+// To find them, pretend that the library has a costly function that makes each candidate from
+// nothing, and see which of those the cheapest recipe for the goal calls.
+import ./function { Function }
+import ./library { Library }
+import ./reach { Reach }
+import ./route { route_to }
+import ./tray { Tray }
+
+const max_gaps = 3
+
+// Inputs that are missing, and the calls that would reach the goal if they were supplied.
+pub data Gap { missing: List<Text>, route: Tray }
+
+// Returns a few alternatives, any one of which would be enough.
+pub fn find_gaps(reach: Reach, goal: Str) -> List<Gap> {
+  claim result.is_empty() == reach.has(goal)
+  claim every gap in result { is_real(gap, reach, goal) }
+
+  if reach.has(goal) { return [] }
+
+  // What no function makes is the root of the trouble, so that's the most useful thing to name.
+  candidates = unmet_needs(reach, goal)
+  made = made_from_others(reach.start.library)
+  roots = gaps_among(reach, goal, candidates.filter(name => not made.has(name)))
+  if not roots.is_empty() { return roots }
+
+  // There's no root if the inputs can only be made from each other.
+  others = gaps_among(reach, goal, candidates)
+  if not others.is_empty() { return others }
+
+  // Nothing makes the goal from anything else, so the goal itself is what's missing.
+  [gap_of(reach, goal, [goal]) else never]
+}
+
+// None of the inputs can be made from the tray, and with them the goal is reached.
+spec fn is_real(gap: Gap, reach: Reach, goal: Str) -> Bool {
+  not gap.missing.is_empty()
+    and (every name in gap.missing { not reach.has(name) })
+    and gap.route.continues(reach.start.supplied(gap.missing))
+    and gap.route.has(goal)
+}
+
+// Returns none if these inputs wouldn't be enough.
+fn gap_of(reach: Reach, goal: Str, missing: [Text]) -> Gap? {
+  claim if result is some(gap) { is_real(gap, reach, goal) }
+  claim if missing.size == 1 and missing[0] == goal and not reach.has(goal) { result is not none }
+
+  if missing.is_empty() or missing.any(name => reach.has(name)) { return none }
+  supplied = Reach(reach.start.supplied(missing), avoided: reach.avoided)
+  Gap { missing, route: try route_to(supplied, goal) }
+}
+
+// The types that functions need and the tray can't reach, with parents before their subtypes. To be
+// told that a Thumbnail takes a Thumbnail is no help, so the goal and its subtypes are left out.
+fn unmet_needs(reach: Reach, goal: Str) -> List<Text> {
+  library = reach.start.library
+  needed =
+    Set.of(library.functions.flat_map(function => function.needs.map(need => need.type_name)))
+  library.types.keys()
+    .filter(name => needed.has(name) and not reach.has(name) and not library.fits(name, goal))
+    .sorted_by(name => library.hierarchy.lineage(name).size)
+}
+
+// The types that a function makes without needing one already. Font.bold() -> Font doesn't count.
+fn made_from_others(library: Library) -> Set<Text> {
+  var names = Set<Text>()
+  for function in library.functions {
+    made = function.returns else continue
+    for name in library.hierarchy.lineage(made) {
+      if not function.needs.any(need => library.fits(need.type_name, name)) { names.add(name) }
+    }
+  }
+
+  names
+}
+
+// Each gap after the first does without one input of every gap before it.
+fn gaps_among(reach: Reach, goal: Str, take candidates: List<Text>) -> List<Gap> {
+  claim every gap in result { is_real(gap, reach, goal) }
+
+  var gaps: List<Gap> = [cheapest_gap(reach, goal, candidates) else return []]
+  while gaps.size < max_gaps {
+    other = alternative(reach, goal, edit candidates, gaps[gaps.size - 1].missing) else break
+    gaps.push(other)
+  }
+
+  gaps
+}
+
+// Looks for a gap that does without one of these inputs, and strikes that one from the candidates.
+fn alternative(reach: Reach, goal: Str, edit candidates: List<Text>, inputs: [Text]) -> Gap? {
+  claim if result is some(gap) { is_real(gap, reach, goal) }
+
+  for input in inputs {
+    rest = candidates.filter(name => not reach.start.library.fits(name, input))
+    gap = cheapest_gap(reach, goal, rest) else continue
+    candidates = rest
+    return gap
+  }
+
+  none
+}
+
+fn cheapest_gap(reach: Reach, goal: Str, candidates: [Text]) -> Gap? {
+  claim if result is some(gap) { is_real(gap, reach, goal) }
+
+  inputs = propose_inputs(reach, goal, candidates)
+  var best = try gap_of(reach, goal, inputs)
+
+  // Each need chose its recipe alone, so one input may turn out to do the work of two.
+  for input in inputs {
+    if gap_of(reach, goal, best.missing.filter(name => name != input)) is some(less) { best = less }
+  }
+
+  best
+}
+
+fn propose_inputs(reach: Reach, goal: Str, candidates: [Text]) -> List<Text> {
+  var library: Library = reach.start.library
+  first = library.functions.size
+  for name in candidates {
+    library.add_function(Function { name: "pretend", returns: name })
+  }
+
+  pretended = Set.of(List.filled_by(candidates.size, at => Int(first + at)))
+  tray = Tray(Frozen.of(library), reach.start.things.map(thing => thing.type_name))
+  search = Reach(tray, avoided: reach.avoided, costly: pretended)
+  recipe = search.recipes.get(goal) else return []
+
+  var inputs = List<Text>()
+  for id in recipe.calls {
+    if pretended.has(id) { inputs.push(candidates[id - first]) }
+  }
+
+  inputs.sorted()
+}
