@@ -1,0 +1,44 @@
+import ./helpers { Letter, Line, calls, generated_tray, tray_of }
+
+const pictures = "load(Name) -> Image\nblank(Size) -> Canvas\nshrink(Image, Size) -> Thumbnail"
+
+fn all_three() -> Trail {
+  var tray = tray_of(pictures, ["Name", "Size"])
+  for id in 0..3 { _ = tray.follow(id) }
+
+  trail_of(tray)
+}
+
+fn replayed(trail: Trail, source: Str = pictures, skipped: Int? = none) -> List<Text> {
+  calls(trail.replay(tray_of(source, []).library, skipped: skipped))
+}
+
+test "removing a step removes what was made from it, and nothing else" {
+  expect replayed(all_three(), skipped: 0) == ["blank(1)"]
+  expect replayed(all_three(), skipped: 1) == ["load(0)", "shrink(2, 1)"]
+}
+
+test "removing a starting thing does the same" {
+  expect replayed(Trail { ..all_three(), have: ["Size"] }) == ["blank(0)"]
+}
+
+test "steps outlast an edit that moves their functions, but not one that changes their types" {
+  moved = "shrink(big: Image, to: Size) -> Thumbnail\nother()\nload(Name) -> Image"
+  expect replayed(all_three(), source: moved) == ["load(0)", "shrink(2, 1)"]
+  expect replayed(all_three(), source: pictures.replace("Name", "Url")) == ["blank(0)"]
+}
+
+test "a step is dropped if its argument is no longer a subtype" {
+  var tray = tray_of("type A extends B\nf(B) -> C", ["A"])
+  expect tray.follow(0)
+  expect replayed(trail_of(tray), source: "type B extends A\nf(B) -> C").is_empty()
+}
+
+test "a tray comes back from its trail" (lines: List<Line>, have: Letter, picks: List<u8>) {
+  var tray = generated_tray(lines, [have])
+  count = tray.library.functions.size
+  if count == 0 or not tray.library.types.has(have.name) { return }
+  for pick in picks { _ = tray.follow(Int(pick) % count) }
+
+  expect trail_of(tray).replay(tray.library).things == tray.things
+}
