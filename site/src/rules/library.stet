@@ -75,11 +75,6 @@ fn Library.accepts(self, function: Function, name: Str) -> Bool {
     or function.options.any(option => @fits(name, option.type_name))
 }
 
-// The types that name this one as a parent.
-pub fn Library.children(self, name: Str) -> List<Text> {
-  @types.filter((_, info) => info.parents.has(name)).keys().sorted()
-}
-
 // Each function's id, by its signature.
 pub fn Library.ids(self) -> Map<Text, Int> {
   var ids = Map<Text, Int>()

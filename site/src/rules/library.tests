@@ -31,7 +31,7 @@ test "a parent that's declared twice is listed once" {
   var library = pictures()
   expect library.add_parent("Thumbnail", "Image")
   expect library.types.get("Thumbnail") == TypeInfo { parents: ["Image"] }
-  expect library.children("Image") == ["Thumbnail"]
+  expect library.hierarchy.family("Image") == ["Image", "Thumbnail"]
 }
 
 expect pictures().ids().keys()

@@ -1,0 +1,5 @@
+.functions { margin: 0; padding: 0; list-style: none; overflow: clip; border: 1px solid var(--border); border-radius: var(--radius); background: var(--sheet) }
+.function { display: flex; align-items: center; justify-content: space-between; gap: 1rem; margin: 0; padding: .55rem .8rem; box-shadow: 0 1px var(--border) }
+.signature { margin: 0; font: .84rem/1.75 var(--mono); color: var(--muted-foreground); overflow-wrap: anywhere }
+.signature b { color: var(--foreground) }
+.note { margin: 0; font-size: .84rem; color: var(--muted-foreground) }

@@ -1,0 +1,73 @@
+// The middle of the page: one type's entry, or what a search found.
+import ../browsing
+import ../rules/lookup { Group }
+import ../session
+import ./function_list { FunctionList }
+import ./type_link { TypeLink }
+
+pub view Reference() {
+  <article class="reference" aria-label="Reference" tabindex="-1">
+    <div id="reference-top"></div>
+    if not browsing.query.is_blank() {
+      <SearchResults/>
+    } else if browsing.open_type is some(name) {
+      <TypeEntry name={name}/>
+    }
+  </article>
+}
+
+view TypeEntry(name: Str) {
+  live makers = lookup.maker_groups(session.library, name)
+  live users = lookup.user_groups(session.library, name)
+
+  <header>
+    <hgroup>
+      <h2 class="type-name">{name}</h2>
+      <p>{session.library.types.get(name)?.note else ""}</p>
+    </hgroup>
+  </header>
+  <Relatives label="Stands in for" names={lookup.ancestors(session.library, name)}/>
+  <Relatives label="Subtypes" names={session.library.hierarchy.family(name)[1..].sorted()}/>
+  <section class="makers">
+    <h3>"Made by"</h3>
+    if @makers.is_empty() { <p class="muted">"No function returns one."</p> }
+    <Groups groups={@makers} name={name} relation="As the subtype"/>
+  </section>
+  <section class="users">
+    <h3>"Accepted by"</h3>
+    if @users.is_empty() { <p class="muted">"No function accepts one."</p> }
+    <Groups groups={@users} name={name} relation="Inherited from"/>
+  </section>
+}
+
+view Relatives(label: Str, names: [Text]) {
+  if names.is_empty() { return }
+
+  <p class="relatives">
+    {label}
+    for name in names { " " <TypeLink name={name}/> }
+  </p>
+}
+
+view Groups(groups: [Group], name: Str, relation: Str) {
+  for group in groups {
+    if group.via != name { <h4>"{relation} " <TypeLink name={group.via}/></h4> }
+    <FunctionList ids={group.ids}/>
+  }
+}
+
+view SearchResults() {
+  live types = lookup.search_types(session.library, browsing.query)
+  live ids = lookup.search_functions(session.library, browsing.query)
+
+  <header>
+    <hgroup>
+      <h2>"Search results"</h2>
+      <p>
+        "{@types.size.with_noun("type", "types")} and {@ids.size.with_noun("function", "functions")}"
+      </p>
+    </hgroup>
+  </header>
+  <Relatives label="Types" names={@types}/>
+  if not @ids.is_empty() { <section><FunctionList ids={@ids}/></section> }
+}
