@@ -1,11 +1,18 @@
+import widgets/tooltips
+import ./views/masthead { Masthead }
+import ./views/question_bar { QuestionBar }
 import ./views/reference { Reference }
+import ./views/tray_panel { TrayPanel }
 import ./views/type_index { TypeIndex }
 
 view Page() {
   <div class="page">
-    <header class="masthead"><h1>"From This Type to That"</h1></header>
-    <main class="desk">
+    <Masthead/>
+    <main class="workbench">
+      <div class="asking"><QuestionBar/></div>
+      <div class="side-panel"><TrayPanel/></div>
       <div class="book"><TypeIndex/><Reference/></div>
     </main>
+    <tooltips.Tooltips/>
   </div>
 }

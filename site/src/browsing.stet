@@ -20,6 +20,12 @@ pub fn open(name: Str) {
   Window.scroll_into_view("reference-top")
 }
 
+pub fn open_possible_calls() {
+  @query = ""
+  router.step("?")
+  Window.scroll_into_view("reference-top")
+}
+
 // Otherwise the search's results would hide the page that Back has gone to.
 task end_search {
   restart on router.url

@@ -36,9 +36,12 @@ pub fn trail_of(tray: Tray) -> Trail {
 // Fills a tray again. A step that can no longer be taken is left out, as is the one that's
 // `skipped`, and so is everything that was made from those.
 pub fn Trail.replay(self, library: Frozen<Library>, skipped: Int? = none) -> Tray {
-  have = @have.filter(name => library.types.has(name))
-  ids = library.ids()
+  var have = List<Text>()
+  for name in @have {
+    if library.types.has(name) and not have.has(name) { have.push(name) }
+  }
 
+  ids = library.ids()
   var tray = Tray(library, have)
   var positions = Map<Source, Int>()
   for at, name in have { positions[:given(name)] = at }

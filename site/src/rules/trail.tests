@@ -22,6 +22,10 @@ test "removing a starting thing does the same" {
   expect replayed(Trail { ..all_three(), have: ["Size"] }) == ["blank(0)"]
 }
 
+test "a starting type that's named twice is given once" {
+  expect replayed(Trail { ..all_three(), have: ["Size", "Size"] }) == ["blank(0)"]
+}
+
 test "steps outlast an edit that moves their functions, but not one that changes their types" {
   moved = "shrink(big: Image, to: Size) -> Thumbnail\nother()\nload(Name) -> Image"
   expect replayed(all_three(), source: moved) == ["load(0)", "shrink(2, 1)"]

@@ -1,5 +1,6 @@
 // The things that someone has. Each was given at the start, or was made by a call from things
 // before it. A suggested sequence is a longer tray, so the one claim here covers both.
+import ./function { Function }
 import ./library { Library }
 
 // `function` is an id in the library, and `arguments` are positions in the tray.
@@ -41,6 +42,19 @@ pub fn Tray.supplied(self, names: [Text]) -> Tray {
 // Whether anything in the tray may stand in for `wanted`.
 pub fn Tray.has(self, wanted: Str) -> Bool {
   @things.any(thing => @library.fits(thing.type_name, wanted))
+}
+
+// The types that a function needs and the tray doesn't have. It can be called if there are none.
+pub fn Tray.lacks(self, function: Function) -> List<Text> {
+  claim result.is_empty() == (every need in function.needs { @has(need.type_name) })
+  claim every name in result { not @has(name) }
+
+  var names = List<Text>()
+  for need in function.needs {
+    if not @has(need.type_name) and not names.has(need.type_name) { names.push(need.type_name) }
+  }
+
+  names
 }
 
 // The types of the things that no call made.

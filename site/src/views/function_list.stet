@@ -1,4 +1,6 @@
 // Functions as the reference lists them.
+import icons { Icon }
+import ../browsing
 import ../rules/function { Function, Parameter }
 import ../session
 import ./type_link { TypeLink }
@@ -11,12 +13,29 @@ pub view FunctionList(ids: [Int]) {
 
 view FunctionRow(id: Int) {
   function = session.library.functions.get(id) else return
+  lacking = session.tray.lacks(function)
 
-  <li class="function">
+  <li class="function" class.possible={lacking.is_empty()}>
     <div>
       <Signature function={function}/>
       if not function.note.is_empty() { <p class="note">{function.note}</p> }
     </div>
+    if not lacking.is_empty() {
+      <p class="verdict">"Needs {lacking.join(", ")}"</p>
+    } else if function.returns is some(made) {
+      <button
+        class="small follow"
+        aria-label="Follow {function.title()}"
+        on.click={
+          session.follow(id)
+          browsing.open(made)
+        }
+      >
+        "Follow"<Icon name={icons.arrow_right}/>
+      </button>
+    } else {
+      <p class="verdict">"Possible, but returns nothing"</p>
+    }
   </li>
 }
 

@@ -7,6 +7,7 @@ header { display: flex; flex-wrap: wrap; align-items: start; justify-content: sp
 h2 { margin: 0; font-size: 1.45rem }
 h2.type-name { font-family: var(--mono); overflow-wrap: anywhere }
 hgroup p { margin: .2rem 0 0; color: var(--muted-foreground) }
+.standing { color: var(--tone) }
 section { margin-top: 1.25rem }
 h3 { margin: 0 0 .5rem; font-size: 1.1rem }
 h4, .relatives { margin: .7rem 0 .4rem; font: .86rem/1.8 var(--font-sans); color: var(--muted-foreground) }

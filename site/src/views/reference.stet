@@ -1,9 +1,9 @@
-// The middle of the page: one type's entry, or what a search found.
+// The middle of the page: one type's entry, what a search found, or the calls that are possible.
 import ../browsing
 import ../rules/lookup { Group }
 import ../session
 import ./function_list { FunctionList }
-import ./type_link { TypeLink }
+import ./type_link { TypeLink, standing_of }
 
 pub view Reference() {
   <article class="reference" aria-label="Reference" tabindex="-1">
@@ -12,19 +12,56 @@ pub view Reference() {
       <SearchResults/>
     } else if browsing.open_type is some(name) {
       <TypeEntry name={name}/>
+    } else {
+      <PossibleCalls/>
     }
   </article>
 }
 
+view PossibleCalls() {
+  live ids = lookup.ids_where(session.library, function => session.tray.lacks(function).is_empty())
+  live free = @ids.filter(id => session.library.functions[id].needs.is_empty())
+  live fed = @ids.filter(id => not session.library.functions[id].needs.is_empty())
+  live total = session.library.functions.size.with_noun("function", "functions")
+
+  <header>
+    <hgroup>
+      <h2>"Possible now"</h2>
+      <p>"Your tray is enough to call {@ids.size} of {@total}. Follow one to add its result."</p>
+    </hgroup>
+  </header>
+  <section>
+    if not @fed.is_empty() { <FunctionList ids={@fed}/> }
+    if not @free.is_empty() {
+      <h4>"These need no input"</h4>
+      <FunctionList ids={@free}/>
+    }
+  </section>
+}
+
 view TypeEntry(name: Str) {
+  live standing = standing_of(name)
+  live given = session.tray.given()
   live makers = lookup.maker_groups(session.library, name)
   live users = lookup.user_groups(session.library, name)
 
   <header>
     <hgroup>
       <h2 class="type-name">{name}</h2>
-      <p>{session.library.types.get(name)?.note else ""}</p>
+      <p>
+        <strong class="standing {@standing.name}">"{@standing.words}."</strong>
+        " {session.library.types.get(name)?.note else ""}"
+      </p>
     </hgroup>
+    <div class="row">
+      <button
+        class="small"
+        disabled={@given.has(name)}
+        on.click={session.start_with(@given + [name])}
+      >
+        "I have this"
+      </button>
+    </div>
   </header>
   <Relatives label="Stands in for" names={lookup.ancestors(session.library, name)}/>
   <Relatives label="Subtypes" names={session.library.hierarchy.family(name)[1..].sorted()}/>

@@ -1,8 +1,10 @@
 // Every type in the library, with each subtype under its first parent.
+import icons { Icon }
 import extra/tree_view
 import extra/viewers/trees
 import ../browsing
 import ../session
+import ./type_link { Dot, standing_of }
 
 pub view TypeIndex() {
   live outline = trees.from_records(
@@ -25,9 +27,17 @@ pub view TypeIndex() {
       value={browsing.query}
       on.input={browsing.search(value)}
     />
+    <button
+      class="ghost possible"
+      aria-pressed={browsing.open_type is none}
+      on.click={browsing.open_possible_calls()}
+    >
+      <Icon name={icons.zap}/>"Possible now"
+    </button>
     <tree_view.Rows tree={@tree} label="Types" class="tree">
       view row(it) {
         <tree_view.TreeRow tree={@tree} row={it}>
+          <Dot standing={standing_of(it.id)}/>
           <span class="entry">{it.label}</span>
         </tree_view.TreeRow>
       }

@@ -1,6 +1,30 @@
+// A type is colored the same way wherever it appears, by how far it is from the tray.
 import ../browsing
+import ../session
 
-// A type's name, which opens its page.
+pub table Standing | words: Str {
+  held             | "In your tray"
+  reachable        | "Within reach"
+  unreachable      | "Out of reach"
+}
+
+pub fn standing_of(name: Str) -> Standing {
+  if session.tray.has(name) { return :held }
+  if session.reach.has(name) { :reachable } else { :unreachable }
+}
+
+// A type's name, which opens its entry.
 pub view TypeLink(name: Str) {
-  <a class="type" href="?type={name}" on.click.prevent={browsing.open(name)}>{name}</a>
+  <a
+    class="type {standing_of(name).name}"
+    href="?type={name}"
+    on.click.prevent={browsing.open(name)}
+  >
+    {name}
+  </a>
+}
+
+// The shapes differ as well as the colors.
+pub view Dot(standing: Standing) {
+  <span class="dot {standing.name}" role="img" aria-label={standing.words}></span>
 }

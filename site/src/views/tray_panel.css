@@ -1,0 +1,2 @@
+.argument { display: inline-flex; align-items: center; gap: .35rem; margin: .25rem .6rem 0 0; font: .74rem var(--mono); color: var(--muted-foreground) }
+.argument select { width: auto; height: 1.6rem; min-height: 0; padding-block: 0; font: inherit }

@@ -1,0 +1,62 @@
+// The things that someone has, and how each was made.
+import icons { Icon }
+import ../rules/script { expression, variable_names }
+import ../rules/tray { Call }
+import ../session
+import ./type_link { TypeLink }
+
+pub view TrayPanel() {
+  live names = variable_names(session.tray)
+
+  <section class="tray" aria-label="Your tray" tabindex="-1">
+    <h2>"Your tray"</h2>
+    if session.tray.things.is_empty() {
+      <p class="muted">
+        "It's empty. Say what you have, or follow a function that needs no input."
+      </p>
+    }
+    <ul class="things">
+      for at, thing in session.tray.things key at {
+        <li class="thing held">
+          <span class="marker"><Icon name={icons.check}/></span>
+          <div>
+            <p class="variable">"{@names[at]}: "<TypeLink name={thing.type_name}/></p>
+            if thing.call is some(call) {
+              <p class="call">{expression(session.tray, @names, call)}</p>
+              <ArgumentChoices at={at} call={call} names={@names}/>
+            }
+          </div>
+          <button
+            class="ghost icon small"
+            aria-label="Remove {@names[at]}"
+            data-tip="Remove, with all that's made from it"
+            on.click={session.remove(at)}
+          >
+            <Icon name={icons.x}/>
+          </button>
+        </li>
+      }
+    </ul>
+  </section>
+}
+
+// Types can't tell which of two images was meant, so wherever there's a choice it's offered.
+view ArgumentChoices(at: Int, call: Call, names: [Text]) {
+  function = session.library.functions.get(call.function) else return
+
+  for slot, need in function.needs key slot {
+    sources = session.tray.sources_for(need.type_name, at)
+    if sources.size < 2 { continue }
+    label = if need.name.is_empty() { need.type_name } else { need.name }
+    <label class="argument">
+      {label}
+      <select
+        aria-label="{label} for {names[at]}"
+        value={call.arguments[slot]}
+        on.change={session.pass(at, slot, value)}
+      >
+        for source in sources { <option value="{source}">{names[source]}</option> }
+      </select>
+    </label>
+  }
+}

@@ -1,0 +1,63 @@
+import test_tabs { BrowserTab, css, open_tab }
+
+with test_tabs
+
+fn tray(tab: BrowserTab) -> List<Text> { tab.texts(css(".tray .variable")) }
+
+fn decode_a_file(tab: BrowserTab) {
+  for name in ["open", "sniff", "Format.decoder", "Decoder.decode"] { tab.click("Follow {name}") }
+}
+
+test "following a function adds its result, opens that type, and makes more calls possible" {
+  tab = open_tab("/")
+  expect tab.texts(css(".function.possible b"))
+    == ["open", "parent", "Size.preview", "Font.system", "Paper.a4"]
+  tab.click("Follow open")
+  expect tray(tab) == ["file_name: FileName", "file: File"]
+  expect tab.texts(css(".reference h2, .standing")) == ["File", "In your tray."]
+  expect tab.texts(css(".users .possible b")) == ["sniff", "close"]
+  expect tab.texts(css(".verdict"))
+    == ["Needs Decoder", "Possible, but returns nothing", "Needs Encoder, Bitmap"]
+  expect tab.texts(css(".dot.held + .entry")) == ["FileName", "InputStream", "File", "OutputStream"]
+  tab.click("Possible now")
+  expect tab.is_visible(
+    "Your tray is enough to call 7 of 37 functions. Follow one to add its result."
+  )
+}
+
+test "having a parent doesn't make a subtype's functions possible" {
+  tab = open_tab("/?type=Image")
+  tab.click("I have this")
+  expect tab.is_disabled("I have this")
+  tab.click(css(".relatives a", text: "Drawing"))
+  expect tab.texts(css(".users .possible b")) == ["size", "blend"]
+  expect tab.is_visible("Needs Drawing, Size")
+}
+
+test "removing a thing removes what was made from it, and Undo brings it all back" {
+  tab = open_tab("/")
+  decode_a_file(tab)
+  tab.click("Possible now")
+  tab.click("Follow Size.preview")
+  tab.click("Remove format")
+  expect tray(tab) == ["file_name: FileName", "file: File", "size: Size"]
+  tab.click("Undo")
+  expect tab.texts(css(".tray .call")) == [
+    "open(file_name)", "sniff(file)", "format.decoder()", "decoder.decode(file)", "Size.preview()",
+  ]
+  tab.click("Redo")
+  tab.click("Remove file_name")
+  expect tray(tab) == ["size: Size"] and tab.is_disabled("Redo")
+}
+
+test "a starting thing can be added late, and passed to a call that was made before" {
+  tab = open_tab("/")
+  decode_a_file(tab)
+  expect tab.count(css(".tray select")) == 0
+  tab.type("I have", "down")
+  tab.press("enter")
+  expect tray(tab)[..3] == ["file_name: FileName", "download: Download", "file: File"]
+  tab.type("source for bitmap", "download")
+  expect tab.texts(css(".tray .call"))
+    == ["open(file_name)", "sniff(file)", "format.decoder()", "decoder.decode(download)"]
+}
