@@ -1,6 +1,7 @@
 // What the page knows, and every way to change it.
 import extra/undo
-import ./notation/listing { read_listing }
+import ./notation/listing { Question, read_listing }
+import ./rules/outlook { Outlook, outlook_for }
 import ./rules/reach { Reach }
 import ./rules/trail { trail_of }
 import ./rules/tray { Tray }
@@ -15,7 +16,17 @@ pub live source = @current.source
 pub live listing = read_listing(@source)
 pub live library = Frozen.of(@listing.library)
 pub live tray = @current.trail.replay(@library)
-pub live reach = Reach(@tray)
+
+pub live goal: Text? = if @current.goal is some(name) and @library.types.has(name) {
+  name
+} else {
+  none
+}
+
+live ids = @library.ids()
+pub live avoided = @current.avoided.filter_map(signature => @ids.get(signature))
+pub live reach = Reach(@tray, avoided: Set.of(@avoided))
+pub live answer: Outlook? = @goal.map(name => outlook_for(@reach, name))
 
 // Makes a change as one step that can be undone.
 fn commit(take next: Workspace) {
@@ -55,4 +66,29 @@ pub fn remove(at: Int) {
   } else {
     keep_tray(trail_of(@tray).replay(@library, skipped: at - given.size))
   }
+}
+
+pub fn ask(question: Question) {
+  var next = copy @current
+  next.ask(question)
+  commit(next)
+}
+
+pub fn aim_at(name: Text?) { commit(Workspace { ..@current, goal: name }) }
+
+pub fn follow_next() {
+  some(:route(route)) = @answer else return
+  var next = copy @tray
+  if route.things[next.things.size].call is some(call) and next.add(call) { keep_tray(next) }
+}
+
+pub fn follow_all() {
+  if copy @answer is some(:route(route)) { keep_tray(route) }
+}
+
+pub fn set_avoided(id: Int, is_avoided: Bool) {
+  signature = @library.functions[id].signature()
+  var signatures = @current.avoided.filter(other => other != signature)
+  if is_avoided { signatures.push(signature) }
+  commit(Workspace { ..@current, avoided: signatures })
 }

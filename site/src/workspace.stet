@@ -2,7 +2,13 @@
 import ./notation/listing { Question, read_listing }
 import ./rules/trail { Trail }
 
-pub data Workspace { source: Text, trail: Trail = Trail {} }
+pub data Workspace {
+  source: Text,
+  trail: Trail = Trail {},
+  goal: Text? = none,
+  // The signatures of the functions that a suggestion mustn't use.
+  avoided: List<Text> = [],
+}
 
 // Starts at the listing's first question, if it has one.
 pub fn Workspace.new(source: Str) -> Workspace {
@@ -11,4 +17,8 @@ pub fn Workspace.new(source: Str) -> Workspace {
   workspace
 }
 
-pub fn Workspace.ask(edit self, question: Question) { @trail = Trail { have: question.have } }
+pub fn Workspace.ask(edit self, question: Question) {
+  @trail = Trail { have: question.have }
+  @goal = question.goal
+  @avoided = []
+}

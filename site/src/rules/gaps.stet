@@ -35,7 +35,7 @@ pub fn find_gaps(reach: Reach, goal: Str) -> List<Gap> {
 }
 
 // None of the inputs can be made from the tray, and with them the goal is reached.
-spec fn is_real(gap: Gap, reach: Reach, goal: Str) -> Bool {
+pub spec fn is_real(gap: Gap, reach: Reach, goal: Str) -> Bool {
   not gap.missing.is_empty()
     and (every name in gap.missing { not reach.has(name) })
     and gap.route.continues(reach.start.supplied(gap.missing))

@@ -1,4 +1,4 @@
-// Where someone says what they have.
+// Where someone says what they have and what they need.
 import widgets/combobox { Option }
 import ../rules/lookup { search_types }
 import ../session
@@ -11,7 +11,53 @@ pub view QuestionBar() {
       <span class="lead" aria-hidden="true">"I have"</span>
       <HaveField/>
     </div>
+    <div class="half goal reachable">
+      <span class="lead" aria-hidden="true">"and need"</span>
+      <NeedField/>
+    </div>
   </div>
+  <Questions/>
+}
+
+// The questions that came with the listing.
+view Questions() {
+  if session.listing.questions.is_empty() { return }
+
+  <div class="questions" role="group" aria-label="Questions to try">
+    <span class="muted">"Try"</span>
+    for question in session.listing.questions {
+      is_asked = session.goal == question.goal and session.tray.given() == question.have
+      <button class="ghost small" aria-pressed={is_asked} on.click={session.ask(question)}>
+        "{question.have.join(", ")} → {question.goal}"
+      </button>
+    }
+  </div>
+}
+
+// Shows the goal, except while another is being typed. To leave it blank is to have no goal.
+view NeedField() {
+  var typed: Text? = none
+
+  fn stop_typing() {
+    if @typed is some(text) and text.is_blank() { session.aim_at(none) }
+    @typed = none
+  }
+
+  <combobox.Combobox
+    aria-label="I need"
+    placeholder="Choose a type"
+    text={@typed else session.goal else ""}
+    options={matching(@typed else "")}
+    mode={if (@typed else "").is_blank() { :suggest } else { :auto_highlight }}
+    on.input={@typed = value}
+    on.pick={
+      session.aim_at(value)
+      @typed = none
+    }
+    on.blur={stop_typing()}
+  >
+    view row(name) { {name} }
+  </combobox.Combobox>
 }
 
 view HaveField() {

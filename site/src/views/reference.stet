@@ -61,6 +61,9 @@ view TypeEntry(name: Str) {
       >
         "I have this"
       </button>
+      <button class="small" disabled={session.goal == name} on.click={session.aim_at(name)}>
+        "I need this"
+      </button>
     </div>
   </header>
   <Relatives label="Stands in for" names={lookup.ancestors(session.library, name)}/>

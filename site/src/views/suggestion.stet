@@ -1,0 +1,139 @@
+// The calls that lead from the tray to the goal, or why there are none.
+import icons { Icon }
+import ../rules/gaps { Gap }
+import ../rules/script { expression, variable_names }
+import ../rules/tray { Call, Tray }
+import ../session
+import ./type_link { TypeLink }
+
+pub view Suggestion() {
+  <section class="suggestion" aria-label="Suggestion" tabindex="-1">
+    <h2 aria-live="polite">{headline()}</h2>
+    goal = session.goal else ""
+    match session.answer {
+      none => <p class="muted">
+        "Say what you need, and the calls that lead there will be listed here."
+      </p>
+      some(:arrived) => <Arrival goal={goal}/>
+      some(:route(route)) => <Steps route={route}/>
+      some(:blocked(gaps)) => <MissingInputs gaps={gaps} goal={goal}/>
+    }
+    <Avoided/>
+  </section>
+}
+
+fn headline() -> Text {
+  goal = session.goal else ""
+  match session.answer {
+    none => "No goal yet"
+    some(:arrived) => "You've reached {goal}"
+    some(:route(route)) => {
+      count = route.things.size - session.tray.things.size
+      "{count.with_noun("call", "calls")} to {goal}"
+    }
+    some(:blocked(_)) => "{goal} is out of reach"
+  }
+}
+
+view Arrival(goal: Str) {
+  at = session.tray.choose(goal, []) else return
+  kind = session.tray.things[at].type_name
+
+  <p class="outcome held">
+    <code>{variable_names(session.tray)[at]}</code>
+    " is what you need"
+    if kind != goal { ", since {kind} stands in for {goal}" }
+    "."
+  </p>
+}
+
+view Steps(route: Tray) {
+  live names = variable_names(route)
+  live first = session.tray.things.size
+
+  <ol class="things">
+    for at, thing in route.things key at {
+      if at < @first { continue }
+      call = thing.call else continue
+      title = route.library.functions[call.function].title()
+      <li class="thing reachable">
+        <span class="marker">{at - @first + 1}</span>
+        <div>
+          <p class="variable">"{@names[at]}: "<TypeLink name={thing.type_name}/></p>
+          <p class="call">{expression(route, @names, call)}</p>
+          <StandIns route={route} call={call}/>
+        </div>
+        <button
+          class="ghost icon small"
+          aria-label="Avoid {title}"
+          data-tip="Find a way without this"
+          on.click={session.set_avoided(call.function, true)}
+        >
+          <Icon name={icons.ban}/>
+        </button>
+      </li>
+    }
+  </ol>
+  <div class="row">
+    <button class="primary" on.click={session.follow_next()}>"Follow the next call"</button>
+    <button on.click={session.follow_all()}>"Follow all"</button>
+  </div>
+}
+
+view StandIns(route: Tray, call: Call) {
+  for slot, need in route.library.functions[call.function].needs key slot {
+    passed = route.things[call.arguments[slot]].type_name
+    if passed != need.type_name {
+      <small class="stand-in">"{passed} stands in for {need.type_name}"</small>
+    }
+  }
+}
+
+view MissingInputs(gaps: [Gap], goal: Str) {
+  is_unmade = gaps.any(gap => gap.missing.has(goal))
+  which = if session.avoided.is_empty() { "No function" } else { "No function that you allow" }
+
+  <p class="muted">
+    if is_unmade {
+      "{which} makes one without having one already."
+    } else if gaps.size == 1 {
+      "Supply what's missing, and there's a way."
+    } else {
+      "Supply any one line below, and there's a way."
+    }
+  </p>
+  for at, gap in gaps key at {
+    <div class="outcome gap unreachable">
+      <p class="missing">
+        "Missing "
+        for number, name in gap.missing key name {
+          if number > 0 { " and " }
+          <TypeLink name={name}/>
+        }
+      </p>
+      <button
+        class="small"
+        aria-label="Supply {gap.missing.join(" and ")}"
+        on.click={session.start_with(session.tray.given() + gap.missing)}
+      >
+        "Supply"
+      </button>
+    </div>
+  }
+}
+
+view Avoided() {
+  for id in session.avoided {
+    function = session.library.functions.get(id) else continue
+    <p class="avoided">
+      <span>"Avoiding " <code>{function.title()}</code></span>
+      <button
+        class="link"
+        aria-label="Allow {function.title()}"
+        on.click={session.set_avoided(id, false)}
+      >
+        "Allow"
+      </button>
+    </p>
+  }
+}

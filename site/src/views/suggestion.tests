@@ -1,0 +1,72 @@
+import test_tabs { BrowserTab, css, open_tab }
+
+with test_tabs
+
+const to_thumbnail: List<Text> = [
+  "open(file_name)", "sniff(file)", "format.decoder()", "decoder.decode(file)", "Size.preview()",
+  "bitmap.thumbnail(size)",
+]
+
+fn suggested(tab: BrowserTab) -> List<Text> { tab.texts(css(".suggestion .call")) }
+
+test "the page opens on a way from a file name to a thumbnail, which can be followed" {
+  tab = open_tab("/")
+  expect tab.is_visible("6 calls to Thumbnail") and suggested(tab) == to_thumbnail
+  expect tab.texts(css(".stand-in")) == [
+    "File stands in for InputStream",
+    "File stands in for InputStream",
+    "Bitmap stands in for Image",
+  ]
+
+  tab.click("Follow the next call")
+  expect tab.is_visible("5 calls to Thumbnail") and suggested(tab) == to_thumbnail[1..]
+  expect tab.texts(css(".suggestion .marker")) == ["1", "2", "3", "4", "5"]
+
+  tab.click("Follow all")
+  expect tab.texts(css(".tray .call")) == to_thumbnail
+  expect tab.is_visible("You've reached Thumbnail") and suggested(tab).is_empty()
+}
+
+test "an avoided function is routed around, until that leaves no way" {
+  tab = open_tab("/")
+  tab.click("Avoid Size.preview")
+  expect suggested(tab)[4..] == ["bitmap.size()", "bitmap.thumbnail(size)"]
+  tab.click("Avoid Image.thumbnail")
+  expect tab.is_visible("No function that you allow makes one without having one already.")
+  tab.click("Allow Image.thumbnail")
+  tab.click("Allow Size.preview")
+  expect suggested(tab) == to_thumbnail
+}
+
+test "an unreachable goal names what's missing, and supplying that opens a way" {
+  tab = open_tab("/")
+  tab.click("FileName → ShareLink")
+  expect tab.is_visible("ShareLink is out of reach") and suggested(tab).is_empty()
+  expect tab.texts(css(".gap .missing")) == ["Missing Credentials", "Missing ApiKey"]
+  tab.click("Supply ApiKey")
+  expect tab.is_visible("7 calls to ShareLink")
+  expect suggested(tab)[..2] == ["api_key.exchange()", "resume(token)"]
+}
+
+test "a subtype meets the goal, and a parent doesn't" {
+  tab = open_tab("/?type=Bitmap")
+  tab.click("I have this")
+  expect tab.is_visible("2 calls to Thumbnail")
+  tab.click(css(".relatives a", text: "Image"))
+  tab.click("I need this")
+  expect tab.texts(css(".outcome"))
+    == ["bitmap is what you need, since Bitmap stands in for Image."]
+}
+
+test "a goal is chosen by typing, kept if that's abandoned, and dropped if it's erased" {
+  tab = open_tab("/")
+  tab.type("I need", "file")
+  tab.press("enter")
+  expect tab.is_visible("1 call to File")
+  tab.type("I need", "Pos")
+  tab.focus("Search")
+  expect tab.value("I need") == "File"
+  tab.type("I need", "")
+  tab.focus("Search")
+  expect tab.is_visible("No goal yet")
+}
