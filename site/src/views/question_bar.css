@@ -1,5 +1,6 @@
 .question { display: flex; flex-wrap: wrap; gap: .6rem 1rem }
-.half { display: grid; flex: 1 1 17rem; grid-template-columns: auto minmax(0, 1fr); align-items: center; gap: .7rem }
+.half { display: grid; flex: 1 1 17rem; grid-template-columns: auto minmax(0, 1fr); align-items: center; gap: 0 .7rem }
+.half.held { flex-grow: 4 }
 .lead { font: italic 1.35rem var(--font-heading); white-space: nowrap }
 .half :global(input), .half :global(.chip), .half :global([role=option]) { font-family: var(--mono) }
 .half :global(.chip) { font-weight: 600; color: var(--tone); background: color-mix(in srgb, var(--tone) 15%, transparent) }
