@@ -44,8 +44,5 @@ h2, h3 { font-family: var(--font-heading) }
 .things { margin: .5rem 0 0; padding: 0; list-style: none }
 .thing { position: relative; display: grid; grid-template-columns: 1.35rem minmax(0, 1fr) auto; gap: .6rem; align-items: start; margin: 0; padding-block: .3rem }
 .thing:not(:last-child)::before { content: ""; position: absolute; inset: 1.85rem auto -.3rem calc(.675rem - 1px); border-left: 2px solid color-mix(in srgb, var(--tone) 25%, transparent) }
-.thing p { margin: 0; font: .8rem/1.5 var(--mono); overflow-wrap: anywhere }
-.thing .variable { line-height: 1.55rem }
-.thing .call { color: var(--muted-foreground) }
 .marker { display: grid; place-items: center; height: 1.35rem; margin-top: .1rem; border: 1.5px solid var(--tone); border-radius: 50%; font-size: .7rem; font-weight: 700; line-height: 1; color: var(--tone) }
 .held > .marker { color: var(--sheet); background: var(--tone) }

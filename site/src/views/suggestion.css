@@ -1,6 +1,5 @@
 .suggestion { display: flex; flex-direction: column; gap: .6rem; outline: none }
 .suggestion > *, .missing { margin: 0; overflow-wrap: anywhere }
-.stand-in { display: block; font-size: .76rem; font-style: italic; color: var(--could) }
 .outcome { padding: .6rem .75rem; border: 1px solid color-mix(in srgb, var(--tone) 35%, transparent); border-radius: var(--radius); line-height: 1.7; background: color-mix(in srgb, var(--tone) 5%, transparent) }
 .gap, .avoided { display: flex; align-items: center; justify-content: space-between; gap: .75rem }
 .avoided { font-size: .84rem; color: var(--muted-foreground) }

@@ -1,9 +1,10 @@
 // The calls that lead from the tray to the goal, or why there are none.
 import icons { Icon }
 import ../rules/gaps { Gap }
-import ../rules/script { expression, variable_names }
-import ../rules/tray { Call, Tray }
+import ../rules/script { variable_names }
+import ../rules/tray { Tray }
 import ../session
+import ./thing_summary { ThingSummary }
 import ./type_link { TypeLink }
 
 pub view Suggestion() {
@@ -59,9 +60,7 @@ view Steps(route: Tray) {
       <li class="thing reachable">
         <span class="marker">{at - @first + 1}</span>
         <div>
-          <p class="variable">"{@names[at]}: "<TypeLink name={thing.type_name}/></p>
-          <p class="call">{expression(route, @names, call)}</p>
-          <StandIns route={route} call={call}/>
+          <ThingSummary tray={route} names={@names} at={at}/>
         </div>
         <button
           class="ghost icon small"
@@ -78,15 +77,6 @@ view Steps(route: Tray) {
     <button class="primary" on.click={session.follow_next()}>"Follow the next call"</button>
     <button on.click={session.follow_all()}>"Follow all"</button>
   </div>
-}
-
-view StandIns(route: Tray, call: Call) {
-  for slot, need in route.library.functions[call.function].needs key slot {
-    passed = route.things[call.arguments[slot]].type_name
-    if passed != need.type_name {
-      <small class="stand-in">"{passed} stands in for {need.type_name}"</small>
-    }
-  }
 }
 
 view MissingInputs(gaps: [Gap], goal: Str) {

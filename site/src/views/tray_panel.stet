@@ -1,15 +1,16 @@
 // The things that someone has, and how each was made.
 import icons { Icon }
-import ../rules/script { expression, variable_names }
+import ../rules/script { variable_names }
 import ../rules/tray { Call }
 import ../session
-import ./type_link { TypeLink }
+import ./code_dialog { CodeButton }
+import ./thing_summary { ThingSummary }
 
 pub view TrayPanel() {
   live names = variable_names(session.tray)
 
   <section class="tray" aria-label="Your tray" tabindex="-1">
-    <h2>"Your tray"</h2>
+    <header><h2>"Your tray"</h2><CodeButton/></header>
     if session.tray.things.is_empty() {
       <p class="muted">
         "It's empty. Say what you have, or follow a function that needs no input."
@@ -20,9 +21,8 @@ pub view TrayPanel() {
         <li class="thing held">
           <span class="marker"><Icon name={icons.check}/></span>
           <div>
-            <p class="variable">"{@names[at]}: "<TypeLink name={thing.type_name}/></p>
+            <ThingSummary tray={session.tray} names={@names} at={at}/>
             if thing.call is some(call) {
-              <p class="call">{expression(session.tray, @names, call)}</p>
               <ArgumentChoices at={at} call={call} names={@names}/>
             }
           </div>

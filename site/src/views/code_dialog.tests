@@ -1,0 +1,23 @@
+import test_tabs { open_tab }
+
+test "the code has the calls that were followed, and then those that are suggested" with test_tabs {
+  tab = open_tab("/")
+  tab.click("Folder → Pdf")
+  tab.click("Follow Paper.a4")
+  tab.click("As code")
+  tab.click("Copy code")
+  expect tab.copied() == """
+    # Given folder: Folder
+    paper = Paper.a4()
+    list_file_name = folder.list()
+    album = load_all(list_file_name)
+    layout = album.contact_sheet(paper)
+    pdf = layout.to_pdf()
+    """
+}
+
+test "there's no code for a way that has an input missing" with test_tabs {
+  tab = open_tab("/")
+  tab.click("FileName → ShareLink")
+  expect tab.is_disabled("As code")
+}
