@@ -1,4 +1,5 @@
 // What the page knows, and every way to change it.
+import storage
 import extra/undo
 import ./notation/listing { Question, read_listing }
 import ./rules/outlook { Outlook, outlook_for }
@@ -8,7 +9,14 @@ import ./rules/tray { Tray }
 import ./shelf { Shelf }
 import ./workspace { Workspace }
 
-var current = Workspace(Shelf.imaging.original())
+// Each shelf's workspace, by the shelf's name. Undo mustn't erase what another tab has done.
+live saved = storage.slot("workspaces", Map<Text, Workspace>(), on.outside_change: @history.clear())
+
+// Each tab keeps to its own shelf, and a new tab opens at the one that was chosen last.
+live last_shelf = storage.slot<Text>("shelf", "")
+pub var shelf = Shelf.from_name(@last_shelf.value) else Shelf.imaging
+
+live current = @saved.value.get(@shelf.name) else Workspace(@shelf.original())
 pub var history = undo.History<Workspace>.new(max_steps: 200)
 
 // The source has a live value of its own, so that it's only read again when it has changed.
@@ -29,17 +37,35 @@ pub live reach = Reach(@tray, avoided: Set.of(@avoided))
 pub live answer: Outlook? = @goal.map(name => outlook_for(@reach, name))
 
 // Makes a change as one step that can be undone.
-fn commit(take next: Workspace) {
+fn commit(next: Workspace) {
   if next == @current { return }
   @history.record(@current)
-  @current = next
+  save(next)
+}
+
+fn save(next: Workspace) {
+  name: Text = @shelf.name
+  @saved.change(it => it[name] = next)
 }
 
 fn keep_tray(next: Tray) { commit(Workspace { ..@current, trail: trail_of(next) }) }
 
-pub fn step_back() { @history.undo(edit @current) }
+pub fn step_back() {
+  var restored = copy @current
+  if @history.undo(edit restored) { save(restored) }
+}
 
-pub fn step_forward() { @history.redo(edit @current) }
+pub fn step_forward() {
+  var restored = copy @current
+  if @history.redo(edit restored) { save(restored) }
+}
+
+pub fn switch_to(chosen: Shelf) {
+  if chosen == @shelf { return }
+  @shelf = chosen
+  @history.clear()
+  @last_shelf.set(chosen.name)
+}
 
 // Whatever was made from a thing that's no longer there goes too.
 pub fn start_with(names: [Text]) {

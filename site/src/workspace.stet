@@ -1,4 +1,5 @@
 // Everything that someone has chosen for one library. The rest of the page is derived from it.
+import json { Json }
 import ./notation/listing { Question, read_listing }
 import ./rules/trail { Trail }
 
@@ -9,6 +10,8 @@ pub data Workspace {
   // The signatures of the functions that a suggestion mustn't use.
   avoided: List<Text> = [],
 }
+
+Workspace is Json
 
 // Starts at the listing's first question, if it has one.
 pub fn Workspace.new(source: Str) -> Workspace {

@@ -1,10 +1,14 @@
 import icons { Icon }
 import ../session
+import ../shelf { Shelf }
 
 pub view Masthead() {
   <header class="masthead">
     <h1>"From " <em class="held">"This"</em> " Type to " <em class="reachable">"That"</em></h1>
     <div class="row">
+      <select aria-label="Library" value={session.shelf} on.change={session.switch_to(value)}>
+        for choice in Shelf.all { <option value={choice.name}>{choice.title}</option> }
+      </select>
       <button
         class="ghost icon"
         aria-label="Undo"

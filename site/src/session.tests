@@ -1,0 +1,43 @@
+import test_tabs { css, open_tab }
+
+with test_tabs
+
+test "the tray, the goal and what's avoided outlast a reload" {
+  tab = open_tab("/")
+  tab.click("Avoid Size.preview")
+  tab.click("Follow the next call")
+  tab.reload()
+  expect tab.texts(css(".tray .call")) == ["open(file_name)"]
+  expect tab.is_visible("5 calls to Thumbnail") and tab.is_visible("Allow Size.preview")
+}
+
+test "each library keeps its own tray, and Undo doesn't cross between them" {
+  tab = open_tab("/")
+  tab.click("Follow open")
+  tab.type("Library", "Kitchen")
+  expect tab.is_visible("7 calls to Pizza") and tab.is_disabled("Undo")
+  expect tab.texts(css(".reference h2")) == ["Possible now"]
+  tab.reload()
+  expect tab.is_visible("7 calls to Pizza")
+  tab.type("Library", "Imaging")
+  expect tab.is_visible("5 calls to Thumbnail")
+}
+
+test "two tabs build on each other's work, and neither can undo the other's" {
+  first = open_tab("/")
+  second = open_tab("/")
+  first.click("Follow the next call")
+  second.click("Follow the next call")
+  expect first.texts(css(".tray .call")) == ["open(file_name)", "sniff(file)"]
+  expect first.is_disabled("Undo")
+  second.type("Library", "Kitchen")
+  expect first.is_visible("4 calls to Thumbnail")
+}
+
+test "the page goes on working when nothing more can be saved" {
+  tab = open_tab("/")
+  tab.set_storage_full(true)
+  tab.click("Follow the next call")
+  tab.click("Follow the next call")
+  expect tab.is_visible("4 calls to Thumbnail")
+}
