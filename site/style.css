@@ -20,6 +20,11 @@ body { background: var(--paper) }
 .reachable { --tone: var(--could) }
 .unreachable { --tone: var(--lack) }
 
+.welcome { display: grid; place-content: center; justify-items: center; gap: 1rem; max-width: 30rem; margin-inline: auto; padding: 4rem 1rem; text-align: center }
+.welcome > * { margin: 0 }
+.welcome h2 { font-size: 1.9rem }
+.welcome pre { text-align: start }
+
 /* A narrow window stacks the parts, and scrolls as a whole. */
 .asking { display: flex; flex-direction: column; gap: .7rem; padding: 1rem }
 .side-panel { display: flex; flex-direction: column; gap: 1.25rem; padding: 1.1rem 1rem; border-block: 1px solid var(--border); background: var(--sheet) }

@@ -1,4 +1,9 @@
+import site
+import widgets/dialog
+import widgets/toasts
 import widgets/tooltips
+import ./session
+import ./views/editor { Editor }
 import ./views/masthead { Masthead }
 import ./views/question_bar { QuestionBar }
 import ./views/reference { Reference }
@@ -7,14 +12,37 @@ import ./views/suggestion { Suggestion }
 import ./views/tray_panel { TrayPanel }
 import ./views/type_index { TypeIndex }
 
+// The site works in any folder.
+const config = site.Config { base: "./" }
+
 view Page() {
   <div class="page">
     <Masthead/>
-    <main class="workbench">
-      <div class="asking"><QuestionBar/><RouteMap/></div>
-      <div class="side-panel"><TrayPanel/><Suggestion/></div>
-      <div class="book"><TypeIndex/><Reference/></div>
-    </main>
-    <tooltips.Tooltips/>
+    if session.library.types.is_empty() { <Welcome/> } else { <Workbench/> }
   </div>
+  <Editor/>
+  <dialog.ConfirmDialog/>
+  <toasts.ToastList/>
+  <tooltips.Tooltips/>
+}
+
+view Workbench() {
+  <main class="workbench">
+    <div class="asking"><QuestionBar/><RouteMap/></div>
+    <div class="side-panel"><TrayPanel/><Suggestion/></div>
+    <div class="book"><TypeIndex/><Reference/></div>
+  </main>
+}
+
+view Welcome() {
+  <main class="welcome">
+    <h2>"Bring your own library"</h2>
+    <p class="muted">
+      "Paste its function signatures, one to a line. Then say what you have and what you need, and see which calls lead there."
+    </p>
+    <pre>
+      "type Bitmap extends Image\nload(name: FileName) -> Bitmap\nImage.shrink() -> Thumbnail"
+    </pre>
+    <button class="primary" on.click={editor.open(session.shelf)}>"Paste signatures"</button>
+  </main>
 }

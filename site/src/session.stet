@@ -118,3 +118,16 @@ pub fn set_avoided(id: Int, is_avoided: Bool) {
   if is_avoided { signatures.push(signature) }
   commit(Workspace { ..@current, avoided: signatures })
 }
+
+pub fn source_on(other: Shelf) -> Text {
+  @saved.value.get(other.name)?.source else other.original()
+}
+
+// Opens a shelf with a new listing. Returns how many things in its tray didn't outlast the change.
+pub fn use_source(chosen: Shelf, text: Str) -> Int {
+  switch_to(chosen)
+  before = trail_of(@tray)
+  count = @tray.things.size
+  commit(@current.revised(text))
+  count - before.replay(@library).things.size
+}

@@ -1,7 +1,7 @@
 // Everything that someone has chosen for one library. The rest of the page is derived from it.
 import json { Json }
 import ./notation/listing { Question, read_listing }
-import ./rules/trail { Trail }
+import ./rules/trail { Trail, trail_of }
 
 pub data Workspace {
   source: Text,
@@ -13,11 +13,26 @@ pub data Workspace {
 
 Workspace is Json
 
-// Starts at the listing's first question, if it has one.
-pub fn Workspace.new(source: Str) -> Workspace {
-  var workspace = Workspace { source }
-  if read_listing(source).questions.first() is some(question) { workspace.ask(question) }
-  workspace
+pub fn Workspace.new(source: Str) -> Workspace { Workspace { source }.revised(source) }
+
+// Keeps as much as still makes sense with another listing. If that's nothing, it starts at the
+// listing's first question.
+pub fn Workspace.revised(self, source: Str) -> Workspace {
+  listing = read_listing(source)
+  library = Frozen.of(listing.library)
+  ids = library.ids()
+  var next = Workspace {
+    source,
+    trail: trail_of(@trail.replay(library)),
+    goal: if @goal is some(name) and library.types.has(name) { name } else { none },
+    avoided: @avoided.filter(signature => ids.has(signature)),
+  }
+
+  if next == Workspace { source } and listing.questions.first() is some(question) {
+    next.ask(question)
+  }
+
+  next
 }
 
 pub fn Workspace.ask(edit self, question: Question) {

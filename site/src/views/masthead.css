@@ -7,4 +7,5 @@ select { width: auto }
 @media (max-width: 700px) {
   .masthead { padding-inline: 1rem }
   h1 { font-size: 1.3rem }
+  .libraries { order: 1; width: 100% }
 }

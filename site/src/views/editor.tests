@@ -1,0 +1,85 @@
+import test_tabs { BrowserTab, css, open_tab }
+
+with test_tabs
+
+const pets =
+  "type Cat extends Animal\nadopt(Shelter) -> Cat\nAnimal.feed() -> Friend\ntry Shelter -> Friend"
+
+fn paste(tab: BrowserTab, source: Str) {
+  tab.click("Paste your own")
+  tab.type("Signatures", source)
+}
+
+test "every sample in the guide can be read" {
+  expect read_listing(notation.map(((sample, _)) => sample).join("\n")).problems.is_empty()
+}
+
+test "pasted signatures are used and kept, and the example is left as it was" {
+  tab = open_tab("/")
+  paste(tab, pets)
+  expect tab.texts(css(".tally")) == ["2 functions and 4 types."]
+  tab.click("Use these signatures")
+  tab.reload()
+  expect tab.texts(css(".suggestion .call")) == ["adopt(shelter)", "cat.feed()"]
+  tab.type("Library", "Imaging")
+  expect tab.is_visible("6 calls to Thumbnail")
+  tab.click("Paste your own")
+  expect tab.value("Signatures") == pets
+}
+
+test "a bad line is explained, and the rest can still be used" {
+  tab = open_tab("/")
+  paste(tab, "{pets}\ngroom(Cat -> Cat")
+  expect tab.texts(css(".problems li")) == ["Line 5: A “)” is missing."]
+  tab.click("Line 5")
+  expect tab.is_focused("Signatures")
+  tab.click("Use these signatures")
+  expect tab.is_visible("1 line skipped") and tab.is_visible("2 calls to Friend")
+}
+
+test "an edit takes out of the tray just what it makes impossible, and can be undone" {
+  tab = open_tab("/")
+  paste(tab, pets)
+  tab.click("Use these signatures")
+  tab.click("Follow all")
+  tab.click("Edit signatures")
+  tab.type("Signatures", pets.replace("Cat extends Animal", "Animal extends Cat"))
+  tab.click("Use these signatures")
+  expect tab.is_visible("The change took 1 thing out of your tray.")
+  expect tab.texts(css(".tray .call, .gap .missing")) == ["adopt(shelter)", "Missing Animal"]
+  tab.click("Undo")
+  expect tab.is_visible("You've reached Friend")
+}
+
+test "a draft isn't thrown away without asking" {
+  tab = open_tab("/")
+  paste(tab, pets)
+  tab.click("Cancel")
+  tab.click("Keep editing")
+  expect tab.value("Signatures") == pets
+  tab.click("Cancel")
+  tab.click("Discard")
+  expect tab.is_visible("6 calls to Thumbnail")
+}
+
+test "an example that was emptied can be restored" {
+  tab = open_tab("/?type=File")
+  tab.click("Edit signatures")
+  tab.type("Signatures", "")
+  tab.click("Use these signatures")
+  tab.click("Paste signatures")
+  tab.click("Restore the example")
+  tab.click("Use these signatures")
+  expect tab.is_visible("6 calls to Thumbnail")
+}
+
+test "a file is added to the draft, unless it isn't text" {
+  tab = open_tab("/")
+  paste(tab, "f() -> A")
+  tab.add_file("pets.txt", "text/plain", pets.bytes)
+  tab.add_file("cat.jpg", "image/jpeg", [0xff, 0xd8, 0xff])
+  tab.type(css("input[type=file]"), "pets.txt")
+  tab.type(css("input[type=file]"), "cat.jpg")
+  expect tab.is_visible("That file isn't UTF-8 text.")
+  expect tab.value("Signatures") == "f() -> A\n{pets}"
+}
