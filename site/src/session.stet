@@ -5,7 +5,7 @@ import ./notation/listing { Question, read_listing }
 import ./rules/outlook { Outlook, outlook_for }
 import ./rules/reach { Reach }
 import ./rules/trail { trail_of }
-import ./rules/tray { Tray }
+import ./rules/tray { Call, Tray }
 import ./shelf { Shelf }
 import ./workspace { Workspace }
 
@@ -34,7 +34,17 @@ pub live goal: Text? = if @current.goal is some(name) and @library.types.has(nam
 live ids = @library.ids()
 pub live avoided = @current.avoided.filter_map(signature => @ids.get(signature))
 pub live reach = Reach(@tray, avoided: Set.of(@avoided))
-pub live answer: Outlook? = @goal.map(name => outlook_for(@reach, name))
+
+// The rest of a suggestion that's being followed, and the workspace that it's good for.
+var promise: (Workspace, List<Call>)? = none
+
+live promised = if @promise is some((made_for, calls)) and made_for == @current {
+  calls
+} else {
+  []
+}
+
+pub live answer: Outlook? = @goal.map(name => outlook_for(@reach, name, @promised))
 
 // Makes a change as one step that can be undone.
 fn commit(next: Workspace) {
@@ -105,7 +115,10 @@ pub fn aim_at(name: Text?) { commit(Workspace { ..@current, goal: name }) }
 pub fn follow_next() {
   some(:route(route)) = @answer else return
   var next = copy @tray
-  if route.things[next.things.size].call is some(call) and next.add(call) { keep_tray(next) }
+  calls = route.things[next.things.size..].filter_map(thing => thing.call)
+  if not next.add(calls[0]) { return }
+  keep_tray(next)
+  @promise = (@current, calls[1..])
 }
 
 pub fn follow_all() {

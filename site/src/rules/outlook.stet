@@ -2,11 +2,13 @@
 import ./gaps { Gap, find_gaps, is_real }
 import ./reach { Reach }
 import ./route { route_to }
-import ./tray { Tray }
+import ./tray { Call, Tray }
 
 pub type Outlook = arrived | route(Tray) | blocked(List<Gap>)
 
-pub fn outlook_for(reach: Reach, goal: Str) -> Outlook {
+// `promised` is what's left of a suggestion that's being followed. It's kept to if it still works,
+// since a fresh search from the fuller tray might choose other arguments.
+pub fn outlook_for(reach: Reach, goal: Str, promised: [Call]) -> Outlook {
   claim (result is :arrived) == reach.start.has(goal)
   claim if result is :route(route) { route.continues(reach.start) and route.has(goal) }
   claim if result is :blocked(gaps) {
@@ -14,6 +16,18 @@ pub fn outlook_for(reach: Reach, goal: Str) -> Outlook {
   }
 
   if reach.start.has(goal) { return :arrived }
+  if after_calls(reach.start, promised) is some(route) and route.has(goal) { return :route(route) }
   if route_to(reach, goal) is some(route) { return :route(route) }
   :blocked(find_gaps(reach, goal))
+}
+
+fn after_calls(start: Tray, calls: [Call]) -> Tray? {
+  claim if result is some(tray) { tray.continues(start) }
+
+  var tray = start
+  for call in calls {
+    if not tray.add(call) { return none }
+  }
+
+  tray
 }

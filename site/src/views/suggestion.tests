@@ -70,3 +70,15 @@ test "a goal is chosen by typing, kept if that's abandoned, and dropped if it's 
   tab.focus("Search")
   expect tab.is_visible("No goal yet")
 }
+
+// Once the thumbnail is made it's the newest Bitmap, so a fresh search would look for the face
+// there.
+test "following one call at a time makes the very calls that were first shown" {
+  tab = open_tab("/?type=Avatar")
+  tab.click("I need this")
+  shown = suggested(tab)
+  expect shown == to_thumbnail + ["bitmap.find_face()", "thumbnail.round(face)"]
+  for _ in shown { tab.click("Follow the next call") }
+
+  expect tab.texts(css(".tray .call")) == shown
+}
