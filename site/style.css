@@ -40,7 +40,7 @@ h2, h3 { font-family: var(--font-heading) }
   .page { display: grid; grid-template-rows: auto minmax(0, 1fr); height: 100dvh; min-height: 38rem }
   .workbench { display: grid; grid-template: "asking side" auto "book side" minmax(0, 1fr) / minmax(0, 1fr) clamp(21rem, 28vw, 30rem) }
   .asking { grid-area: asking; padding: 1rem 1.5rem; border-bottom: 1px solid var(--border) }
-  .side-panel { grid-area: side; overflow-y: auto; padding-inline: 1.25rem; border-block: 0; border-inline-start: 1px solid var(--border) }
+  .side-panel { grid-area: side; overflow-y: auto; padding: 1.1rem 1.25rem 0; scroll-padding-bottom: 4rem; border-block: 0; border-inline-start: 1px solid var(--border) }
   .book { grid-area: book; grid-template-rows: minmax(0, 1fr) }
   .reference { overflow-y: auto }
 }

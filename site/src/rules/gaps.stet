@@ -13,6 +13,14 @@ const max_gaps = 3
 // Inputs that are missing, and the calls that would reach the goal if they were supplied.
 pub data Gap { missing: List<Text>, route: Tray }
 
+// The title of the first function that this missing input would be passed to.
+pub fn Gap.wanted_by(self, name: Str) -> Text? {
+  calls = @route.things.filter_map(thing => thing.call)
+  first =
+    try calls.first_where(call => call.arguments.any(at => @route.things[at].type_name == name))
+  @route.library.functions[first.function].title()
+}
+
 // Returns a few alternatives, any one of which would be enough.
 pub fn find_gaps(reach: Reach, goal: Str) -> List<Gap> {
   claim result.is_empty() == reach.has(goal)

@@ -8,3 +8,8 @@
 .follow:hover { color: var(--sheet); background: var(--have) }
 .verdict { flex: 0 1 auto; max-width: 32%; margin: 0; font-size: .78rem; text-align: end; color: var(--muted-foreground) }
 .possible .verdict { color: var(--have) }
+
+@media (max-width: 700px) {
+  .function:has(.verdict) { flex-direction: column; align-items: start; gap: .1rem }
+  .verdict { max-width: none; text-align: start; font-style: italic }
+}

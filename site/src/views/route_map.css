@@ -9,10 +9,10 @@
 }
 
 .map > p { display: grid; place-items: center; height: 100%; margin: 0; padding: 1rem; text-align: center }
-.other { position: absolute; inset: .5rem .5rem auto auto }
+.other { font-size: inherit; pointer-events: auto }
 .supposed { --tone: var(--muted-foreground) }
 
-figcaption { position: absolute; inset: auto auto .45rem .75rem; display: flex; gap: .9rem; font-size: .74rem; color: var(--muted-foreground); pointer-events: none }
+figcaption { position: absolute; inset: auto 8rem .45rem .75rem; display: flex; flex-wrap: wrap; align-items: baseline; gap: 0 .9rem; font-size: .74rem; color: var(--muted-foreground); pointer-events: none }
 .key::before { content: ""; display: inline-block; width: .9rem; height: .6rem; margin-inline-end: .35rem; border: 1.5px solid var(--tone); border-radius: 3px }
 .key.held::before { background: var(--tone) }
 .key.supposed::before, .key.unreachable::before { border-style: dashed }

@@ -6,7 +6,8 @@ import ../rules/tray { Tray }
 import ../session
 
 // A smaller map is given room around it, so that it isn't blown up to fill the frame.
-const least_height = 200
+const least_height = 190
+const caption_height = 18
 
 table Role    | words: Str {
   held        | "In your tray"
@@ -35,12 +36,12 @@ pub view RouteMap() {
     }
     <figcaption>
       for role in Role.all if @roles.has(role) { <span class="key {role.name}">{role.words}</span> }
+      if @gaps.size > 1 {
+        <button class="link other" on.click={@choice = (@chosen + 1) % @gaps.size}>
+          "Show another way"
+        </button>
+      }
     </figcaption>
-    if @gaps.size > 1 {
-      <button class="small other" on.click={@choice = (@chosen + 1) % @gaps.size}>
-        "Show another way"
-      </button>
-    }
   </figure>
 }
 
@@ -67,9 +68,9 @@ view Drawing(tray: Tray, roles: [Role]) {
 
   <Zoomable label="Map of calls" fills={true} zoom={edit @zoom}>
     <svg
-      viewBox="0 {(@chart.height - @height) / 2} {@width} {@height}"
+      viewBox="0 {(@chart.height - @height) / 2} {@width} {@height + caption_height}"
       width={@width}
-      height={@height}
+      height={@height + caption_height}
       role="img"
       aria-label="Which thing each call is made from"
     >
@@ -88,6 +89,7 @@ view Drawing(tray: Tray, roles: [Role]) {
   </Zoomable>
 }
 
+// The lists beside the map have the same links, for keyboards and screen readers.
 view Stop(spot: Spot, name: Str, role: Role, is_goal: Bool) {
   middle = spot.width / 2
 
@@ -95,6 +97,7 @@ view Stop(spot: Spot, name: Str, role: Role, is_goal: Bool) {
     class="stop {role.name}"
     class.goal={is_goal}
     transform="translate({spot.x} {spot.y})"
+    role="presentation"
     on.click={browsing.open(name)}
   >
     if is_goal {

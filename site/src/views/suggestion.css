@@ -1,6 +1,10 @@
-.suggestion { display: flex; flex-direction: column; gap: .6rem; outline: none }
+.suggestion { display: flex; flex-direction: column; gap: .6rem; padding-bottom: .5rem; outline: none }
 .suggestion > *, .missing { margin: 0; overflow-wrap: anywhere }
 .outcome { padding: .6rem .75rem; border: 1px solid color-mix(in srgb, var(--tone) 35%, transparent); border-radius: var(--radius); line-height: 1.7; background: color-mix(in srgb, var(--tone) 5%, transparent) }
 .gap, .avoided { display: flex; align-items: center; justify-content: space-between; gap: .75rem }
 .avoided { font-size: .84rem; color: var(--muted-foreground) }
+.wanted { margin: 0 0 .2rem; font-size: .82rem; color: var(--muted-foreground) }
 button { flex: none }
+
+/* The buttons stay in sight under a long list. */
+.actions { position: sticky; bottom: 0; padding-block: .6rem; background: var(--sheet) }

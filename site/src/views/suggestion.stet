@@ -73,7 +73,7 @@ view Steps(route: Tray) {
       </li>
     }
   </ol>
-  <div class="row">
+  <div class="row actions">
     <button class="primary" on.click={session.follow_next()}>"Follow the next call"</button>
     <button on.click={session.follow_all()}>"Follow all"</button>
   </div>
@@ -89,18 +89,17 @@ view MissingInputs(gaps: [Gap], goal: Str) {
     } else if gaps.size == 1 {
       "Supply what's missing, and there's a way."
     } else {
-      "Supply any one line below, and there's a way."
+      "Any one of these {gaps.size} would open a way."
     }
   </p>
   for at, gap in gaps key at {
     <div class="outcome gap unreachable">
-      <p class="missing">
-        "Missing "
-        for number, name in gap.missing key name {
-          if number > 0 { " and " }
-          <TypeLink name={name}/>
+      <div>
+        for name in gap.missing {
+          <p class="missing">"Missing "<TypeLink name={name}/></p>
+          if gap.wanted_by(name) is some(title) { <p class="wanted">"for "<code>{title}</code></p> }
         }
-      </p>
+      </div>
       <button
         class="small"
         aria-label="Supply {gap.missing.join(" and ")}"

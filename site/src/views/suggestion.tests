@@ -43,6 +43,7 @@ test "an unreachable goal names what's missing, and supplying that opens a way" 
   tab.click("FileName → ShareLink")
   expect tab.is_visible("ShareLink is out of reach") and suggested(tab).is_empty()
   expect tab.texts(css(".gap .missing")) == ["Missing Credentials", "Missing ApiKey"]
+  expect tab.texts(css(".wanted")) == ["for sign_in", "for ApiKey.exchange"]
   tab.click("Supply ApiKey")
   expect tab.is_visible("7 calls to ShareLink")
   expect suggested(tab)[..2] == ["api_key.exchange()", "resume(token)"]
