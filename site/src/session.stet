@@ -46,6 +46,10 @@ live promised = if @promise is some((made_for, calls)) and made_for == @current 
 
 pub live answer: Outlook? = @goal.map(name => outlook_for(@reach, name, @promised))
 
+// The tray with any suggested calls added, and the ids of those calls' functions.
+pub live sequence = if @answer is some(:route(route)) { route } else { @tray }
+pub live suggested = @sequence.things[@tray.things.size..].filter_map(thing => thing.call?.function)
+
 // Makes a change as one step that can be undone.
 fn commit(next: Workspace) {
   if next == @current { return }

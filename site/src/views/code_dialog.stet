@@ -7,11 +7,10 @@ import ../session
 // Opens the tray's calls, followed by any that are suggested, as code to copy.
 pub view CodeButton() {
   var is_open = false
-  live sequence = if session.answer is some(:route(route)) { route } else { session.tray }
 
   <button
     class="ghost small"
-    disabled={@sequence.things.all(thing => thing.call is none)}
+    disabled={session.sequence.things.all(thing => thing.call is none)}
     on.click={@is_open = true}
   >
     <Icon name={icons.code}/>"As code"
@@ -20,7 +19,7 @@ pub view CodeButton() {
     <dialog.Dialog class="script" aria-label="As code" on.close={@is_open = false}>
       <h2>"The whole sequence"</h2>
       // It's no real language, but Python's colors suit it.
-      <code_view.Code text={script(@sequence)} title="Calls, in order" language="python"/>
+      <code_view.Code text={script(session.sequence)} title="Calls, in order" language="python"/>
       <footer><button on.click={@is_open = false}>"Close"</button></footer>
     </dialog.Dialog>
   }

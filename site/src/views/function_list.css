@@ -3,6 +3,7 @@
 .signature { margin: 0; font: .84rem/1.75 var(--mono); color: var(--muted-foreground); overflow-wrap: anywhere }
 .signature b { color: var(--foreground) }
 .note { margin: 0; font-size: .84rem; color: var(--muted-foreground) }
+.note strong { font-weight: 600; color: var(--could) }
 .possible { box-shadow: 0 1px var(--border), inset 3px 0 var(--have) }
 .follow { flex: none; color: var(--have); background: color-mix(in srgb, var(--have) 12%, transparent) }
 .follow:hover { color: var(--sheet); background: var(--have) }

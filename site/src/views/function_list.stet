@@ -15,10 +15,17 @@ view FunctionRow(id: Int) {
   function = session.library.functions.get(id) else return
   lacking = session.tray.lacks(function)
 
-  <li class="function" class.possible={lacking.is_empty()}>
+  <li
+    class="function"
+    class.suggested={session.suggested.has(id)}
+    class.possible={lacking.is_empty()}
+  >
     <div>
       <Signature function={function}/>
-      if not function.note.is_empty() { <p class="note">{function.note}</p> }
+      <p class="note">
+        if session.suggested.has(id) { <strong>"On the way to your goal. "</strong> }
+        {function.note}
+      </p>
     </div>
     if not lacking.is_empty() {
       <p class="verdict">"Needs {lacking.join(", ")}"</p>
@@ -27,6 +34,8 @@ view FunctionRow(id: Int) {
         class="small follow"
         aria-label="Follow {function.title()}"
         on.click={
+          // The second half of a double click lands on the entry that the first half opened.
+          if event.click_count > 1 { return }
           session.follow(id)
           browsing.open(made)
         }

@@ -42,8 +42,6 @@ view PossibleCalls() {
 view TypeEntry(name: Str) {
   live standing = standing_of(name)
   live given = session.tray.given()
-  live makers = lookup.maker_groups(session.library, name)
-  live users = lookup.user_groups(session.library, name)
 
   <header>
     <hgroup>
@@ -68,15 +66,34 @@ view TypeEntry(name: Str) {
   </header>
   <Relatives label="Stands in for" names={lookup.ancestors(session.library, name)}/>
   <Relatives label="Subtypes" names={session.library.hierarchy.family(name)[1..].sorted()}/>
+
+  // Someone who has the type wants to know what to do with it. Anyone else wants to get one.
+  if @standing == :held {
+    <Users name={name}/>
+    <Makers name={name}/>
+  } else {
+    <Makers name={name}/>
+    <Users name={name}/>
+  }
+}
+
+view Makers(name: Str) {
+  live groups = lookup.maker_groups(session.library, name)
+
   <section class="makers">
     <h3>"Made by"</h3>
-    if @makers.is_empty() { <p class="muted">"No function returns one."</p> }
-    <Groups groups={@makers} name={name} relation="As the subtype"/>
+    if @groups.is_empty() { <p class="muted">"No function returns one."</p> }
+    <Groups groups={@groups} name={name} relation="As the subtype"/>
   </section>
+}
+
+view Users(name: Str) {
+  live groups = lookup.user_groups(session.library, name)
+
   <section class="users">
     <h3>"Accepted by"</h3>
-    if @users.is_empty() { <p class="muted">"No function accepts one."</p> }
-    <Groups groups={@users} name={name} relation="Inherited from"/>
+    if @groups.is_empty() { <p class="muted">"No function accepts one."</p> }
+    <Groups groups={@groups} name={name} relation="Inherited from"/>
   </section>
 }
 

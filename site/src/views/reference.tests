@@ -44,3 +44,19 @@ test "a search finds types by name, and functions by name or note" {
   tab.click(css(".relatives a"))
   expect tab.texts(css(".reference h2")) == ["Color"] and tab.value("Search") == ""
 }
+
+test "an entry marks what leads to the goal, and begins with its uses once the type is held" {
+  tab = open_tab("/?type=File")
+  expect tab.texts(css(".reference h3, .suggested b"))
+    == ["Made by", "open", "Accepted by", "sniff", "decode"]
+  tab.click("Follow open")
+  expect tab.texts(css(".reference h3, .suggested b"))
+    == ["Accepted by", "sniff", "decode", "Made by"]
+}
+
+test "a double click follows one function" {
+  tab = open_tab("/?type=Font")
+  tab.click("Follow Font.system")
+  tab.double_click(css(".users .follow"))
+  expect tab.texts(css(".tray .call")) == ["Font.system()", "font.bold()"]
+}

@@ -18,7 +18,12 @@ pub view TypeLink(name: Str) {
   <a
     class="type {standing_of(name).name}"
     href="?type={name}"
-    on.click.prevent={browsing.open(name)}
+    on.click={
+      // With one of these held, the browser opens the link in another tab or window.
+      if event.ctrl or event.meta or event.shift { return }
+      event.prevent_default()
+      browsing.open(name)
+    }
   >
     {name}
   </a>
