@@ -18,7 +18,7 @@ const config = site.Config { base: "./" }
 view Page() {
   <div class="page">
     <Masthead/>
-    if session.library.types.is_empty() { <Welcome/> } else { <Workbench/> }
+    if session.library.types.is_empty() { <Welcome/> } else { <Workbench key={session.shelf}/> }
   </div>
   <Editor/>
   <dialog.ConfirmDialog/>

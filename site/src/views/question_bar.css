@@ -9,7 +9,7 @@
 
 .questions { display: flex; align-items: center; gap: .3rem; overflow-x: auto; margin: -3px; padding: 3px; font-size: .84rem; scrollbar-width: thin }
 .questions span { margin-inline-end: .3rem }
-.questions button { flex: none; font: .76rem var(--mono) }
+.questions button { flex: none; font-size: .82rem; font-weight: 400 }
 
 @media (max-width: 700px) {
   .half { grid-template-columns: 5.2rem minmax(0, 1fr) }

@@ -86,18 +86,21 @@ view MissingInputs(gaps: [Gap], goal: Str) {
   <p class="muted">
     if is_unmade {
       "{which} makes one without having one already."
-    } else if gaps.size == 1 {
-      "Supply what's missing, and there's a way."
     } else {
-      "Any one of these {gaps.size} would open a way."
+      "Supply what's missing, and there's a way."
     }
   </p>
   for at, gap in gaps key at {
+    if at > 0 { <p class="or">"or"</p> }
     <div class="outcome gap unreachable">
       <div>
         for name in gap.missing {
-          <p class="missing">"Missing "<TypeLink name={name}/></p>
-          if gap.wanted_by(name) is some(title) { <p class="wanted">"for "<code>{title}</code></p> }
+          <div class="input-row">
+            <p class="missing">"Missing "<TypeLink name={name}/></p>
+            if gap.wanted_by(name) is some(title) {
+              <p class="wanted">"for "<code>{title}</code></p>
+            }
+          </div>
         }
       </div>
       <button
