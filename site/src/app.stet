@@ -1,5 +1,6 @@
 import site
 import widgets/dialog
+import widgets/shortcuts { Command }
 import widgets/toasts
 import widgets/tooltips
 import ./session
@@ -15,15 +16,36 @@ import ./views/type_index { TypeIndex }
 // The site works in any folder.
 const config = site.Config { base: "./" }
 
+type Shortcut = search | undo | redo
+
+const commands: List<Command<Shortcut>> = [
+  Command { id: :search, label: "Search", keys: "/" },
+  Command { id: :undo, label: "Undo", keys: "mod+z" },
+  Command { id: :redo, label: "Redo", keys: "mod+shift+z" },
+]
+
+fn run_shortcut(shortcut: Shortcut) {
+  match shortcut {
+    :search => Window.focus("search")
+    :undo => session.step_back()
+    :redo => session.step_forward()
+  }
+}
+
 view Page() {
-  <div class="page">
+  var listener = shortcuts.Listener()
+
+  <div
+    class="page"
+    on.keydown={if @listener.press(event, commands) is some(id) { run_shortcut(id) }}
+  >
     <Masthead/>
     if session.library.types.is_empty() { <Welcome/> } else { <Workbench key={session.shelf}/> }
+    <Editor/>
+    <dialog.ConfirmDialog/>
+    <toasts.ToastList/>
+    <tooltips.Tooltips/>
   </div>
-  <Editor/>
-  <dialog.ConfirmDialog/>
-  <toasts.ToastList/>
-  <tooltips.Tooltips/>
 }
 
 view Workbench() {

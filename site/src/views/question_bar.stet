@@ -1,4 +1,5 @@
 // Where someone says what they have and what they need.
+import browser
 import widgets/combobox { Option }
 import ../rules/lookup { search_types }
 import ../session
@@ -54,10 +55,16 @@ view NeedField() {
       session.aim_at(value)
       @typed = none
     }
+    on.focus={select_all()}
     on.blur={stop_typing()}
   >
     view row(name) { {name} }
   </combobox.Combobox>
+}
+
+// With the old goal selected, typing replaces it.
+fn select_all() {
+  if document.active_element?.as<HTMLInputElement>() is some(field) { field.select() }
 }
 
 view HaveField() {

@@ -21,9 +21,10 @@ pub view TypeIndex() {
 
   <nav class="index" aria-label="Index">
     <input
+      id="search"
       type="search"
       aria-label="Search"
-      placeholder="Search"
+      placeholder="Search (press /)"
       value={browsing.query}
       on.input={browsing.search(value)}
     />
