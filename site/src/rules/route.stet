@@ -40,6 +40,8 @@ fn obtain(reach: Reach, edit route: Tray, wanted: Str, taken: [Int]) -> Int {
   needs = reach.start.library.functions[id].needs
   for done, need in needs {
     invariant route.continues(old route) and keeps_clear(reach, route) and arguments.size == done
+
+    // The route only grows, so the arguments that were found earlier still fit.
     invariant every slot in 0..done { route.offers(arguments[slot], needs[slot].type_name) }
 
     argument = obtain(reach, edit route, need.type_name, arguments)

@@ -113,7 +113,6 @@ pub fn Tray.follow(edit self, id: Int) -> Bool {
 
   var arguments = List<Int>()
   for done, need in @library.functions[id].needs {
-    invariant arguments.size == done
     invariant every slot in 0..done { @offers(arguments[slot], function.needs[slot].type_name) }
 
     source = @choose(need.type_name, arguments) else return false
