@@ -83,3 +83,12 @@ test "following one call at a time makes the very calls that were first shown" {
 
   expect tab.texts(css(".tray .call")) == shown
 }
+
+test "a function can be avoided halfway along, and asking afresh allows it again" {
+  tab = open_tab("/")
+  tab.click("Follow the next call")
+  tab.click("Avoid Size.preview")
+  expect suggested(tab)[3..] == ["bitmap.size()", "bitmap.thumbnail(size)"]
+  tab.click("FileName → Thumbnail")
+  expect suggested(tab) == to_thumbnail
+}

@@ -61,3 +61,13 @@ test "a starting thing can be added late, and passed to a call that was made bef
   expect tab.texts(css(".tray .call"))
     == ["open(file_name)", "sniff(file)", "format.decoder()", "decoder.decode(download)"]
 }
+
+test "a type is out of reach until the tray has what leads to it" {
+  tab = open_tab("/?type=Session")
+  expect tab.texts(css(".standing")) == ["Out of reach."]
+  tab.type("I have", "ApiKey")
+  tab.press("enter")
+  expect tab.texts(css(".standing")) == ["Within reach."]
+  tab.click("Remove: ApiKey")
+  expect tab.texts(css(".standing")) == ["Out of reach."]
+}
