@@ -92,3 +92,36 @@ test "a function can be avoided halfway along, and asking afresh allows it again
   tab.click("FileName → Thumbnail")
   expect suggested(tab) == to_thumbnail
 }
+
+fn imaging_with_a_blank_bitmap() -> BrowserTab {
+  tab = open_tab("/")
+  tab.click("Edit signatures")
+  tab.paste("Signatures", "\nnew Bitmap(Size)\n")
+  tab.click("Use these signatures")
+  tab
+}
+
+test "the thumbnail is of the file, though a blank bitmap would take fewer calls" {
+  tab = imaging_with_a_blank_bitmap()
+  expect suggested(tab) == to_thumbnail
+}
+
+test "the poster is made from the url, and takes no blank bitmap for its colors" {
+  tab = imaging_with_a_blank_bitmap()
+  tab.click("Url, Caption → Poster")
+  expect suggested(tab).sorted() == [
+    "Font.system()", "bitmap.palette()", "decoder.decode(download)", "fetch(url)",
+    "format.decoder()", "headline.over(bitmap)", "palette.accent()", "response.body()",
+    "sniff(download)", "typeset(caption, font, color)",
+  ]
+}
+
+test "the link is to the file, both before and after a missing input is supplied" {
+  tab = imaging_with_a_blank_bitmap()
+  tab.click("FileName → ShareLink")
+  expect tab.texts(css(".gap .missing")) == ["Missing Credentials", "Missing ApiKey"]
+  expect tab.texts(css(".stop.supposed .maker"))
+    == ["open", "sniff", "decoder", "decode", "sign_in", "upload"]
+  tab.click("Supply Credentials")
+  expect suggested(tab) == to_thumbnail[..4] + ["sign_in(credentials)", "session.upload(bitmap)"]
+}
