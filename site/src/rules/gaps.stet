@@ -5,7 +5,7 @@
 import ./function { Function }
 import ./library { Library }
 import ./reach { Reach }
-import ./route { route_to }
+import ./route { route_to, uses_first }
 import ./tray { Tray }
 
 const max_gaps = 3

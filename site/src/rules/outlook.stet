@@ -1,7 +1,7 @@
 // The page's answer to "how do I get there from here?"
 import ./gaps { Gap, find_gaps, is_real }
 import ./reach { Reach }
-import ./route { route_to }
+import ./route { route_to, uses_first }
 import ./tray { Call, Tray }
 
 pub type Outlook = arrived | route(Tray) | blocked(List<Gap>)
@@ -11,6 +11,7 @@ pub type Outlook = arrived | route(Tray) | blocked(List<Gap>)
 pub fn outlook_for(reach: Reach, goal: Str, promised: [Call]) -> Outlook {
   claim (result is :arrived) == reach.start.has(goal)
   claim if result is :route(route) { route.continues(reach.start) and route.has(goal) }
+  claim if result is :route(route) { uses_first(reach, goal, route) }
   claim if result is :blocked(gaps) {
     not reach.has(goal) and not gaps.is_empty() and every gap in gaps { is_real(gap, reach, goal) }
   }

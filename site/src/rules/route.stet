@@ -9,6 +9,8 @@ pub fn route_to(reach: Reach, goal: Str) -> Tray? {
     route.continues(reach.start) and route.has(goal) and keeps_clear(reach, route)
   }
 
+  claim if result is some(route) and not reach.start.has(goal) { uses_first(reach, goal, route) }
+
   // Nobody is sent off to make what they already have.
   claim if reach.start.has(goal) { result is some(route) and route.things == reach.start.things }
 
@@ -16,6 +18,21 @@ pub fn route_to(reach: Reach, goal: Str) -> Tray? {
   var route = reach.start
   _ = obtain(reach, edit route, goal, taken: [])
   route
+}
+
+// The route's last result is the goal. If any allowed sequence makes the goal from a starting
+// thing, then that result is made from the same thing, or from one that's listed before it.
+pub spec fn uses_first(reach: Reach, goal: Str, route: Tray) -> Bool {
+  last = route.things.size - 1
+  route.offers(last, goal) and every other: Tray, at: Int, source: Int {
+    if other.continues(reach.start)
+        and keeps_clear(reach, other)
+        and other.offers(at, goal)
+        and reach.start.is_given(source)
+        and other.comes_from(at, source) {
+      any first in 0..=source { route.is_given(first) and route.comes_from(last, first) }
+    }
+  }
 }
 
 // None of the added calls is to a function that's avoided.

@@ -70,6 +70,17 @@ pub spec fn Tray.continues(self, start: Tray) -> Bool {
     and (every at in start.things.size..@things.size { @things[at].call is not none })
 }
 
+pub fn Tray.is_given(self, at: Int) -> Bool { 0 <= at < @things.size and @things[at].call is none }
+
+// Whether the thing at `at` is the one at `source`, or is made from it.
+pub spec fn Tray.comes_from(self, at: Int, source: Int) -> Bool {
+  decreases at
+
+  if at == source { return true }
+  call = @things.get(at)?.call else return false
+  any argument in call.arguments { 0 <= argument < at and @comes_from(argument, source) }
+}
+
 // Whether the thing at `source` exists and may stand in for `wanted`.
 pub fn Tray.offers(self, source: Int, wanted: Str) -> Bool {
   0 <= source < @things.size and @library.fits(@things[source].type_name, wanted)
