@@ -82,6 +82,20 @@ pub fn Reach.new(
 
 pub fn Reach.has(self, name: Str) -> Bool { @recipes.has(name) }
 
+// Whether this function is allowed, has a result, and has all its needs within reach.
+pub fn Reach.can_call(self, id: Int) -> Bool {
+  function = @start.library.functions.get(id) else return false
+  not @avoided.has(id)
+    and function.returns is not none
+    and function.needs.all(need => @has(need.type_name))
+}
+
+pub spec fn Reach.can_make(self, id: Int, wanted: Str) -> Bool {
+  @can_call(id)
+    and @start.library.functions[id].returns is some(made)
+    and @start.library.fits(made, wanted)
+}
+
 fn held_recipes(start: Tray) -> Recipes {
   claim every name: Text { result.has(name) == start.has(name) }
   claim every _, recipe in result { recipe.function is none and recipe.round == 0 }

@@ -48,6 +48,69 @@ test "a goal is reached just when calling everything reaches it, and no call is 
   for at in 1..route.things.size - 1 { expect used.has(at) }
 }
 
+const pictures = """
+  type Bitmap extends Image
+  open(FileName) -> File
+  decode(File) -> Bitmap
+  blank() -> Image
+  preview() -> Size
+  shrink(Image, Size) -> Goal
+  sign_in(Key) -> Session
+  """
+
+test "the goal is made from the first thing that leads to it, even if another way is shorter" {
+  expect suggested(pictures, ["FileName"]) == "open(0) decode(1) preview() shrink(2, 3)"
+  expect suggested(pictures, ["FileName", "Size"]) == "open(0) decode(2) shrink(3, 1)"
+  expect suggested(pictures, ["Size", "FileName"]) == "blank() shrink(2, 0)"
+  expect suggested(pictures, ["Key", "FileName"]) == "open(1) decode(2) preview() shrink(3, 4)"
+  expect suggested(pictures, ["FileName", "Bitmap"]) == "open(0) decode(2) preview() shrink(3, 4)"
+  expect suggested(pictures, ["Bitmap"]) == "preview() shrink(0, 1)"
+}
+
+test "if nothing that I have leads to the goal, the cheapest way is still suggested" {
+  expect suggested(pictures, ["Key"]) == "blank() preview() shrink(1, 2)"
+  expect suggested(pictures, []) == "blank() preview() shrink(0, 1)"
+  expect suggested(pictures, ["FileName"], avoided: [1]) == "blank() preview() shrink(1, 2)"
+  expect suggested("free() -> Goal\nlocked(A, Key) -> Goal", ["A"]) == "free()"
+}
+
+test "a thing leads on as its parent, and not as its subtype" {
+  expect suggested("type Sub extends Top\nfree() -> Goal\nf(Top) -> Goal", ["Sub"]) == "f(0)"
+  expect suggested("type Sub extends Top\nfree() -> Goal\nf(Sub) -> Goal", ["Top"]) == "free()"
+}
+
+test "the way from my thing is short, counting the calls that its other arguments take" {
+  source = """
+    free() -> Goal
+    direct(A, Z) -> Goal
+    x() -> X
+    y(X) -> Y
+    z(Y) -> Z
+    b(A) -> B
+    c(B) -> C
+    finish(C) -> Goal
+    """
+  expect suggested(source, ["A"]) == "b(0) c(1) finish(2)"
+  expect suggested(source, ["A", "Y"]) == "z(1) direct(0, 2)"
+}
+
+test "another argument is something that I have, or else a result that's there already" {
+  source = "blank() -> Image\nload(Name) -> Image\nblend(Image, Image) -> Goal"
+  expect suggested(source, ["Name", "Image"]) == "load(0) blend(2, 1)"
+  expect suggested(source, ["Name"]) == "load(0) blend(1, 1)"
+}
+
+test "a function is called twice if my thing can only come in after the first call" {
+  source = "blank() -> Draft\nprint(Draft) -> Goal\nmark(Goal, Pen) -> Draft"
+  expect suggested(source, ["Pen"]) == "blank() print(1) mark(2, 0) print(3)"
+}
+
+test "a chain of a thousand calls from my thing is preferred to one call from nothing" {
+  links = List.filled_by(999, n => "f(T{n}) -> T{n + 1}").reversed().join("\n")
+  route = route_to(Reach(tray_of("free() -> Goal\n{links}\nf(T999) -> Goal", ["T0"])), "Goal")
+  expect route?.things.size == 1001
+}
+
 // A slow model: calls every allowed function over and over, and notes what's made from `source`.
 fn can_make_from(start: Tray, avoided: Set<Int>, source: Int, goal: Str) -> Bool {
   library = start.library

@@ -70,6 +70,13 @@ pub spec fn Tray.continues(self, start: Tray) -> Bool {
     and (every at in start.things.size..@things.size { @things[at].call is not none })
 }
 
+// None of the calls from this position on is to one of these functions.
+pub spec fn Tray.avoids(self, functions: Set<Int>, from: Size) -> Bool {
+  every at in from..@things.size {
+    if @things[at].call is some(call) { not functions.has(call.function) }
+  }
+}
+
 pub fn Tray.is_given(self, at: Int) -> Bool { 0 <= at < @things.size and @things[at].call is none }
 
 // Whether the thing at `at` is the one at `source`, or is made from it.
@@ -79,6 +86,27 @@ pub spec fn Tray.comes_from(self, at: Int, source: Int) -> Bool {
   if at == source { return true }
   call = @things.get(at)?.call else return false
   any argument in call.arguments { 0 <= argument < at and @comes_from(argument, source) }
+}
+
+// For each thing, whether it's the one at `source` or is made from it.
+pub fn Tray.offspring(self, source: Int) -> List<Bool> {
+  claim result.size == @things.size
+  claim every at in 0..result.size { result[at] == @comes_from(at, source) }
+
+  var marks = List<Bool>()
+  for at, thing in @things {
+    is_made_from = thing.call is some(call) and call.arguments.any(argument => marks[argument])
+    marks.push(at == source or is_made_from)
+  }
+
+  marks
+}
+
+// Whether the last thing comes from the one at `source`.
+pub fn Tray.uses(self, source: Int) -> Bool {
+  claim result == (@things.size > 0 and @comes_from(@things.size - 1, source))
+
+  @offspring(source).last() == true
 }
 
 // Whether the thing at `source` exists and may stand in for `wanted`.
@@ -166,4 +194,19 @@ pub fn Tray.pass(edit self, at: Int, slot: Int, source: Int) -> Bool {
   call.arguments[slot] = source
   @things[at].call = call
   true
+}
+
+// More calls don't change what a thing was made from.
+pub proof fn keeps_origins(start: Tray, longer: Tray, at: Int, source: Int) {
+  require longer.continues(start) and 0 <= at < start.things.size
+  claim longer.comes_from(at, source) == start.comes_from(at, source)
+  decreases at
+
+  if start.things[at].call is some(call) {
+    prove every argument in call.arguments {
+      longer.comes_from(argument, source) == start.comes_from(argument, source)
+    } by {
+      keeps_origins(start, longer, argument, source)
+    }
+  }
 }

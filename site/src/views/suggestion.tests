@@ -52,6 +52,8 @@ test "an unreachable goal names what's missing, and supplying that opens a way" 
 test "a subtype meets the goal, and a parent doesn't" {
   tab = open_tab("/?type=Bitmap")
   tab.click("I have this")
+  expect suggested(tab) == to_thumbnail[..5] + ["bitmap_2.thumbnail(size)"]
+  tab.click("Remove file_name")
   expect tab.is_visible("2 calls to Thumbnail")
   tab.click(css(".relatives a", text: "Image"))
   tab.click("I need this")
