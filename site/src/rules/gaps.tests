@@ -1,8 +1,12 @@
-import ./helpers { Letter, Line, generated_tray, tray_of }
+import ./helpers { Letter, Line, calls, generated_tray, tray_of }
 
 fn missing(source: Str, have: [Text], avoided: [Int] = []) -> List<Text> {
   reach = Reach(tray_of(source, have), avoided: Set.of(avoided))
   find_gaps(reach, "Goal").map(gap => gap.missing.join(" + "))
+}
+
+fn ways(source: Str, have: [Text]) -> List<Text> {
+  find_gaps(Reach(tray_of(source, have)), "Goal").map(gap => calls(gap.route).join(" "))
 }
 
 test "the root of the trouble is named, and not what could be made from it" {
@@ -37,6 +41,12 @@ test "inputs that are only made from each other are named" {
 
 test "a goal that nothing else makes is itself what's missing" {
   expect missing(each("f(Goal) -> A", "f(Goal, B) -> Goal"), ["A"]) == ["Goal"]
+}
+
+test "the way is from what I have if it can be, and otherwise from a missing input" {
+  source = "blank() -> Image\nload(Name) -> Image\nupload(Key, Image) -> Goal"
+  expect ways(source, ["Name"]) == ["load(0) upload(1, 2)"]
+  expect ways(source, ["Other"]) == ["blank() upload(1, 2)"]
 }
 
 test "every input that's named is needed" (lines: List<Line>, have: Letter, goal: Letter) {

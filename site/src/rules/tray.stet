@@ -109,6 +109,21 @@ pub fn Tray.uses(self, source: Int) -> Bool {
   @offspring(source).last() == true
 }
 
+// The positions of the starting things that the last thing isn't made from, in order.
+pub fn Tray.unused(self) -> List<Int> {
+  claim every source: Int {
+    result.has(source) == (@is_given(source) and not @comes_from(@things.size - 1, source))
+  }
+  claim every at in 1..result.size { result[at - 1] < result[at] }
+
+  var sources = List<Int>()
+  for source in 0..@things.size {
+    if @is_given(source) and not @uses(source) { sources.push(source) }
+  }
+
+  sources
+}
+
 // Whether the thing at `source` exists and may stand in for `wanted`.
 pub fn Tray.offers(self, source: Int, wanted: Str) -> Bool {
   0 <= source < @things.size and @library.fits(@things[source].type_name, wanted)

@@ -51,7 +51,11 @@ view Arrival(goal: Str) {
 view Steps(route: Tray) {
   live names = variable_names(route)
   live first = session.tray.things.size
+  live unused = route.unused().map(at => @names[at])
 
+  if not @unused.is_empty() {
+    <p class="unused muted">"Doesn't use {@unused.join(", ")}."</p>
+  }
   <ol class="things">
     for at, thing in route.things key at {
       if at < @first { continue }

@@ -127,3 +127,79 @@ test "the link is to the file, both before and after a missing input is supplied
   tab.click("Supply Credentials")
   expect suggested(tab) == to_thumbnail[..4] + ["sign_in(credentials)", "session.upload(bitmap)"]
 }
+
+fn open_with(source: Str) -> BrowserTab {
+  tab = open_tab("/")
+  tab.click("Paste your own")
+  tab.paste("Signatures", source)
+  tab.click("Use these signatures")
+  tab
+}
+
+fn thumbnail_from(have: Str) -> BrowserTab {
+  open_with("""
+    type Bitmap extends Image
+    open(FileName) -> File
+    decode(File) -> Bitmap
+    blank() -> Image
+    preview() -> Size
+    shrink(Image, Size) -> Thumbnail
+    sign_in(Key) -> Session
+    try {have} -> Thumbnail
+    """)
+}
+
+const from_file: List<Text> = [
+  "open(file_name)",
+  "decode(file)",
+  "preview()",
+  "shrink(bitmap, size)",
+]
+
+const from_blank: List<Text> = ["blank()", "preview()", "shrink(image, size)"]
+
+fn unused(tab: BrowserTab) -> List<Text> { tab.texts(css(".suggestion .unused")) }
+
+fn follow_by_hand(tab: BrowserTab, name: Str) {
+  tab.click(css("button", text: "Possible now"))
+  tab.click("Follow {name}")
+}
+
+test "the starting things that aren't used are named, in their order" {
+  tab = thumbnail_from("Key, FileName, Bitmap")
+  expect suggested(tab) == from_file[..3] + ["shrink(bitmap_2, size)"]
+  expect unused(tab) == ["Doesn't use key, bitmap."]
+  tab.click("Remove bitmap")
+  expect suggested(tab) == from_file and unused(tab) == ["Doesn't use key."]
+  tab.click("Remove file_name")
+  expect suggested(tab) == from_blank and unused(tab) == ["Doesn't use key."]
+  tab.click("Remove key")
+  expect suggested(tab) == from_blank and unused(tab).is_empty()
+}
+
+test "the order of what I have decides which thing is used" {
+  tab = thumbnail_from("Size, FileName")
+  expect suggested(tab) == ["blank()", "shrink(image, size)"]
+  expect unused(tab) == ["Doesn't use file_name."]
+  tab.click("Remove size")
+  tab.type("I have", "Size")
+  tab.press("enter")
+  expect suggested(tab) == ["open(file_name)", "decode(file)", "shrink(bitmap, size)"]
+  expect unused(tab).is_empty()
+}
+
+test "avoiding the only way from my file leaves it unused, even once it has been opened" {
+  tab = thumbnail_from("FileName")
+  expect suggested(tab) == from_file and unused(tab).is_empty()
+  tab.click("Avoid decode")
+  expect suggested(tab) == from_blank and unused(tab) == ["Doesn't use file_name."]
+  follow_by_hand(tab, "open")
+  expect suggested(tab) == from_blank and unused(tab) == ["Doesn't use file_name."]
+}
+
+test "what I've made from my file is used, and not a newer blank" {
+  tab = thumbnail_from("FileName")
+  for name in ["open", "decode", "blank"] { follow_by_hand(tab, name) }
+
+  expect suggested(tab) == from_file[2..] and unused(tab).is_empty()
+}
