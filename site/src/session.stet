@@ -35,11 +35,9 @@ live ids = @library.ids()
 pub live avoided = @current.avoided.filter_map(signature => @ids.get(signature))
 pub live reach = Reach(@tray, avoided: Set.of(@avoided))
 
-// The rest of a suggestion that's being followed, and the workspace that it's good for.
-var promise: (Workspace, List<Call>)? = none
-
-live promised = if @promise is some((made_for, calls)) and made_for == @current {
-  calls
+// The rest of a suggestion that's being followed.
+live promised: List<Call> = if @current.planned_trail() is some(whole) {
+  whole.replay(@library).things[@tray.things.size..].filter_map(thing => thing.call)
 } else {
   []
 }
@@ -90,7 +88,10 @@ pub fn start_with(names: [Text]) {
 
 pub fn follow(id: Int) {
   var next = copy @tray
-  if next.follow(id) { keep_tray(next) }
+  if not next.follow(id) { return }
+
+  // Making the promised call by hand is still following the suggestion.
+  if next.things.last()?.call == @promised.first() { follow_next() } else { keep_tray(next) }
 }
 
 pub fn pass(at: Int, slot: Int, from: Int) {
@@ -116,17 +117,15 @@ pub fn ask(question: Question) {
 
 pub fn aim_at(name: Text?) { commit(Workspace { ..@current, goal: name }) }
 
-pub fn follow_next() {
-  some(:route(route)) = @answer else return
-  var next = copy @tray
-  calls = route.things[next.things.size..].filter_map(thing => thing.call)
-  if not next.add(calls[0]) { return }
-  keep_tray(next)
-  @promise = (@current, calls[1..])
-}
+pub fn follow_next() { follow_suggested(1) }
 
-pub fn follow_all() {
-  if copy @answer is some(:route(route)) { keep_tray(route) }
+pub fn follow_all() { follow_suggested(@suggested.size) }
+
+fn follow_suggested(count: Size) {
+  some(:route(route)) = @answer else return
+  var next = copy @current
+  next.advance(trail_of(route), trail_of(@tray).steps.size + count)
+  commit(next)
 }
 
 pub fn set_avoided(id: Int, is_avoided: Bool) {

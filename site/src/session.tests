@@ -41,3 +41,17 @@ test "the page goes on working when nothing more can be saved" {
   tab.click("Follow the next call")
   expect tab.is_visible("4 calls to Thumbnail")
 }
+
+test "a workspace that was saved without a plan still opens" {
+  tab = open_tab("/")
+  step = `{"signature":"f(A) -> B","arguments":[{"given":"A"}]}`
+  tab.store(
+    :local,
+    "workspaces",
+    `{"imaging":{"source":"f(A) -> B\ng(B) -> C","trail":{"have":["A"],"steps":[`
+      + step
+      + `]},"goal":"C","avoided":[]}}`,
+  )
+  tab.reload()
+  expect tab.texts(css(".call")) == ["f(a)", "g(b)"] and tab.is_visible("1 call to C")
+}

@@ -1,7 +1,11 @@
 // Everything that someone has chosen for one library. The rest of the page is derived from it.
 import json { Json }
 import ./notation/listing { Question, read_listing }
-import ./rules/trail { Trail, trail_of }
+import ./rules/trail { Step, Trail, trail_of }
+
+// The `steps` that are left of a suggestion that's being followed, and the choices that it's good
+// for. It's kept in the workspace so that a reload or Undo doesn't cut the suggestion short.
+pub data Plan { trail: Trail, goal: Text?, avoided: List<Text>, steps: List<Step> }
 
 pub data Workspace {
   source: Text,
@@ -9,8 +13,10 @@ pub data Workspace {
   goal: Text? = none,
   // The signatures of the functions that a suggestion mustn't use.
   avoided: List<Text> = [],
+  plan: Plan? = none,
 }
 
+Plan is Json
 Workspace is Json
 
 pub fn Workspace.new(source: Str) -> Workspace { Workspace { source }.revised(source) }
@@ -26,6 +32,7 @@ pub fn Workspace.revised(self, source: Str) -> Workspace {
     trail: trail_of(@trail.replay(library)),
     goal: if @goal is some(name) and library.types.has(name) { name } else { none },
     avoided: @avoided.filter(signature => ids.has(signature)),
+    plan: if source == @source { @plan } else { none },
   }
 
   if next == Workspace { source } and listing.questions.first() is some(question) {
@@ -39,4 +46,18 @@ pub fn Workspace.ask(edit self, question: Question) {
   @trail = Trail { have: question.have }
   @goal = question.goal
   @avoided = []
+  @plan = none
+}
+
+// Takes the first `count` steps of a suggested trail, and plans the rest.
+pub fn Workspace.advance(edit self, suggested: Trail, count: Size) {
+  @trail = Trail { have: suggested.have, steps: suggested.steps[..count] }
+  @plan = Plan { trail: @trail, goal: @goal, avoided: @avoided, steps: suggested.steps[count..] }
+}
+
+// The whole of the suggestion that's being followed, unless something has changed since.
+pub fn Workspace.planned_trail(self) -> Trail? {
+  plan = try @plan
+  if plan.trail != @trail or plan.goal != @goal or plan.avoided != @avoided { return none }
+  Trail { have: @trail.have, steps: @trail.steps + plan.steps }
 }

@@ -7,26 +7,38 @@ import ./tray { Call, Tray }
 pub type Outlook = arrived | route(Tray) | blocked(List<Gap>)
 
 // `promised` is what's left of a suggestion that's being followed. It's kept to if it still works,
-// since a fresh search from the fuller tray might choose other arguments.
+// since a fresh search from the fuller tray might choose other arguments. It runs to its end even
+// if an earlier result has the goal's type.
 pub fn outlook_for(reach: Reach, goal: Str, promised: [Call]) -> Outlook {
-  claim (result is :arrived) == reach.start.has(goal)
+  claim if result is :arrived { reach.start.has(goal) }
+  claim if reach.start.has(goal) and result is not :arrived {
+    not promised.is_empty() and result is :route(route) and adds_just(reach.start, promised, route)
+  }
+
   claim if result is :route(route) { route.continues(reach.start) and route.has(goal) }
   claim if result is :route(route) { uses_first(reach.start, reach.avoided, goal, route) }
   claim if result is :blocked(gaps) {
     not reach.has(goal) and not gaps.is_empty() and every gap in gaps { is_real(gap, reach, goal) }
   }
 
-  if reach.start.has(goal) { return :arrived }
-  if after_calls(reach.start, promised) is some(route) and is_faithful(reach, goal, route) {
+  if not promised.is_empty()
+      and after_calls(reach.start, promised) is some(route)
+      and is_faithful(reach, goal, route) {
     return :route(route)
   }
 
+  if reach.start.has(goal) { return :arrived }
   if route_to(reach, goal) is some(route) { return :route(route) }
   :blocked(find_gaps(reach, goal))
 }
 
+spec fn adds_just(start: Tray, calls: [Call], route: Tray) -> Bool {
+  route.things.size == start.things.size + calls.size
+    and every at, call in calls { route.things[start.things.size + at].call == call }
+}
+
 fn after_calls(start: Tray, calls: [Call]) -> Tray? {
-  claim if result is some(tray) { tray.continues(start) }
+  claim if result is some(tray) { tray.continues(start) and adds_just(start, calls, tray) }
 
   var tray = start
   for call in calls {

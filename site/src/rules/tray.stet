@@ -114,6 +114,7 @@ pub fn Tray.unused(self) -> List<Int> {
   claim every source: Int {
     result.has(source) == (@is_given(source) and not @comes_from(@things.size - 1, source))
   }
+
   claim every at in 1..result.size { result[at - 1] < result[at] }
 
   var sources = List<Int>()

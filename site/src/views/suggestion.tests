@@ -203,3 +203,45 @@ test "what I've made from my file is used, and not a newer blank" {
 
   expect suggested(tab) == from_file[2..] and unused(tab).is_empty()
 }
+
+const lettering = "blank() -> Image\nImage.letter(Caption) -> Image\ntry Caption -> Image"
+
+test "a suggestion that's followed a call at a time runs to its end" {
+  tab = open_with(lettering)
+  expect suggested(tab) == ["blank()", "image.letter(caption)"]
+  tab.click("Follow the next call")
+  expect suggested(tab) == ["image.letter(caption)"] and tab.is_visible("1 call to Image")
+  tab.click("Follow the next call")
+  expect tab.is_visible("You've reached Image")
+  expect tab.texts(css(".outcome")) == ["image_2 is what you need."]
+}
+
+test "Undo and a reload don't cut a suggestion short" {
+  tab = open_with(lettering)
+  tab.click("Follow the next call")
+  tab.click("Follow the next call")
+  tab.click("Undo")
+  expect suggested(tab) == ["image.letter(caption)"]
+  tab.reload()
+  expect suggested(tab) == ["image.letter(caption)"]
+}
+
+test "a goal in the tray is reached if no suggestion is being followed" {
+  tab = open_with(lettering)
+  tab.click("Follow the next call")
+  tab.click("Avoid Image.letter")
+  expect tab.texts(css(".outcome")) == ["image is what you need."]
+  tab.click("Allow Image.letter")
+  expect suggested(tab) == ["image.letter(caption)"]
+
+  tab.click("Caption → Image")
+  follow_by_hand(tab, "blank")
+  expect tab.texts(css(".outcome")) == ["image is what you need."]
+}
+
+test "a suggestion goes on if its next call is made by hand" {
+  tab = open_with("{lettering.replace("(Caption)", "(Caption, Font)")}\nsystem() -> Font")
+  tab.click("Follow the next call")
+  follow_by_hand(tab, "system")
+  expect suggested(tab) == ["image.letter(caption, font)"]
+}
