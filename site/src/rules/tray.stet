@@ -119,6 +119,10 @@ pub fn Tray.unused(self) -> List<Int> {
 
   var sources = List<Int>()
   for source in 0..@things.size {
+    invariant every it: Int {
+      sources.has(it) == (it < source and @is_given(it) and not @comes_from(@things.size - 1, it))
+    }
+
     if @is_given(source) and not @uses(source) { sources.push(source) }
   }
 
