@@ -273,7 +273,6 @@ proof fn stays_dead(
   } else if other.things[at].call is some(call) and is_dead_end(reach.start, leads, source) {
     needs = other.library.functions[call.function].needs
     prove every slot, need in needs { reach.has(need.type_name) } by {
-      prove other.offers(call.arguments[slot], need.type_name)
       misses_nothing(reach, other, need.type_name)
     }
 
