@@ -20,11 +20,14 @@ pub fn price_of(leads: Leads, name: Str) -> (Int, Int) {
   leads.get(name)?.price() else panic("only a type that has a lead is priced")
 }
 
-// Whichever of these types is the cheapest to carry to the goal.
-pub fn nearest(leads: Leads, names: [Text]) -> Text? {
-  claim if result is some(name) { names.has(name) } else { names.is_empty() }
+// Those of these types that tie as the cheapest to carry to the goal.
+pub fn nearest(leads: Leads, names: [Text]) -> List<Text> {
+  claim every name in result { names.has(name) }
+  claim result.is_empty() == names.is_empty()
 
-  names.min_by(name => price_of(leads, name))
+  best = names.min_by(name => price_of(leads, name)) else return []
+  lowest = price_of(leads, best)
+  names.filter(name => price_of(leads, name) == lowest)
 }
 
 pub fn leads_to(reach: Reach, goal: Str) -> Leads {
@@ -34,17 +37,25 @@ pub fn leads_to(reach: Reach, goal: Str) -> Leads {
   var leads = Leads()
   leads[goal] = Lead {}
   var waiting: List<Text> = [goal]
+  var ready = List<Text>()
   while not waiting.is_empty() {
     invariant all_work(reach, goal, leads) and leads.has(goal)
-    invariant every name in waiting { leads.has(name) }
+    invariant every name: Text {
+      if waiting.has(name) or ready.has(name) { leads.has(name) }
+    }
+
     invariant every name, _ in leads { waiting.has(name) or is_traced(reach, leads, name) }
 
-    name = nearest(leads, waiting) else never
+    if ready.is_empty() { ready = nearest(leads, waiting) }
+    name = ready.remove(0)
     waiting.retain(it => it != name)
     ids = makers.get(name) else continue
     for done, id in ids {
       invariant all_work(reach, goal, leads) and leads.has(goal) and leads.has(name)
-      invariant every other in waiting { leads.has(other) }
+      invariant every other: Text {
+        if waiting.has(other) or ready.has(other) { leads.has(other) }
+      }
+
       invariant every other, _ in leads {
         other == name or waiting.has(other) or is_traced(reach, leads, other)
       }
@@ -137,6 +148,11 @@ fn trace_back(reach: Reach, edit leads: Leads, edit waiting: List<Text>, id: Int
   }
 
   for slot, need in reach.start.library.functions[id].needs {
+    // Most needs are as near as `next` already, and so aren't worth pricing again.
+    if leads.get(need.type_name) is some(known) and known.price() <= price_of(leads, next) {
+      continue
+    }
+
     lead = lead_by(reach, leads, Link { function: id, slot, next })
     if leads.get(need.type_name) is some(known) and known.price() <= lead.price() { continue }
     if not leads.has(need.type_name) { waiting.push(need.type_name) }

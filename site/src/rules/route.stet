@@ -23,6 +23,8 @@ pub fn route_to(reach: Reach, goal: Str) -> Tray? {
   // The cheapest way stands, unless it overlooks a thing that the goal should be made from.
   var route = reach.start
   _ = obtain(reach, edit route, goal, taken: [], is_thrifty: false)
+  if route.is_given(0) and route.uses(0) { return route }
+
   leads = leads_to(reach, goal)
   if overlooked(reach.start, leads, route) is some(held) { route = carry(reach, goal, leads, held) }
   proof is_first(reach, goal, leads, route)
@@ -35,6 +37,8 @@ pub fn is_faithful(reach: Reach, goal: Str, route: Tray) -> Bool {
   claim if result { uses_first(reach.start, reach.avoided, goal, route) }
 
   if not route.offers(route.things.size - 1, goal) { return false }
+  if route.is_given(0) and route.uses(0) { return true }
+
   leads = leads_to(reach, goal)
   proof is_first(reach, goal, leads, route)
   overlooked(reach.start, leads, route) is none
@@ -133,7 +137,7 @@ fn foothold(start: Tray, leads: Leads, source: Int) -> Foothold? {
 
     if not is_offspring { continue }
     lineage = start.library.hierarchy.lineage(start.things[at].type_name)
-    name = nearest(leads, lineage.filter(it => leads.has(it))) else continue
+    [name, ..] = nearest(leads, lineage.filter(it => leads.has(it))) else continue
     found.push(Foothold { source, at, name })
   }
 
