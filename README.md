@@ -35,6 +35,25 @@ Each goes on one line. A type needs declaring only to give it parents or a note.
 `fn` and `function` are ignored, and `:` will do for `->`. A line that can't be read, or that would
 make a type its own ancestor, is reported and skipped.
 
+## What a suggestion is made from
+
+A result is *made from* a thing if that thing, or something made from it, is an argument or the
+receiver of its call. Calls that you've already followed count.
+
+The page takes the things under "I have" in order, and finds the first that the goal can be made
+from, with no further call to an avoided function. The suggestion's last result is made from that
+thing, even if another way is shorter. If there's no such thing, you just get a short way. Any
+starting things that it isn't made from are named, as in "Doesn't use key, size." The way that's
+drawn for missing inputs is chosen by the same rule, with those inputs last.
+
+**The limit is that types can't tell which of your things matter most,** or what they're for. Only
+that one thing is sure to be used, and any use of it counts. With Size before FileName, you may get
+a blank picture of your size, so list what matters most first. And a blank picture that's the size
+of your file is made from your file too, so avoid a function that you didn't mean.
+
+A goal that's in your tray is reached, except that a suggestion that you're following a call at a
+time runs to its end.
+
 ## The rules, and what's proved
 
 These are proved for every library and tray. The proofs are about answers that are returned: that a
@@ -53,15 +72,29 @@ search ends, and without a panic, is only tested. The files are in site/src/rule
    inputs is then named. None of those inputs can be made from your tray, and each set is enough to
    reach the goal (gaps.stet). That a set has nothing needless in it, and that it names the goal
    itself only when nothing else would help, is only tested.
+4. **If the goal can be made from something that you started with, the suggestion makes it from the
+   first such thing.** Whenever any allowed sequence makes the goal from a starting thing, the
+   suggestion's last result is the goal, made from that thing or an earlier one (route.stet). That
+   goes for the rest of a suggestion that you're following (outlook.stet), and for the way with
+   missing inputs, unless the goal itself is what's missing (gaps.stet). The unused things are just
+   the starting things that the last result isn't made from, in order (tray.stet). The sentence that
+   names them is only tested.
+5. **A goal that's in your tray is reached,** unless what's suggested is the rest of the calls that
+   you were following (outlook.stet). That those are remembered, and run to their end, is only
+   tested.
 
-The rest is only tested: reading the notation, the reference's lists as they're drawn, the map, the
-written code, avoiding a function, removing, undo and saving. The search is also compared with
-calling every function, on generated libraries.
+The rest is only tested: that a suggestion is short and uses every result that it adds, reading the
+notation, the reference's lists as they're drawn, the map, the written code, avoiding a function,
+removing, undo and saving. The search is also compared with calling every function, on generated
+libraries.
 
 ## Where the brief is silent
 
 - A suggestion is short, but isn't always the shortest. Each input takes its own cheapest way, and a
   result that's used twice is counted once.
+- You're following a suggestion once you've pressed "Follow the next call". That outlasts a reload,
+  Undo, and making its next call by hand. After any other change to the tray, the goal, the listing
+  or what's avoided, the page answers afresh.
 - Passing a thing doesn't use it up, and the starting tray has at most one thing of each type.
 - `List<Image>` is just a name. There are no type variables, and `List<Bitmap>` isn't a subtype of it
   unless a line says so.
