@@ -42,13 +42,14 @@ pub fn find_gaps(reach: Reach, goal: Str) -> List<Gap> {
   [gap_of(reach, goal, [goal]) else never]
 }
 
-// None of the inputs can be made from the tray, and with them the goal is reached. Unless it's one
-// of them, the way there is chosen as a suggestion is.
+// None of the inputs can be made from the tray, and with them the goal is reached by allowed calls.
+// Unless it's one of them, the way there is chosen as a suggestion is.
 pub spec fn is_real(gap: Gap, reach: Reach, goal: Str) -> Bool {
   supplied = reach.start.supplied(gap.missing)
   not gap.missing.is_empty()
     and (every name in gap.missing { not reach.has(name) })
     and gap.route.continues(supplied)
+    and gap.route.avoids(reach.avoided, reach.start.things.size)
     and gap.route.has(goal)
     and (supplied.has(goal) or uses_first(supplied, reach.avoided, goal, gap.route))
 }

@@ -1,14 +1,14 @@
 // The page's answer to "how do I get there from here?"
 import ./gaps { Gap, find_gaps, is_real }
-import ./reach { Reach }
+import ./reach { Reach, misses_nothing }
 import ./route { is_faithful, route_to, uses_first }
 import ./tray { Call, Tray }
 
 pub type Outlook = arrived | route(Tray) | blocked(List<Gap>)
 
-// `promised` is what's left of a suggestion that's being followed. It's kept to if it still works,
-// since a fresh search from the fuller tray might choose other arguments. It runs to its end even
-// if an earlier result has the goal's type.
+// `promised` is what's left of a suggestion that's being followed. It's kept to if it still works
+// and is still allowed, since a fresh search from the fuller tray might choose other arguments. It
+// runs to its end even if an earlier result has the goal's type.
 pub fn outlook_for(reach: Reach, goal: Str, promised: [Call]) -> Outlook {
   claim if result is :arrived { reach.start.has(goal) }
   claim if reach.start.has(goal) and result is not :arrived {
@@ -16,14 +16,18 @@ pub fn outlook_for(reach: Reach, goal: Str, promised: [Call]) -> Outlook {
   }
 
   claim if result is :route(route) { route.continues(reach.start) and route.has(goal) }
+  claim if result is :route(route) { route.avoids(reach.avoided, reach.start.things.size) }
   claim if result is :route(route) { uses_first(reach.start, reach.avoided, goal, route) }
+  claim (result is :blocked(_)) == not reach.has(goal)
   claim if result is :blocked(gaps) {
-    not reach.has(goal) and not gaps.is_empty() and every gap in gaps { is_real(gap, reach, goal) }
+    not gaps.is_empty() and every gap in gaps { is_real(gap, reach, goal) }
   }
 
   if not promised.is_empty()
+      and not promised.any(call => reach.avoided.has(call.function))
       and after_calls(reach.start, promised) is some(route)
       and is_faithful(reach, goal, route) {
+    proof misses_nothing(reach, route, goal)
     return :route(route)
   }
 

@@ -25,3 +25,26 @@ test "a promise isn't kept if it would leave out what I have" {
   expect outlook_for(Reach(start), "Goal", [Call { function: 0, arguments: [] }]) is :route(route)
     and helpers.calls(route) == ["load(0)"]
 }
+
+test "a promise isn't kept if it would call a function that's avoided" {
+  start = tray_of("open(Name) -> File\nread(File) -> Goal\nscan(File) -> Goal", ["Name"])
+  promised = [Call { function: 0, arguments: [0] }, Call { function: 1, arguments: [1] }]
+  expect outlook_for(Reach(start, avoided: Set.of([1])), "Goal", promised) is :route(route)
+    and helpers.calls(route) == ["open(0)", "scan(1)"]
+  expect outlook_for(Reach(start, avoided: Set.of([0])), "Goal", promised) is :blocked([gap])
+    and gap.missing == ["File"]
+}
+
+test "a promise is kept if the avoided call has been made already" {
+  var start = tray_of("open(Name) -> File\nread(File) -> Goal\nscan(File) -> Goal", ["Name"])
+  expect start.follow(0)
+  promised = [Call { function: 2, arguments: [1] }]
+  expect outlook_for(Reach(start, avoided: Set.of([0])), "Goal", promised) is :route(route)
+    and helpers.calls(route) == ["open(0)", "scan(1)"]
+}
+
+test "the way that's drawn for missing inputs goes around a function that's avoided" {
+  start = tray_of("direct(Key) -> Goal\nfirst(Key) -> Token\nsecond(Token) -> Goal", [])
+  expect outlook_for(Reach(start, avoided: Set.of([0])), "Goal", []) is :blocked([gap])
+    and helpers.calls(gap.route) == ["first(0)", "second(1)"]
+}
