@@ -65,11 +65,24 @@ fn find_note(text: Str) -> (Str, Str) {
 
 fn Reader.read_declaration(edit self, text: Str, note: Str) {
   (child_text, parents_text) = text.cut_text(" extends ")
-  child = read_type(child_text)
-  parents = read_types(parents_text else "")
+  declare(edit @listing.library, read_type(child_text), read_types(parents_text else ""), note)
+}
+
+fn declare(edit library: Library, child: Str, parents: [Text], note: Str) {
+  spec before = old library
+  claim fails == any parent in parents { before.fits(parent, child) }
+  claim if fails { identical(library, before) }
+
+  // The only new fits are those that go up from the child to one of its parents.
+  claim if succeeds {
+    every low: Text, high: Text {
+      library.fits(low, high)
+        == (before.fits(low, high)
+          or (before.fits(low, child) and any parent in parents { before.fits(parent, high) }))
+    }
+  }
 
   // All the parents are checked first, so that a skipped line leaves nothing behind.
-  edit library = @listing.library
   if parents.first_where(parent => library.fits(parent, child)) is some(parent) {
     fail Unreadable { reason: "Extending {parent} would make {child} its own ancestor." }
   }

@@ -71,6 +71,32 @@ test "a type fits just the types that its “extends” lines lead to" (links: L
   }
 }
 
+fn leads_up(links: [(Digit, Digit)], low: Digit, high: Digit) -> Bool {
+  low == high or links.any(((child, parent)) => child == low and leads_up(links, parent, high))
+}
+
+test "lines with two parents agree with a plain list of links" (
+  lines: List<(Digit, Digit, Digit)>,
+) {
+  var links = List<(Digit, Digit)>(), skipped = List<Size>(), source = ""
+  for index, (child, first, second) in lines {
+    source.add("type T{child} extends T{first}, T{second}\n")
+    if leads_up(links, first, child) or leads_up(links, second, child) {
+      skipped.push(index + 1)
+    } else {
+      links.extend([(child, first), (child, second)])
+    }
+  }
+
+  listing = read_listing(source)
+  expect listing.problems.map(problem => problem.line) == skipped
+  for low in 0..=4 {
+    for high in 0..=4 {
+      expect listing.library.fits("T{low}", "T{high}") == leads_up(links, low, high)
+    }
+  }
+}
+
 const scraps: List<Text> = [
   "type ", "try ", " extends ", "new ", "A", "é", "f", ".", "(", ")", "<", ">", "[", "]", ",", ":",
   "->", "?", "=", "\"", " ", "#", "//", "\n",

@@ -9,21 +9,75 @@ pub type Library {
   pub readonly functions: List<Function>,
   pub readonly hierarchy: Hierarchy,
 }
+  // A type stands in for each of its declared parents, and never the reverse.
+  claim every child: Text, parent: Text {
+    if has_parent(@types, child, parent) {
+      @hierarchy.fits(child, parent) and not @hierarchy.fits(parent, child)
+    }
+  }
+  // It stands in for another type only by way of one of those.
+  claim every low: Text, high: Text {
+    if low != high and @hierarchy.fits(low, high) {
+      any parent: Text {
+        has_parent(@types, low, parent) and @hierarchy.fits(parent, high)
+      }
+    }
+  }
+
+spec fn has_parent(types: Map<Text, TypeInfo>, child: Str, parent: Str) -> Bool {
+  types.get(child) is some(info) and info.parents.has(parent)
+}
 
 pub fn Library.new() -> Library {
+  claim every given: Text, wanted: Text { result.fits(given, wanted) == (given == wanted) }
+
   Library { types: Map(), functions: [], hierarchy: Hierarchy() }
 }
 
 // Adds a type, unless it's there already. An empty note doesn't replace an earlier one.
 pub fn Library.add_type(edit self, name: Str, note: Str = "") {
+  claim identical(@hierarchy, old @hierarchy) and identical(@functions, old @functions)
+  claim every other: Text {
+    @types.has(other) == (other == name or (old @types).has(other))
+  }
+
+  claim every low: Text, high: Text {
+    has_parent(@types, low, high) == has_parent(old @types, low, high)
+  }
+
   edit info = @types.get_or_insert(name, TypeInfo {})
   if not note.is_empty() { info.note = note }
 }
 
 // Returns false if the link would make a type its own ancestor.
 pub fn Library.add_parent(edit self, child: Str, parent: Str) -> Bool {
+  spec before = old self
+  claim result == not before.fits(parent, child)
+  claim if result {
+    @fits(child, parent) and not @fits(parent, child)
+  } else {
+    identical(self, before)
+  }
+
+  claim identical(@functions, before.functions)
+
+  // The only new fits are those that go up through the new link.
+  claim if result {
+    every low: Text, high: Text {
+      @fits(low, high)
+        == (before.fits(low, high) or (before.fits(low, child) and before.fits(parent, high)))
+    }
+  }
+
+  claim if result {
+    every low: Text, high: Text {
+      has_parent(@types, low, high)
+        == (has_parent(before.types, low, high) or (low == child and high == parent))
+    }
+  }
+
   if not @hierarchy.extend(child, parent) { return false }
-  @add_type(parent)
+  _ = @types.get_or_insert(parent, TypeInfo {})
   edit info = @types.get_or_insert(child, TypeInfo {})
   if not info.parents.has(parent) { info.parents.push(parent) }
   true
@@ -31,6 +85,8 @@ pub fn Library.add_parent(edit self, child: Str, parent: Str) -> Bool {
 
 // Adds a function, and any type that it's the first to mention.
 pub fn Library.add_function(edit self, take function: Function) {
+  claim identical(@hierarchy, old @hierarchy) and @functions == old @functions + [function]
+
   for parameter in function.needs + function.options { @add_type(parameter.type_name) }
   if function.returns is some(made) { @add_type(made) }
   @functions.push(function)
