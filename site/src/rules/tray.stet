@@ -206,6 +206,21 @@ pub fn Tray.sources_for(self, wanted: Str, end: Int) -> List<Int> {
 
 // Gives the call at `at` another argument. Returns false unless that's earlier, and fits.
 pub fn Tray.pass(edit self, at: Int, slot: Int, source: Int) -> Bool {
+  spec before = old self
+  claim result
+    == (before.things.get(at)?.call is some(was)
+      and before.library.functions[was.function].needs.get(slot) is some(parameter)
+      and source < at
+      and before.offers(source, parameter.type_name))
+  claim if not result { identical(self, before) }
+
+  // That one argument is all that changes.
+  claim identical(@library, before.library)
+  claim if result and before.things[at].call is some(was) {
+    passed = Call { ..was, arguments: was.arguments.with_item_at(slot, source) }
+    @things == before.things.with_item_at(at, Thing { ..before.things[at], call: passed })
+  }
+
   thing = @things.get(at) else return false
   var call = thing.call else return false
   need = @library.functions[call.function].needs.get(slot) else return false

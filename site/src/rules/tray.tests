@@ -35,6 +35,14 @@ test "two parameters share one thing only if there's no other" {
   expect calls(tray) == ["blend(0, 0)", "blend(1, 0)"]
 }
 
+test "changing an argument leaves the other one alone, and the calls that use the result" {
+  var tray = tray_of(pictures, ["Image", "Thumbnail"])
+  expect tray.follow(2) and tray.follow(1)
+  expect calls(tray) == ["blend(1, 0)", "shrink(2)"]
+  expect tray.pass(2, 1, 1)
+  expect calls(tray) == ["blend(1, 1)", "shrink(2)"]
+}
+
 test "an argument can be changed, but only to an earlier thing that fits" {
   var tray = tray_of(pictures, ["FileName", "Image"])
   expect tray.follow(0) and tray.follow(1) and tray.follow(0)
