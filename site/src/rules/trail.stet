@@ -50,6 +50,7 @@ pub fn Trail.replay(self, library: Frozen<Library>, skipped: Int? = none) -> Tra
     if skipped == number { continue }
     function = ids.get(step.signature) else continue
     arguments = step.arguments.filter_map(source => positions.get(source))
+    if arguments.size < step.arguments.size { continue }
     if tray.add(Call { function, arguments }) { positions[:step(number)] = tray.things.size - 1 }
   }
 

@@ -38,6 +38,13 @@ test "a step is dropped if its argument is no longer a subtype" {
   expect replayed(trail_of(tray), source: "type B extends A\nf(B) -> C").is_empty()
 }
 
+// A method and a static function can share a signature, though one takes an argument more.
+test "a step goes with its argument, even if its function could now do with those that are left" {
+  var tray = tray_of("load() -> Image\nImage.scale(Size) -> Image", ["Size"])
+  expect tray.follow(0) and tray.follow(1)
+  expect replayed(trail_of(tray), source: "static Image.scale(Size) -> Image").is_empty()
+}
+
 test "a tray comes back from its trail" (lines: List<Line>, have: Letter, picks: List<u8>) {
   var tray = generated_tray(lines, [have])
   count = tray.library.functions.size
