@@ -1,4 +1,5 @@
 import ../notation/listing { read_listing }
+import ./lookup { ids_where }
 import ./tray { Tray }
 
 pub fn tray_of(source: Str, have: [Text]) -> Tray {
@@ -30,4 +31,24 @@ pub fn generated_tray(lines: [Line], have: [Letter]) -> Tray {
   })
 
   tray_of(written.join("\n"), have.map(letter => Text(letter.name)))
+}
+
+// Which calls to follow. A dozen make every kind of tray, and keep a slow model quick.
+pub type Picks = List<u8> where it.size <= 12
+
+// A tray as the page could have it: known types, each given once, and then some followed calls.
+pub fn filled_tray(lines: [Line], have: [Letter], picks: [u8]) -> Tray {
+  library = generated_tray(lines, []).library
+  var given = List<Text>()
+  for letter in have {
+    if library.types.has(letter.name) and not given.has(letter.name) { given.push(letter.name) }
+  }
+
+  var tray = Tray(library, given)
+  for pick in picks {
+    possible = ids_where(library, function => tray.lacks(function).is_empty())
+    if not possible.is_empty() { _ = tray.follow(possible[Int(pick) % possible.size]) }
+  }
+
+  tray
 }

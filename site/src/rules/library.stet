@@ -133,8 +133,15 @@ fn Library.accepts(self, function: Function, name: Str) -> Bool {
 
 // Each function's id, by its signature.
 pub fn Library.ids(self) -> Map<Text, Int> {
+  claim every signature: Text { result.get(signature) == @id_of(signature) }
+
   var ids = Map<Text, Int>()
   for id, function in @functions { ids[function.signature()] = id }
 
   ids
+}
+
+// A listing never repeats a signature, but a Library may, and then the last one counts.
+pub spec fn Library.id_of(self, signature: Str) -> Int? {
+  @functions.find_last_where(function => function.signature() == signature)
 }

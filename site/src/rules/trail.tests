@@ -1,4 +1,4 @@
-import ./helpers { Letter, Line, calls, generated_tray, tray_of }
+import ./helpers { Letter, Line, Picks, calls, filled_tray, generated_tray, tray_of }
 
 const pictures = "load(Name) -> Image\nblank(Size) -> Canvas\nshrink(Image, Size) -> Thumbnail"
 
@@ -52,4 +52,39 @@ test "a tray comes back from its trail" (lines: List<Line>, have: Letter, picks:
   for pick in picks { _ = tray.follow(Int(pick) % count) }
 
   expect trail_of(tray).replay(tray.library).things == tray.things
+}
+
+// The things that aren't made from the one at `removed`, with their arguments numbered afresh.
+fn survivors(tray: Tray, removed: Int) -> List<Thing> {
+  is_lost = tray.offspring(removed)
+  var things = List<Thing>()
+  for at, thing in tray.things {
+    if is_lost[at] { continue }
+    call = thing.call.map(it => Call {
+      function: it.function,
+      arguments: it.arguments.map(source => source - is_lost[..source].count(lost => lost)),
+    })
+
+    things.push(Thing { type_name: thing.type_name, call })
+  }
+
+  things
+}
+
+test "removing any one thing takes just what's made from it" (
+  lines: List<Line>,
+  have: List<Letter>,
+  picks: Picks,
+) {
+  tray = filled_tray(lines, have, picks)
+  trail = trail_of(tray)
+  for at, name in trail.have {
+    less = Trail { ..trail, have: trail.have.filter(other => other != name) }
+    expect less.replay(tray.library).things == survivors(tray, at)
+  }
+
+  for number in 0..trail.steps.size {
+    expect trail.replay(tray.library, skipped: number).things
+      == survivors(tray, trail.have.size + number)
+  }
 }
