@@ -29,6 +29,7 @@ pub fn Hierarchy.fits(self, given: Str, wanted: Str) -> Bool {
 // The type itself, and then every type that it may stand in for.
 pub fn Hierarchy.lineage(self, name: Str) -> List<Text> {
   claim every other: Text { result.has(other) == @fits(name, other) }
+  claim result.first() == name and result.all_distinct(it => it)
 
   var lineage: List<Text> = [name]
   if @above.get(name) is some(ancestors) {
@@ -62,6 +63,7 @@ pub fn Hierarchy.extend(edit self, child: Str, parent: Str) -> Bool {
 // The type itself, and then every type that may stand in for it.
 pub fn Hierarchy.family(self, name: Str) -> List<Text> {
   claim every other: Text { result.has(other) == @fits(other, name) }
+  claim result.first() == name and result.all_distinct(it => it)
 
   var family: List<Text> = [name]
   for other, ancestors in @above {

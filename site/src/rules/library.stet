@@ -101,6 +101,8 @@ pub fn Library.makers(self, name: Str) -> List<Int> {
       == (0 <= id < @functions.size and @functions[id].returns is some(made) and @fits(made, name))
   }
 
+  claim is_ascending(result)
+
   var ids = List<Int>()
   for id, function in @functions {
     if function.returns is some(made) and @fits(made, name) { ids.push(id) }
@@ -115,12 +117,20 @@ pub fn Library.users(self, name: Str) -> List<Int> {
     result.has(id) == (0 <= id < @functions.size and @accepts(@functions[id], name))
   }
 
+  claim is_ascending(result)
+
   var ids = List<Int>()
   for id, function in @functions {
     if @accepts(function, name) { ids.push(id) }
   }
 
   ids
+}
+
+pub spec fn is_ascending(ids: [Int]) -> Bool {
+  every later in 0..ids.size {
+    every earlier in 0..later { ids[earlier] < ids[later] }
+  }
 }
 
 fn Library.accepts(self, function: Function, name: Str) -> Bool {
