@@ -8,7 +8,7 @@ pub fn variable_names(tray: Tray) -> List<Text> {
   var taken = Set.of(
     tray.library.functions
       .filter(function => not function.is_method)
-      .map(function => Text(function.name.cut('.').0))
+      .map(function => first_word(function.name))
   )
   var names = List<Text>()
   for thing in tray.things {
@@ -24,6 +24,12 @@ pub fn variable_names(tray: Tray) -> List<Text> {
   }
 
   names
+}
+
+// The name that a call begins by looking up, such as "json" in json.parse or new json.Parser.
+fn first_word(function_name: Str) -> Text {
+  path = function_name.strip_prefix("new ") else function_name
+  path.cut('.').0.cut(':').0.cut('<').0.cut('[').0
 }
 
 fn snake_case(type_name: Str) -> Text {

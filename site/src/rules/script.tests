@@ -25,3 +25,8 @@ test "a name isn't shared with another thing, a function or a module" {
   tray = tray_of("image() -> Image\njson.parse() -> Json", ["Image", "IMAGE", "Image_2", "Json"])
   expect variable_names(tray) == ["image_2", "image_3", "image_2_2", "json_2"]
 }
+
+test "nor does it hide a class that's constructed, or a module that's written with colons" {
+  tray = tray_of("new json.Parser()\nnew set<Key>()\nfs::open() -> File", ["Json", "Set", "Fs"])
+  expect variable_names(tray) == ["json_2", "set_2", "fs_2"]
+}
