@@ -44,9 +44,13 @@ pub fn filled_tray(lines: [Line], have: [Letter], picks: [u8]) -> Tray {
     if library.types.has(letter.name) and not given.has(letter.name) { given.push(letter.name) }
   }
 
-  var tray = Tray(library, given)
+  followed(Tray(library, given), picks)
+}
+
+// Each pick follows one of the functions that are possible by then.
+pub fn followed(take tray: Tray, picks: [u8]) -> Tray {
   for pick in picks {
-    possible = ids_where(library, function => tray.lacks(function).is_empty())
+    possible = ids_where(tray.library, function => tray.lacks(function).is_empty())
     if not possible.is_empty() { _ = tray.follow(possible[Int(pick) % possible.size]) }
   }
 

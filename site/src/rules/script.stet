@@ -1,22 +1,42 @@
 // Writes a tray as code, with a variable for each thing.
+import ./library { Library }
 import ./tray { Call, Tray }
 
 // A name for each thing. It depends only on the things before it, so a suggestion's names are the
 // ones that the tray will use.
 pub fn variable_names(tray: Tray) -> List<Text> {
-  // A variable mustn't hide a function, or the module that one is in.
+  claim result.size == tray.things.size
+  claim every later in 0..result.size {
+    every earlier in 0..later { result[earlier] != result[later] }
+  }
+
+  claim every name in result { not hides(tray.library, name) }
+
+  // This fixes each name, which keeps_names relies on.
+  claim every at, name in result {
+    is_first_free(tray.library, result[..at], stem_of(tray.things[at].type_name), name)
+  }
+
   var taken = Set.of(
     tray.library.functions
       .filter(function => not function.is_method)
       .map(function => first_word(function.name))
   )
   var names = List<Text>()
-  for thing in tray.things {
-    stem = snake_case(thing.type_name.replace("[]", "List"))
+  for done, thing in tray.things {
+    invariant every it: Text { taken.has(it) == is_taken(tray.library, names, it) }
+    invariant names.size == done and every at, it in names {
+      is_first_free(tray.library, names[..at], stem_of(tray.things[at].type_name), it)
+    }
+
+    stem = stem_of(thing.type_name)
     var name = stem, number = 1
     while taken.has(name) {
+      invariant number >= 1 and name == numbered(stem, number)
+      invariant every lower in 1..number { taken.has(numbered(stem, lower)) }
+
       number += 1
-      name = "{stem}_{number}"
+      name = numbered(stem, number)
     }
 
     taken.add(name)
@@ -24,6 +44,30 @@ pub fn variable_names(tray: Tray) -> List<Text> {
   }
 
   names
+}
+
+fn stem_of(type_name: Str) -> Text { snake_case(type_name.replace("[]", "List")) }
+
+fn numbered(stem: Str, number: Int) -> Text {
+  if number == 1 { stem } else { "{stem}_{number}" }
+}
+
+// A variable mustn't hide a function, or the module that one is in.
+spec fn hides(library: Library, name: Str) -> Bool {
+  any function in library.functions { not function.is_method and first_word(function.name) == name }
+}
+
+spec fn is_taken(library: Library, earlier: [Text], name: Str) -> Bool {
+  earlier.has(name) or hides(library, name)
+}
+
+// Whether `name` is the first of stem, stem_2, stem_3 and so on that isn't taken.
+spec fn is_first_free(library: Library, earlier: [Text], stem: Str, name: Str) -> Bool {
+  not is_taken(library, earlier, name) and any number: Int {
+    number >= 1
+      and name == numbered(stem, number)
+      and every lower in 1..number { is_taken(library, earlier, numbered(stem, lower)) }
+  }
 }
 
 // The name that a call begins by looking up, such as "json" in json.parse or new json.Parser.
@@ -66,4 +110,14 @@ pub fn script(tray: Tray) -> Text {
   }
 
   lines.join("\n")
+}
+
+// The tray and the suggestion are named apart, and a name has to mean the same thing in both.
+pub proof fn keeps_names(start: Tray, longer: Tray) {
+  require longer.continues(start)
+  claim variable_names(start).is_prefix_of(variable_names(longer))
+
+  names = variable_names(start)
+  more = variable_names(longer)
+  prove every end in 0..=names.size { names[..end] == more[..end] }
 }
