@@ -4,7 +4,7 @@
 // nothing, and see which of those the cheapest recipe for the goal calls.
 import ./function { Function }
 import ./library { Library }
-import ./reach { Reach }
+import ./reach { Reach, stays_within }
 import ./route { route_to, uses_first }
 import ./tray { Tray }
 
@@ -23,8 +23,8 @@ pub fn Gap.wanted_by(self, name: Str) -> Text? {
 
 // Returns a few alternatives, any one of which would be enough.
 pub fn find_gaps(reach: Reach, goal: Str) -> List<Gap> {
-  claim result.is_empty() == reach.has(goal)
-  claim every gap in result { is_real(gap, reach, goal) }
+  claim result.is_empty() == reach.has(goal) and result.size <= 3
+  claim every gap in result { is_real(gap, reach, goal) and is_lean(gap, reach, goal) }
 
   if reach.has(goal) { return [] }
 
@@ -39,6 +39,7 @@ pub fn find_gaps(reach: Reach, goal: Str) -> List<Gap> {
   if not others.is_empty() { return others }
 
   // Nothing makes the goal from anything else, so the goal itself is what's missing.
+  proof is_short(reach, reach, goal, [])
   [gap_of(reach, goal, [goal]) else never]
 }
 
@@ -54,13 +55,44 @@ pub spec fn is_real(gap: Gap, reach: Reach, goal: Str) -> Bool {
     and (supplied.has(goal) or uses_first(supplied, reach.avoided, goal, gap.route))
 }
 
+// None of the inputs could be left out.
+pub spec fn is_lean(gap: Gap, reach: Reach, goal: Str) -> Bool {
+  every input in gap.missing { is_needed(reach, goal, gap.missing, input) }
+}
+
+spec fn is_needed(reach: Reach, goal: Str, inputs: [Text], input: Str) -> Bool {
+  falls_short(reach, goal, inputs.filter(name => name != input))
+}
+
+// No sequence of allowed calls gets to the goal from the tray and these inputs.
+spec fn falls_short(reach: Reach, goal: Str, inputs: [Text]) -> Bool {
+  every other: Tray {
+    if draws_on(other, reach, inputs) { not other.has(goal) }
+  }
+}
+
+spec fn draws_on(other: Tray, reach: Reach, inputs: [Text]) -> Bool {
+  identical(other.library, reach.start.library) and every thing in other.things {
+    reach.start.has(thing.type_name)
+      or inputs.has(thing.type_name)
+      or (thing.call is some(call) and not reach.avoided.has(call.function))
+  }
+}
+
 // Returns none if these inputs wouldn't be enough.
 fn gap_of(reach: Reach, goal: Str, missing: [Text]) -> Gap? {
-  claim if result is some(gap) { is_real(gap, reach, goal) }
+  claim if result is some(gap) { gap.missing == missing and is_real(gap, reach, goal) }
   claim if missing.size == 1 and missing[0] == goal and not reach.has(goal) { result is not none }
+  claim if result is none
+      and not reach.has(goal)
+      and (every name in missing { not reach.has(name) }) {
+    falls_short(reach, goal, missing)
+  }
 
+  proof is_short(reach, reach, goal, [])
   if missing.is_empty() or missing.any(name => reach.has(name)) { return none }
   supplied = Reach(reach.start.supplied(missing), avoided: reach.avoided)
+  proof is_short(reach, supplied, goal, missing)
   Gap { missing, route: try route_to(supplied, goal) }
 }
 
@@ -90,7 +122,9 @@ fn made_from_others(library: Library) -> Set<Text> {
 
 // Each gap after the first does without one input of every gap before it.
 fn gaps_among(reach: Reach, goal: Str, take candidates: List<Text>) -> List<Gap> {
-  claim every gap in result { is_real(gap, reach, goal) }
+  proved require not reach.has(goal)
+  claim result.size <= max_gaps
+  claim every gap in result { is_real(gap, reach, goal) and is_lean(gap, reach, goal) }
 
   var gaps: List<Gap> = [cheapest_gap(reach, goal, candidates) else return []]
   while gaps.size < max_gaps {
@@ -103,7 +137,8 @@ fn gaps_among(reach: Reach, goal: Str, take candidates: List<Text>) -> List<Gap>
 
 // Looks for a gap that does without one of these inputs, and strikes that one from the candidates.
 fn alternative(reach: Reach, goal: Str, edit candidates: List<Text>, inputs: [Text]) -> Gap? {
-  claim if result is some(gap) { is_real(gap, reach, goal) }
+  proved require not reach.has(goal)
+  claim if result is some(gap) { is_real(gap, reach, goal) and is_lean(gap, reach, goal) }
 
   for input in inputs {
     rest = candidates.filter(name => not reach.start.library.fits(name, input))
@@ -116,14 +151,22 @@ fn alternative(reach: Reach, goal: Str, edit candidates: List<Text>, inputs: [Te
 }
 
 fn cheapest_gap(reach: Reach, goal: Str, candidates: [Text]) -> Gap? {
-  claim if result is some(gap) { is_real(gap, reach, goal) }
+  proved require not reach.has(goal)
+  claim if result is some(gap) { is_real(gap, reach, goal) and is_lean(gap, reach, goal) }
 
   inputs = propose_inputs(reach, goal, candidates)
   var best = try gap_of(reach, goal, inputs)
 
   // Each need chose its recipe alone, so one input may turn out to do the work of two.
-  for input in inputs {
-    if gap_of(reach, goal, best.missing.filter(name => name != input)) is some(less) { best = less }
+  for done, input in inputs {
+    invariant is_real(best, reach, goal)
+    invariant every name in best.missing {
+      inputs[done..].has(name) or is_needed(reach, goal, best.missing, name)
+    }
+
+    less = gap_of(reach, goal, best.missing.filter(name => name != input)) else continue
+    proof stays_needed(reach, goal, best.missing, less.missing)
+    best = less
   }
 
   best
@@ -138,7 +181,11 @@ fn propose_inputs(reach: Reach, goal: Str, candidates: [Text]) -> List<Text> {
 
   pretended = Set.of(List.filled_by(candidates.size, at => Int(first + at)))
   tray = Tray(Frozen.of(library), reach.start.things.map(thing => thing.type_name))
-  search = Reach(tray, avoided: reach.avoided, costly: pretended)
+
+  // An avoided id that's no real function's mustn't rule out a pretended one.
+  var avoided = reach.avoided
+  avoided.retain(id => id < first)
+  search = Reach(tray, avoided: avoided, costly: pretended)
   recipe = search.recipes.get(goal) else return []
 
   var inputs = List<Text>()
@@ -147,4 +194,27 @@ fn propose_inputs(reach: Reach, goal: Str, candidates: [Text]) -> List<Text> {
   }
 
   inputs.sorted()
+}
+
+// The inputs fall short if a search that has them, and all that's in the tray, misses the goal.
+proof fn is_short(reach: Reach, search: Reach, goal: Str, inputs: [Text]) {
+  require identical(search.start.library, reach.start.library)
+    and identical(search.avoided, reach.avoided)
+  require every thing in reach.start.things { search.has(thing.type_name) }
+  require every name in inputs { search.has(name) }
+  claim search.has(goal) or falls_short(reach, goal, inputs)
+
+  prove every other: Tray {
+    if draws_on(other, reach, inputs) and other.has(goal) { search.has(goal) }
+  } by {
+    stays_within(search, other, goal)
+  }
+}
+
+// An input that's needed is still needed once others have been left out.
+proof fn stays_needed(reach: Reach, goal: Str, inputs: [Text], fewer: [Text]) {
+  require every name in fewer { inputs.has(name) }
+  claim every input in fewer {
+    if is_needed(reach, goal, inputs, input) { is_needed(reach, goal, fewer, input) }
+  }
 }

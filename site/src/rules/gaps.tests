@@ -1,4 +1,4 @@
-import ./helpers { Letter, Line, calls, generated_tray, tray_of }
+import ./helpers { Letter, Line, Picks, calls, filled_tray, generated_tray, tray_of }
 
 fn missing(source: Str, have: [Text], avoided: [Int] = []) -> List<Text> {
   reach = Reach(tray_of(source, have), avoided: Set.of(avoided))
@@ -58,4 +58,66 @@ test "every input that's named is needed" (lines: List<Line>, have: Letter, goal
       expect not Reach(start.supplied(gap.missing.filter(name => name != input))).has(goal.name)
     }
   }
+}
+
+// A slow model: calls every allowed function until that makes nothing new.
+fn would_reach(start: Tray, avoided: Set<Int>, inputs: [Text], goal: Str) -> Bool {
+  library = start.library
+  var held = Set.of(start.things.map(thing => thing.type_name) + inputs)
+  loop {
+    count = held.size
+    for id, function in library.functions {
+      made = function.returns else continue
+      is_possible = function.needs.all(need => held.any(it => library.fits(it, need.type_name)))
+      if is_possible and not avoided.has(id) { held.add(made) }
+    }
+
+    if held.size == count { return held.any(it => library.fits(it, goal)) }
+  }
+}
+
+// In a longer listing, nearly everything is within reach.
+type FewLines = List<Line> where 3 <= it.size <= 12
+
+test "each set is enough and has nothing needless, whatever is held, followed and avoided" (
+  lines: FewLines,
+  have: (Letter?, Letter?, Letter?),
+  picks: Picks,
+  shunned: (u8, u8),
+) {
+  start = filled_tray(lines, [have.0, have.1, have.2].filter_map(it => it), picks)
+  avoided = Set.of([Int(shunned.0) % lines.size, Int(shunned.1) % lines.size])
+  reach = Reach(start, avoided: avoided)
+  for goal in start.library.types.keys() {
+    sets = find_gaps(reach, goal).map(gap => gap.missing)
+    expect sets.is_empty() == would_reach(start, avoided, [], goal)
+    for inputs in sets {
+      expect sets.count(other => other == inputs) == 1
+      expect would_reach(start, avoided, inputs, goal)
+      for input in inputs {
+        expect not would_reach(start, avoided, inputs.filter(name => name != input), goal)
+      }
+
+      // The goal itself is named only when nothing else would help.
+      others = start.library.types.keys().filter(name => not start.library.fits(name, goal))
+      expect if would_reach(start, avoided, others, goal) {
+        inputs.all(name => others.has(name))
+      } else {
+        inputs == [goal]
+      }
+    }
+  }
+}
+
+test "avoiding an id that no function has changes nothing" {
+  expect missing("f(A, B) -> Goal", [], avoided: [1]) == ["A + B"]
+}
+
+test "what I've made isn't missing, and nor is what an allowed call would make from it" {
+  var start = tray_of("open(Name) -> File\nunlock(File, Key) -> Pin\nf(Key, Pin) -> Goal", ["Name"])
+  expect start.follow(0)
+  expect find_gaps(Reach(start, avoided: Set.of([0])), "Goal").map(gap => gap.missing.join(" + "))
+    == ["Key"]
+  expect find_gaps(Reach(start, avoided: Set.of([1])), "Goal").map(gap => gap.missing.join(" + "))
+    == ["Key + Pin"]
 }

@@ -1,5 +1,5 @@
 // The page's answer to "how do I get there from here?"
-import ./gaps { Gap, find_gaps, is_real }
+import ./gaps { Gap, find_gaps, is_lean, is_real }
 import ./reach { Reach, misses_nothing }
 import ./route { is_faithful, route_to, uses_first }
 import ./tray { Call, Tray }
@@ -20,7 +20,8 @@ pub fn outlook_for(reach: Reach, goal: Str, promised: [Call]) -> Outlook {
   claim if result is :route(route) { uses_first(reach.start, reach.avoided, goal, route) }
   claim (result is :blocked(_)) == not reach.has(goal)
   claim if result is :blocked(gaps) {
-    not gaps.is_empty() and every gap in gaps { is_real(gap, reach, goal) }
+    not gaps.is_empty()
+      and every gap in gaps { is_real(gap, reach, goal) and is_lean(gap, reach, goal) }
   }
 
   if not promised.is_empty()

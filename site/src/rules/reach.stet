@@ -198,5 +198,18 @@ pub proof fn misses_nothing(reach: Reach, sequence: Tray, goal: Text) {
 
   claim if sequence.has(goal) { reach.has(goal) }
 
+  stays_within(reach, sequence, goal)
+}
+
+// The same goes for a sequence that begins with any things that are within reach.
+pub proof fn stays_within(reach: Reach, sequence: Tray, goal: Str) {
+  require identical(sequence.library, reach.start.library)
+  require every thing in sequence.things {
+    reach.has(thing.type_name)
+      or (thing.call is some(call) and not reach.avoided.has(call.function))
+  }
+
+  claim if sequence.has(goal) { reach.has(goal) }
+
   prove every at in 0..sequence.things.size { reach.has(sequence.things[at].type_name) }
 }
