@@ -93,8 +93,9 @@ libraries.
 - A suggestion is short, but isn't always the shortest. Each input takes its own cheapest way, and a
   result that's used twice is counted once.
 - You're following a suggestion once you've pressed "Follow the next call". That outlasts a reload,
-  Undo, and making its next call by hand. After any other change to the tray, the goal, the listing
-  or what's avoided, the page answers afresh.
+  Undo, and making its next call by hand. Any other change to the tray, the goal or what's avoided
+  sets it aside, and the page answers afresh. It returns once all three are as they were. It's
+  forgotten if you edit the listing, try one of the listing's questions or follow another suggestion.
 - Passing a thing doesn't use it up, and the starting tray has at most one thing of each type.
 - `List<Image>` is just a name. There are no type variables, and `List<Bitmap>` isn't a subtype of it
   unless a line says so.

@@ -24,6 +24,8 @@ pub fn Workspace.new(source: Str) -> Workspace { Workspace { source }.revised(so
 // Keeps as much as still makes sense with another listing. If that's nothing, it starts at the
 // listing's first question.
 pub fn Workspace.revised(self, source: Str) -> Workspace {
+  claim source == @source or result.plan is none
+
   listing = read_listing(source)
   library = Frozen.of(listing.library)
   ids = library.ids()
@@ -43,6 +45,8 @@ pub fn Workspace.revised(self, source: Str) -> Workspace {
 }
 
 pub fn Workspace.ask(edit self, question: Question) {
+  claim @plan is none
+
   @trail = Trail { have: question.have }
   @goal = question.goal
   @avoided = []
@@ -51,13 +55,27 @@ pub fn Workspace.ask(edit self, question: Question) {
 
 // Takes the first `count` steps of a suggested trail, and plans the rest.
 pub fn Workspace.advance(edit self, suggested: Trail, count: Size) {
+  require count <= suggested.steps.size
+  claim @planned_trail() == suggested and @trail.steps.size == count
+
   @trail = Trail { have: suggested.have, steps: suggested.steps[..count] }
   @plan = Plan { trail: @trail, goal: @goal, avoided: @avoided, steps: suggested.steps[count..] }
 }
 
-// The whole of the suggestion that's being followed, unless something has changed since.
+// The whole of the suggestion that's being followed, whenever the tray, the goal and what's avoided
+// are as they were. So a change only sets it aside, and changing back brings it back.
 pub fn Workspace.planned_trail(self) -> Trail? {
+  claim (result is not none)
+    == (@plan is some(made)
+      and made.trail == @trail
+      and made.goal == @goal
+      and every signature: Text { made.avoided.has(signature) == @avoided.has(signature) })
+  claim if result is some(whole) and @plan is some(made) {
+    whole.have == @trail.have and whole.steps == @trail.steps + made.steps
+  }
+
   plan = try @plan
-  if plan.trail != @trail or plan.goal != @goal or plan.avoided != @avoided { return none }
+  if plan.trail != @trail or plan.goal != @goal { return none }
+  if Set.of(plan.avoided) != Set.of(@avoided) { return none }
   Trail { have: @trail.have, steps: @trail.steps + plan.steps }
 }

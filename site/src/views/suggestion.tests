@@ -245,3 +245,73 @@ test "a suggestion goes on if its next call is made by hand" {
   follow_by_hand(tab, "system")
   expect suggested(tab) == ["image.letter(caption, font)"]
 }
+
+fn halfway_through(source: Str) -> BrowserTab {
+  tab = open_with(source)
+  tab.click("Follow the next call")
+  tab
+}
+
+fn pick(tab: BrowserTab, field: Str, name: Str) {
+  tab.type(field, name)
+  tab.press("enter")
+}
+
+test "a suggestion is set aside for another goal, and returns with its own, even after a reload" {
+  tab = halfway_through(lettering)
+  pick(tab, "I need", "Caption")
+  expect tab.texts(css(".outcome")) == ["caption is what you need."]
+  if each(false, true) { tab.reload() }
+  pick(tab, "I need", "Image")
+  expect suggested(tab) == ["image.letter(caption)"] and tab.is_visible("1 call to Image")
+}
+
+test "another goal is answered afresh, even if the old suggestion would end in it too" {
+  tab = halfway_through("{lettering}\ntype Image extends Picture")
+  pick(tab, "I need", "Picture")
+  expect tab.is_visible("You've reached Picture")
+}
+
+test "a suggestion is set aside while the tray differs, and returns when it's as it was" {
+  tab = halfway_through("{lettering}\ntype Key")
+  pick(tab, "I have", "Key")
+  expect tab.texts(css(".outcome")) == ["image is what you need."]
+  tab.click("Remove key")
+  expect suggested(tab) == ["image.letter(caption)"]
+  follow_by_hand(tab, "blank")
+  expect tab.texts(css(".outcome")) == ["image_2 is what you need."]
+  tab.click("Remove image_2")
+  expect suggested(tab) == ["image.letter(caption)"]
+}
+
+test "it returns when the same functions are avoided again, in whatever order" {
+  tab = open_with("print(Caption) -> Image\nstamp(Caption) -> Image\n{lettering}")
+  for label in ["Avoid print", "Avoid stamp", "Follow the next call", "Allow print"] {
+    tab.click(label)
+  }
+
+  expect tab.texts(css(".outcome")) == ["image is what you need."]
+  tab.click("Remove image")
+  tab.click("Avoid print")
+  follow_by_hand(tab, "blank")
+  expect suggested(tab) == ["image.letter(caption)"]
+}
+
+test "it's forgotten if the listing is edited, even if that's put back" {
+  tab = halfway_through(lettering)
+  for source in ["{lettering}\ntype Key", "{lettering}"] {
+    tab.click("Edit signatures")
+    tab.type("Signatures", source)
+    tab.click("Use these signatures")
+    expect tab.texts(css(".outcome")) == ["image is what you need."]
+  }
+}
+
+test "it's forgotten once another suggestion is followed" {
+  tab = halfway_through("{lettering}\ntranslate(Caption) -> French")
+  pick(tab, "I need", "French")
+  tab.click("Follow all")
+  tab.click("Remove french")
+  pick(tab, "I need", "Image")
+  expect tab.texts(css(".outcome")) == ["image is what you need."]
+}
