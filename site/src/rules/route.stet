@@ -273,6 +273,7 @@ proof fn stays_dead(
   decreases at
 
   if at < reach.start.things.size {
+    // What's in the tray already comes from the same things in any longer one.
     tray.keeps_origins(reach.start, other, at, source)
   } else if other.things[at].call is some(call) and is_dead_end(reach.start, leads, source) {
     needs = other.library.functions[call.function].needs

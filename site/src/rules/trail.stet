@@ -236,10 +236,7 @@ pub proof fn comes_back(tray: Tray, count: Size) {
   again = trail.replay(tray.library)
   rule = Replay { trail, library: tray.library, skipped: none }
   given_first(tray.things, count)
-  prove trail.have == tray.things[..count].map(thing => thing.type_name)
   keeps_names(tray.library, trail.have)
-  prove rule.have() == trail.have
-  prove every at in 0..=tray.things.size { calls_before(tray, at) == max(at - count, 0) }
   keeps_steps(tray, rule, trail.steps.size)
   prove every at in 0..tray.things.size { again.things[at] == tray.things[at] } by {
     same_thing(tray, rule, again, at)

@@ -52,8 +52,6 @@ proof fn keeps_steps(tray: Tray, rule: Replay, end: Int) {
           and rule.kept(source) == tray.things[call.arguments[slot]].type_name
       }
     }
-
-    prove rule.made_by(number) == tray.things[at].type_name
   }
 }
 
@@ -70,7 +68,5 @@ proof fn same_thing(tray: Tray, rule: Replay, again: Tray, at: Int) {
     prove every slot, source in rule.trail.steps[number].arguments {
       rule.position(source) == call.arguments[slot]
     }
-
-    prove again.things[at].call == call
   }
 }
