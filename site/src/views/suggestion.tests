@@ -136,6 +136,19 @@ fn open_with(source: Str) -> BrowserTab {
   tab
 }
 
+test "a set of two inputs is supplied whole, and what's followed and avoided stays" {
+  tab = open_with("""
+    open(Name) -> File
+    quick(File) -> Link
+    send(File, Key, Pin) -> Link
+    try Name -> Link
+    """)
+  for label in ["Follow the next call", "Avoid quick", "Supply Key and Pin"] { tab.click(label) }
+
+  expect tab.texts(css(".tray .call")) == ["open(name)"]
+  expect suggested(tab) == ["send(file, key, pin)"]
+}
+
 fn thumbnail_from(have: Str) -> BrowserTab {
   open_with("""
     type Bitmap extends Image

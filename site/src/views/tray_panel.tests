@@ -60,6 +60,10 @@ test "a starting thing can be added late, and passed to a call that was made bef
   tab.type("source for bitmap", "download")
   expect tab.texts(css(".tray .call"))
     == ["open(file_name)", "sniff(file)", "format.decoder()", "decoder.decode(download)"]
+  tab.type("source for bitmap", "file")
+  tab.type(css(".tray li:nth-child(4) select"), "download")
+  expect tab.texts(css(".tray .call"))
+    == ["open(file_name)", "sniff(download)", "format.decoder()", "decoder.decode(file)"]
 }
 
 test "a type is out of reach until the tray has what leads to it" {
