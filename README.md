@@ -57,21 +57,27 @@ time runs to its end.
 ## The rules, and what's proved
 
 These are proved for every library and tray. The proofs are about answers that are returned: that a
-search ends, and without a panic, is only tested. The files are in site/src/rules.
+search ends, and without a panic, is only tested. So is all that session.stet passes to the rules,
+and all that the views draw. Unless a folder is given, the files are in site/src/rules.
 
 1. **Every argument in a suggested sequence is in the starting tray or comes from an earlier call.**
    Each has its parameter's type or a subtype of it, and the same holds for the calls that you follow
    by hand (tray.stet). A suggestion adds only calls to your tray, and then has the goal
-   (outlook.stet).
-2. **A subtype may stand in for its parent, never the reverse.** Linking a child to a parent lets the
-   child and its subtypes stand in for the parent and its ancestors, and allows nothing else. Two
-   different types never stand in for each other (hierarchy.stet). That an `extends` line makes the
-   right link is only tested.
+   (outlook.stet). No two things get the same name, and a thing has the same name in the suggestion
+   as in your tray (script.stet). That a call is written with its own arguments' names is only
+   tested, by reading generated code back.
+2. **A subtype may stand in for its parent, never the reverse.** Two different types never stand in
+   for each other (hierarchy.stet). A type stands in for its declared parents, and for others only by
+   way of those (library.stet). An `extends` line lets the child and its subtypes stand in for the
+   parents and their ancestors, and allows nothing else. It's refused just when it would close a
+   circle, and then changes nothing (notation/listing.stet). Picking the names out of the line is
+   only tested.
 3. **An unreachable goal is reported with inputs that are missing.** A goal is called out of reach
-   only if no sequence of the functions that you allow reaches it (reach.stet). At least one set of
-   inputs is then named. None of those inputs can be made from your tray, and each set is enough to
-   reach the goal (gaps.stet). That a set has nothing needless in it, and that it names the goal
-   itself only when nothing else would help, is only tested.
+   just when no sequence of the functions that you allow reaches it (reach.stet, outlook.stet). One
+   to three sets of inputs are then named. None of those inputs can be made from your tray. Each set
+   is enough to reach the goal, and wouldn't be without any one of its types (gaps.stet). That the
+   sets differ, that they're root causes, and that the goal itself is named only when nothing else
+   would help, is only tested.
 4. **If the goal can be made from something that you started with, the suggestion makes it from the
    first such thing.** Whenever any allowed sequence makes the goal from a starting thing, the
    suggestion's last result is the goal, made from that thing or an earlier one (route.stet). That
@@ -80,13 +86,28 @@ search ends, and without a panic, is only tested. The files are in site/src/rule
    the starting things that the last result isn't made from, in order (tray.stet). The sentence that
    names them is only tested.
 5. **A goal that's in your tray is reached,** unless what's suggested is the rest of the calls that
-   you were following (outlook.stet). That those are remembered, and run to their end, is only
-   tested.
+   you were following (outlook.stet). Following a call remembers the rest. They're offered again just
+   when the tray, the goal and what's avoided are as they were, and are forgotten when the listing
+   changes or a question is tried (site/src/workspace.stet). That they're then suggested, and run to
+   their end, is only tested.
+6. **No further call to a function that you avoid is suggested.** That goes for a fresh suggestion,
+   the rest of one that you're following, and the way with missing inputs (outlook.stet, gaps.stet).
+   That "Avoid" marks the right function is only tested.
+7. **A removal or an edit takes out of your tray just what it has to.** The starting things that the
+   library knows stay, once each and in order. A call stays, in its order and with the arguments that
+   it had, unless it's removed, its signature is gone, or its arguments are gone or no longer fit.
+   Nothing is added. With no removal or edit, a tray comes back from its record as it was, if its
+   starting things come first, are known and differ, and no signature is repeated (trail.stet).
+   Choosing another argument changes only that argument (tray.stet). How a signature is spelled, and
+   that a listing's repeats are skipped, is only tested.
+8. **A type's entry lists each function that makes it once, and each that accepts it once,** with
+   those that it inherits, and no others. A function's heading is a type that it returns or takes, and
+   no heading is empty or repeated (lookup.stet). Their order, and which is chosen when several would
+   do, is only tested.
 
 The rest is only tested: that a suggestion is short and uses every result that it adds, reading the
-notation, the reference's lists as they're drawn, the map, the written code, avoiding a function,
-removing, undo and saving. The search is also compared with calling every function, on generated
-libraries.
+notation, the map, how a name is spelled and which words it mustn't hide, undo and saving. The search
+and the missing inputs are also compared with calling every function, on generated libraries.
 
 ## Where the brief is silent
 
@@ -95,7 +116,8 @@ libraries.
 - You're following a suggestion once you've pressed "Follow the next call". That outlasts a reload,
   Undo, and making its next call by hand. Any other change to the tray, the goal or what's avoided
   sets it aside, and the page answers afresh. It returns once all three are as they were. It's
-  forgotten if you edit the listing, try one of the listing's questions or follow another suggestion.
+  forgotten if you edit the listing, try one of its questions or follow another suggestion, and then
+  only Undo brings it back.
 - Passing a thing doesn't use it up, and the starting tray has at most one thing of each type.
 - `List<Image>` is just a name. There are no type variables, and `List<Bitmap>` isn't a subtype of it
   unless a line says so.

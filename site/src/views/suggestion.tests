@@ -318,6 +318,10 @@ test "it's forgotten if the listing is edited, even if that's put back" {
     tab.click("Use these signatures")
     expect tab.texts(css(".outcome")) == ["image is what you need."]
   }
+
+  tab.click("Undo")
+  tab.click("Undo")
+  expect suggested(tab) == ["image.letter(caption)"]
 }
 
 test "it's forgotten once another suggestion is followed" {
