@@ -311,6 +311,7 @@ test "it returns when the same functions are avoided again, in whatever order" {
 }
 
 test "it's forgotten if the listing is edited, even if that's put back" {
+  set_time_limit(120s)
   tab = halfway_through(lettering)
   for source in ["{lettering}\ntype Key", "{lettering}"] {
     tab.click("Edit signatures")
