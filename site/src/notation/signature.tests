@@ -33,6 +33,22 @@ test "modules, static functions and constructors need no receiver" {
   expect function.needs.is_empty() and function.returns == "Path"
 }
 
+test "a method needs its receiver, even if that's in a module or another alphabet" {
+  owner = each("fs::File", "Файл", "_Node")
+  expect read_signature("{owner}.read() -> Bytes").needs == [Parameter { type_name: owner }]
+}
+
+test "a receiver that's given a type isn't a second argument" {
+  expect reading("def Image.show(self: Image) -> Window") == "Image.show() -> Window"
+  expect reading("show(self: Image) -> Window") == "show(Image) -> Window"
+  expect reading("Image.show(this: Bitmap)") == "The receiver can't be both Image and Bitmap."
+}
+
+test "Self isn't a type, or one type's Self could be passed as another's" {
+  line = each("Image.copy(&self) -> Self", "Font.merge(Self)", "Font::load() -> Option<Self::Face>")
+  expect reading(line) == "Write the type's own name in place of “Self”."
+}
+
 test "the spellings of other languages are understood" {
   expect reading("export function open(name: string): File") == "open(string) -> File"
   expect reading("def Image.show(self) -> None") == "Image.show()"
