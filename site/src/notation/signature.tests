@@ -49,6 +49,32 @@ test "Self isn't a type, or one type's Self could be passed as another's" {
   expect reading(line) == "Write the type's own name in place of “Self”."
 }
 
+test "however a method is written, it needs its receiver once, and then its parameters" {
+  module = each("", "io.", "io::", "Io.", "std::io::")
+  name = each("File", "Éclair", "Файл", "文件", "_File", "$File", "list[Row]", "List<os.path>")
+  owner = "{module}{name}"
+  for receiver in ["", "self, ", "&mut self, ", "self: {owner}, ", "this: {owner}, "] {
+    function = read_signature("{owner}.read({receiver}Size) -> Bytes")
+    expect function.is_method and function.name == "read"
+    expect function.needs.map(need => need.type_name) == [owner, "Size"]
+  }
+}
+
+test "however a module's function or a static one is written, it needs just its parameters" {
+  module = each("", "io.", "io::", "Io::")
+  for path in ["files", "файлы", "_files", "_", "$"].map(name => "{module}{name}")
+      + ["File", "Файл", "文件"].map(name => "static {module}{name}") {
+    expect read_signature("{path}.read(Size)").needs == [Parameter { type_name: "Size" }]
+  }
+}
+
+test "no word for the receiver's type is taken for a type, wherever it stands" {
+  word = each("Self", "self", "this")
+  written = each("_", "_[]", "List<_>", "Map<Key, _>", "_::Item").replace("_", word)
+  line = each("Image.f() -> _", "Image.f(other: _)", "Image.f(other?: _)").replace("_", written)
+  expect read_signature(line) fails Unreadable { .. }
+}
+
 test "the spellings of other languages are understood" {
   expect reading("export function open(name: string): File") == "open(string) -> File"
   expect reading("def Image.show(self) -> None") == "Image.show()"
