@@ -1,4 +1,5 @@
 // Reads one function's signature, such as "Image.resize(size: Size) -> Image".
+import unicode
 import ../rules/function { Function, Parameter }
 import ./words { Unreadable, is_name, is_path, read_type, split_list }
 
@@ -57,12 +58,22 @@ fn read_head(head: Str) -> Function {
   Function { name }
 }
 
-// A capital tells a method, such as Image.resize, from a module's function, such as os.open.
 fn method_named(path: Str) -> Function? {
   (owner, some(name)) = path.cut_last('.') else return none
-  last_part = owner.cut_last('.').1 else owner
-  if not is_name(name) or last_part.bytes.first() is not some('A'..='Z') { return none }
+  if not is_name(name) or is_module(owner) { return none }
   Function { name, is_method: true, needs: [Parameter { type_name: read_type(owner) }] }
+}
+
+// A small first letter tells a module, as in os.open, from a type, as in fs::File.read. An alphabet
+// with no capitals can't show which is meant, so there a module's function has to say "static".
+fn is_module(owner: Str) -> Bool {
+  if owner.ends_with(">") or owner.ends_with("]") { return false }
+  (_, last_part) = unicode.split_suffix_where(owner, letter => letter is not '.' | ':')
+  for letter in last_part.chars {
+    if letter is not '_' | '$' { return unicode.is_lower(letter) }
+  }
+
+  true
 }
 
 fn add_parameter(edit function: Function, text: Str) {
@@ -79,6 +90,12 @@ fn add_parameter(edit function: Function, text: Str) {
   }
 
   parameter = Parameter { name, type_name: read_type(type_text) }
+  if function.is_method and words_for_receiver.has(name) {
+    owner = function.needs[0].type_name
+    if parameter.type_name == owner { return }
+    fail Unreadable { reason: "The receiver can't be both {owner} and {parameter.type_name}." }
+  }
+
   if default is not none or label.ends_with("?") {
     function.options.push(parameter)
   } else if function.options.is_empty() {

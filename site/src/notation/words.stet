@@ -58,6 +58,12 @@ pub fn read_type(text: Str) -> Text {
 pub fn read_types(text: Str) -> List<Text> { split_list(text).map(item => read_type(item)) }
 
 fn spell_type(text: Str, levels_left: Int) -> Text? fails Unreadable {
+  // These mean another type on each line, so taking one for a name would mix those types up.
+  first_word = text[..text.bytes.find_where(byte => not is_name_byte(byte)) else text.size]
+  if first_word is "Self" | "self" | "this" {
+    fail Unreadable { reason: "Write the type's own name in place of “{first_word}”." }
+  }
+
   if is_path(text) { return text }
   if levels_left == 0 { return none }
   if text.strip_suffix("[]") is some(item) {
