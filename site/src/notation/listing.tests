@@ -43,6 +43,10 @@ test "a line that would close a circle is skipped whole" {
 
 expect problems("\u{feff}type\tA\r\nf(a:\u{a0}A) -> B\r\n").is_empty()
 
+test "a type that's followed by a zero-width space is still that type" {
+  expect read_listing("f(A) -> B\u{200b}\ng(B) -> C").library.types.keys() == ["A", "B", "C"]
+}
+
 type Digit = Int where 0 <= it <= 4
 
 // Follows the parents that the reference shows, one link at a time.
