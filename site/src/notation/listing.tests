@@ -47,6 +47,33 @@ test "a type that's followed by a zero-width space is still that type" {
   expect read_listing("f(A) -> B\u{200b}\ng(B) -> C").library.types.keys() == ["A", "B", "C"]
 }
 
+test "a listing reads the same as any that looks like it" {
+  source = "type Café extends A # Note\ndef Café.f(a: A) -> B;// Note\ntry Café -> B"
+  var lookalikes: List<Text> = [source.replace("é", "e\u{301}")]
+  for space in ["\t", "\u{a0}", "\u{2002}", "\u{2009}", "\u{202f}", "\u{3000}"] {
+    lookalikes.push(source.replace(" ", space))
+  }
+
+  for unseen in ["\u{ad}", "\u{200b}", "\u{200e}", "\u{2060}", "\u{feff}"] {
+    for piece in ["type", "fé", ".", "(", "A", ")", "->", "B", "#", "//"] {
+      lookalikes.push(source.replace(piece, "{unseen}{piece}{unseen}"))
+    }
+  }
+
+  for lookalike in lookalikes {
+    listing = read_listing(lookalike)
+    library = listing.library
+    expect listing.problems.is_empty()
+    expect library.types.keys() == ["Café", "A", "B"] and library.fits("Café", "A")
+    expect library.functions.map(function => function.signature()) == ["Café.f(A) -> B"]
+    expect listing.questions == [Question { line: 3, have: ["Café"], goal: "B" }]
+  }
+}
+
+test "a note keeps the joiners that its emoji need" {
+  expect read_listing("f() # 👩\u{200d}🍳").library.functions[0].note == "👩\u{200d}🍳"
+}
+
 type Digit = Int where 0 <= it <= 4
 
 // Follows the parents that the reference shows, one link at a time.
