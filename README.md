@@ -37,6 +37,7 @@ make a type its own ancestor, is reported and skipped.
 
 The name before a function's last dot is a module if its first letter is a small one, and is otherwise
 the receiver's type. A method may list `self` or `this`, but `Self` isn't a type, so write the name.
+Any kind of space counts as a plain one, and characters that can't be seen are ignored.
 
 ## What a suggestion is made from
 

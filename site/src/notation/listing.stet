@@ -1,4 +1,5 @@
 // Reads a whole listing: a function, a type or a question on each line.
+import unicode
 import ../rules/library { Library }
 import ./signature { read_signature }
 import ./words { Unreadable, read_type, read_types }
@@ -31,9 +32,7 @@ pub fn read_listing(source: Str) -> Listing {
 }
 
 fn Reader.read_line(edit self, text: Str, line: Size) {
-  // Text that's copied from a web page or a file often has no-break spaces or a byte order mark.
-  plain = text.replace("\u{a0}", " ").replace("\u{feff}", "").replace("\t", " ")
-  (code, note) = cut_note(plain)
+  (code, note) = cut_note(text)
   if code.is_empty() { return }
 
   if code.strip_prefix("type ") is some(rest) {
@@ -46,18 +45,35 @@ fn Reader.read_line(edit self, text: Str, line: Size) {
 }
 
 // Parts a line's code from its comment, and drops any ";" or ":" that ended the code.
-fn cut_note(text: Str) -> (Str, Str) {
+fn cut_note(text: Str) -> (Text, Str) {
   (code, note) = find_note(text)
-  bare = code.trim()
-  (bare.strip_suffix(";") else bare.strip_suffix(":") else bare, note.trim())
+  plain = as_it_looks(code)
+  bare = plain.trim()
+  (bare.strip_suffix(";") else bare.strip_suffix(":") else bare, unicode.trim(note))
+}
+
+// Text that's copied from a web page or a file often has odd spaces, or characters that can't be
+// seen. They mustn't make two types of one.
+fn as_it_looks(text: Str) -> Text {
+  if text.bytes.all(byte => byte is ' '..='~') { return text }
+
+  var plain = ""
+  for letter in text.chars {
+    if unicode.is_default_ignorable(letter) { continue }
+    plain.push_char(if letter.is_space() { ' ' } else { letter })
+  }
+
+  unicode.nfc(plain)
 }
 
 // A comment's sign has to begin a word, so that a default such as "#fff" isn't taken for one.
 fn find_note(text: Str) -> (Str, Str) {
-  for at, byte in text.bytes {
-    if at > 0 and text[at - 1] is not ' ' | ';' { continue }
-    if byte == '#' { return (text[..at], text[at + 1..]) }
-    if text.bytes[at..].starts_with("//") { return (text[..at], text[at + 2..]) }
+  var begins_word = true
+  for (at, letter) in unicode.char_indices(text) {
+    if unicode.is_default_ignorable(letter) { continue }
+    if begins_word and letter == '#' { return (text[..at], text[at + 1..]) }
+    if begins_word and text.bytes[at..].starts_with("//") { return (text[..at], text[at + 2..]) }
+    begins_word = letter.is_space() or letter == ';'
   }
 
   (text, "")
