@@ -39,6 +39,17 @@ test "inputs that are only made from each other are named" {
   expect missing("f(Egg) -> Hen\ng(Hen) -> Egg\nh(Egg) -> Goal", []) == ["Egg", "Hen"]
 }
 
+test "a root is still named when another input can only be made in a circle" {
+  source = "sign_in(Key) -> Session\nf(Egg) -> Hen\ng(Hen) -> Egg\nsell(Session, Egg) -> Goal"
+  expect missing(source, []) == ["Egg + Key", "Hen + Key"]
+}
+
+test "what only an avoided function makes is a root" {
+  source =
+    "open(Name) -> File\ndecode(File) -> Image\nsign_in(Key) -> Session\nf(Session, Image) -> Goal"
+  expect missing(source, ["Name"], avoided: [0]) == ["File + Key"]
+}
+
 test "a goal that nothing else makes is itself what's missing" {
   expect missing(each("f(Goal) -> A", "f(Goal, B) -> Goal"), ["A"]) == ["Goal"]
 }
