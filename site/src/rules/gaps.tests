@@ -120,6 +120,35 @@ test "each set is enough and has nothing needless, whatever is held, followed an
   }
 }
 
+// Whether some function needs this type, and no allowed one makes it without taking one.
+fn is_root(library: Library, avoided: Set<Int>, name: Str) -> Bool {
+  for id, function in library.functions {
+    makes = function.returns is some(made) and library.fits(made, name)
+    takes = function.needs.any(need => library.fits(need.type_name, name))
+    if makes and not takes and not avoided.has(id) { return false }
+  }
+
+  library.functions.any(function => function.needs.any(need => need.type_name == name))
+}
+
+test "nothing is named that a root cause would make" (
+  lines: FewLines,
+  have: Letter?,
+  shunned: (u8, u8),
+) {
+  start = filled_tray(lines, [have].filter_map(it => it), [])
+  library = start.library
+  avoided = Set.of([Int(shunned.0) % lines.size, Int(shunned.1) % lines.size])
+  reach = Reach(start, avoided: avoided)
+  for goal in library.types.keys() {
+    roots = library.types.keys()
+      .filter(name => is_root(library, avoided, name) and not library.fits(name, goal))
+    for input in find_gaps(reach, goal).flat_map(gap => gap.missing) {
+      expect roots.has(input) or not would_reach(start, avoided, roots, input)
+    }
+  }
+}
+
 test "avoiding an id that no function has changes nothing" {
   expect missing("f(A, B) -> Goal", [], avoided: [1]) == ["A + B"]
 }
