@@ -128,7 +128,8 @@ and the missing inputs are also compared with calling every function, on generat
 - Optional parameters come last, and calls leave them out. A function that returns nothing is marked
   when it's possible, but can't be followed.
 - The missing inputs are root causes where there are any: the `Credentials` that nothing makes, and
-  not the `Session` that they'd make.
+  not the `Session` that they'd make. An avoided function makes nothing. Types that can only be made
+  from each other have no root, so then any input on their way may be named, nearest the goal first.
 - The index shows a type under its first parent. Its entry lists them all.
 
 ## The code

@@ -28,14 +28,17 @@ pub fn find_gaps(reach: Reach, goal: Str) -> List<Gap> {
 
   if reach.has(goal) { return [] }
 
-  // What no function makes is the root of the trouble, so that's the most useful thing to name.
+  // What no allowed function makes is the root of the trouble, and the most useful thing to name.
   candidates = unmet_needs(reach, goal)
-  made = made_from_others(reach.start.library)
-  roots = gaps_among(reach, goal, candidates.filter(name => not made.has(name)))
-  if not roots.is_empty() { return roots }
+  made = made_from_others(reach.start.library, reach.avoided)
+  roots = candidates.filter(name => not made.has(name))
+  gaps = gaps_among(reach, goal, roots)
+  if not gaps.is_empty() { return gaps }
 
-  // There's no root if the inputs can only be made from each other.
-  others = gaps_among(reach, goal, candidates)
+  // Inputs that can only be made from each other have no root, so they're named beside the roots.
+  rooted = Reach(reach.start.supplied(roots), avoided: reach.avoided)
+  others =
+    gaps_among(reach, goal, candidates.filter(name => not (made.has(name) and rooted.has(name))))
   if not others.is_empty() { return others }
 
   // Nothing makes the goal from anything else, so the goal itself is what's missing.
@@ -107,10 +110,12 @@ fn unmet_needs(reach: Reach, goal: Str) -> List<Text> {
     .sorted_by(name => library.hierarchy.lineage(name).size)
 }
 
-// The types that a function makes without needing one already. Font.bold() -> Font doesn't count.
-fn made_from_others(library: Library) -> Set<Text> {
+// The types that an allowed function makes without needing one already. Font.bold() -> Font doesn't
+// count.
+fn made_from_others(library: Library, avoided: Set<Int>) -> Set<Text> {
   var names = Set<Text>()
-  for function in library.functions {
+  for id, function in library.functions {
+    if avoided.has(id) { continue }
     made = function.returns else continue
     for name in library.hierarchy.lineage(made) {
       if not function.needs.any(need => library.fits(need.type_name, name)) { names.add(name) }
