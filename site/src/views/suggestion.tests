@@ -259,6 +259,24 @@ test "a suggestion goes on if its next call is made by hand" {
   expect suggested(tab) == ["image.letter(caption, font)"]
 }
 
+test "a function that's marked as on the way is followed with my file, and not a newer blank" {
+  tab = thumbnail_from("FileName")
+  for name in ["open", "decode", "blank", "preview", "shrink"] { follow_by_hand(tab, name) }
+
+  expect tab.texts(css(".tray .call")).last() == "shrink(bitmap, size)"
+}
+
+test "the next call is made by hand as it's shown, even if something newer would fit" {
+  tab = open_tab("/?type=Avatar")
+  tab.click("I need this")
+  for _ in to_thumbnail { tab.click("Follow the next call") }
+
+  tab.type("Search", "find_face")
+  tab.click("Follow Bitmap.find_face")
+  expect tab.texts(css(".tray .call")).last() == "bitmap.find_face()"
+  expect suggested(tab) == ["thumbnail.round(face)"]
+}
+
 fn halfway_through(source: Str) -> BrowserTab {
   tab = open_with(source)
   tab.click("Follow the next call")
