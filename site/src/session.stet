@@ -44,9 +44,10 @@ live promised: List<Call> = if @current.planned_trail() is some(whole) {
 
 pub live answer: Outlook? = @goal.map(name => outlook_for(@reach, name, @promised))
 
-// The tray with any suggested calls added, and the ids of those calls' functions.
+// The tray with any suggested calls added, those calls, and the ids of their functions.
 pub live sequence = if @answer is some(:route(route)) { route } else { @tray }
-pub live suggested = @sequence.things[@tray.things.size..].filter_map(thing => thing.call?.function)
+live suggested_calls = @sequence.things[@tray.things.size..].filter_map(thing => thing.call)
+pub live suggested = @suggested_calls.map(call => call.function)
 
 // Makes a change as one step that can be undone.
 fn commit(next: Workspace) {
@@ -88,7 +89,7 @@ pub fn start_with(names: [Text]) {
 
 pub fn follow(id: Int) {
   var next = copy @tray
-  if not next.follow(id) { return }
+  if not next.follow(id, suggested: @suggested_calls) { return }
 
   // Making the promised call by hand is still following the suggestion.
   if next.things.last()?.call == @promised.first() { follow_next() } else { keep_tray(next) }

@@ -160,7 +160,7 @@ pub fn Tray.add(edit self, take call: Call) -> Bool {
 
 // Calls a function with things from the tray. Returns false if it can't be called, or has no
 // result.
-pub fn Tray.follow(edit self, id: Int) -> Bool {
+pub fn Tray.follow(edit self, id: Int, suggested: [Call] = []) -> Bool {
   require 0 <= id < @library.functions.size
   spec function = old @library.functions[id]
   claim result
@@ -169,6 +169,11 @@ pub fn Tray.follow(edit self, id: Int) -> Bool {
   claim @continues(old self)
   claim @things.size == old @things.size + (if result { 1 } else { 0 })
   claim if result { @things[@things.size - 1].call?.function == id }
+
+  // A suggested call is made just as it's shown, once its arguments are in the tray.
+  claim if suggested.first_where(it => it.function == id and (old self).allows(it)) is some(shown) {
+    result and @things[@things.size - 1].call == shown
+  }
 
   var arguments = List<Int>()
   for done, need in @library.functions[id].needs {
