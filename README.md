@@ -6,7 +6,8 @@ keeps your work there. Three made-up libraries come with it.
 
 - **Browse.** Click a type to see what makes it and what accepts it, including what it inherits.
   Green types are in your tray, violet ones are within reach, and orange ones are out of reach.
-- **Follow** a function to add its result to your tray. If several things would do as an argument,
+- **Follow** a function to add its result to your tray. It gets the arguments that the suggestion
+  shows, if you have them all, and otherwise the newest things that fit. If several things would do,
   the tray lets you choose. Removing a thing removes what was made from it.
 - **Take the suggestion** a call at a time or all at once, or copy it as code. Types can't tell
   which function you meant, so **avoid** one to get a way without it.
@@ -66,7 +67,8 @@ and all that the views draw. Unless a folder is given, the files are in site/src
 
 1. **Every argument in a suggested sequence is in the starting tray or comes from an earlier call.**
    Each has its parameter's type or a subtype of it, and the same holds for the calls that you follow
-   by hand (tray.stet). A suggestion adds only calls to your tray, and then has the goal
+   by hand. Following a suggested function, once you have its arguments, makes the call that's shown
+   (tray.stet). A suggestion adds only calls to your tray, and then has the goal
    (outlook.stet). No two things get the same name, and a thing has the same name in the suggestion
    as in your tray (script.stet). That a call is written with its own arguments' names is only
    tested, by reading generated code back.

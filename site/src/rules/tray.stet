@@ -175,6 +175,10 @@ pub fn Tray.follow(edit self, id: Int, suggested: [Call] = []) -> Bool {
     result and @things[@things.size - 1].call == shown
   }
 
+  if suggested.first_where(it => it.function == id and @allows(it)) is some(call) {
+    return @add(call)
+  }
+
   var arguments = List<Int>()
   for done, need in @library.functions[id].needs {
     invariant every slot in 0..done { @offers(arguments[slot], function.needs[slot].type_name) }
