@@ -1,4 +1,4 @@
-import test_tabs { css, open_tab }
+import test_tabs { css, open_blank_tab, open_tab }
 
 with test_tabs
 
@@ -54,4 +54,18 @@ test "a workspace that was saved without a plan still opens" {
   )
   tab.reload()
   expect tab.texts(css(".call")) == ["f(a)", "g(b)"] and tab.is_visible("1 call to C")
+}
+
+// The goal is saved, so an answer that crashed the page would do it again at every visit.
+test "the page opens on a goal that's thousands of calls away" {
+  set_time_limit(240s)
+  chain = List.filled_by(4000, n => "f(T{n}) -> T{n + 1}").join(`\n`)
+  tab = open_blank_tab()
+  tab.store(
+    :local,
+    "workspaces",
+    `{"imaging":{"source":"` + chain + `","trail":{"have":["T0"]},"goal":"T4000"}}`,
+  )
+  tab.visit("/")
+  expect tab.texts(css(".suggestion h2")) == ["4,000 calls to T4000"]
 }
