@@ -24,6 +24,19 @@ pub fn outlook_for(reach: Reach, goal: Str, promised: [Call]) -> Outlook {
       and every gap in gaps { is_real(gap, reach, goal) and is_lean(gap, reach, goal) }
   }
 
+  // The goal is saved, so a panic would return at every visit. No answer runs out of stack, and
+  // only the functions that price the ways have checks that aren't proved to pass.
+  claim never panics except [
+    Reach.new,
+    reach.calls_for,
+    leads.Lead.price,
+    leads.price_of,
+    leads.lead_by,
+    leads.trace_back,
+    route.foothold,
+    gaps.propose_inputs,
+  ]
+
   if not promised.is_empty()
       and not promised.any(call => reach.avoided.has(call.function))
       and after_calls(reach.start, promised) is some(route)
