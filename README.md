@@ -61,9 +61,10 @@ time runs to its end.
 
 ## The rules, and what's proved
 
-These are proved for every library and tray. The proofs are about answers that are returned: that a
-search ends, and without a panic, is only tested. So is all that session.stet passes to the rules,
-and all that the views draw. Unless a folder is given, the files are in site/src/rules.
+These are proved for every library and tray. The proofs are about answers that are returned. A
+search can't run out of stack, or panic outside the eight functions that outlook.stet lists. That it
+doesn't panic in those, and that it ends, is only tested. So is all that session.stet passes to the
+rules, and all that the views draw. Unless a folder is given, the files are in site/src/rules.
 
 1. **Every argument in a suggested sequence is in the starting tray or comes from an earlier call.**
    Each has its parameter's type or a subtype of it, and the same holds for the calls that you follow

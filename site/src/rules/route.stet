@@ -1,5 +1,5 @@
 // Turns a reach's recipes into a sequence of calls that ends at a goal.
-import ./leads { Leads, all_work, is_complete, leads_to, nearest, price_of }
+import ./leads { Leads, Link, all_work, is_complete, leads_to, nearest, price_of }
 import ./reach { Reach, misses_nothing }
 import ./tray { Call, Tray }
 
@@ -159,7 +159,7 @@ fn carry(reach: Reach, goal: Str, leads: Leads, held: Foothold) -> Tray {
 
     link = leads.get(name)?.link else never
     spec before = route
-    add_call(reach, edit route, link.function, carried: (link.slot, at), is_thrifty: true)
+    add_link(reach, edit route, link, carried: at)
     proof tray.keeps_origins(before, route, at, held.source)
     at = route.things.size - 1
     name = link.next
@@ -177,49 +177,100 @@ fn obtain(reach: Reach, edit route: Tray, wanted: Str, taken: [Int], is_thrifty:
   claim if reach.start.has(wanted) { identical(route, old route) }
   claim (old route).has(wanted) or result == route.things.size - 1
 
-  if reach.start.choose(wanted, taken) is some(source) { return source }
-  if is_thrifty and route.choose(wanted, taken) is some(source) { return source }
-  id = reach.recipes.get(wanted)?.function else never
-  if result_of(route, id, from: reach.start.things.size) is some(source) { return source }
+  if at_hand(reach, route, wanted, taken, is_thrifty) is some(source) { return source }
 
-  add_call(reach, edit route, id, carried: none, is_thrifty: is_thrifty)
+  // Each of these calls is waiting for the next one's result. A recursion would run out of stack.
+  id = maker_of(reach, wanted)
+  var unfinished: List<Call> = [Call { function: id, arguments: [] }]
+  while not unfinished.is_empty() {
+    invariant route.continues(old route) and keeps_clear(reach, route)
+    invariant every it in unfinished { is_begun(reach, route, it) }
+    invariant if unfinished.is_empty() {
+      route.offers(route.things.size - 1, wanted)
+    } else {
+      unfinished[0].function == id
+    }
+
+    last = unfinished.size - 1
+    call = unfinished[last]
+    need = reach.start.library.functions[call.function].needs.get(call.arguments.size) else {
+      _ = route.add(unfinished.remove(last))
+      continue
+    }
+
+    match at_hand(reach, route, need.type_name, call.arguments, is_thrifty) {
+      some(source) => unfinished[last].arguments.push(source)
+      none => unfinished.push(Call { function: maker_of(reach, need.type_name), arguments: [] })
+    }
+  }
+
   route.things.size - 1
 }
 
-// Adds a call, after any that its arguments take. `carried` is a slot, and the thing to pass in it.
-fn add_call(reach: Reach, edit route: Tray, id: Int, carried: (Int, Int)?, is_thrifty: Bool) {
-  spec function = reach.start.library.functions[id]
-  proved require route.continues(reach.start) and keeps_clear(reach, route) and reach.can_call(id)
-  proved require if carried is some((slot, at)) {
-    0 <= slot < function.needs.size and route.offers(at, function.needs[slot].type_name)
+// The call is an allowed one, and the arguments that it has so far are right.
+spec fn is_begun(reach: Reach, route: Tray, call: Call) -> Bool {
+  function = reach.start.library.functions.get(call.function) else return false
+  reach.can_call(call.function)
+    and call.arguments.size <= function.needs.size
+    and every slot, source in call.arguments {
+      route.offers(source, function.needs[slot].type_name)
+    }
+}
+
+// Finds something to pass for `wanted` that takes no further call.
+fn at_hand(reach: Reach, route: Tray, wanted: Str, taken: [Int], is_thrifty: Bool) -> Int? {
+  proved require reach.has(wanted) and route.continues(reach.start)
+  claim if result is some(source) {
+    route.offers(source, wanted)
+  } else {
+    not reach.start.has(wanted)
   }
 
+  if reach.start.choose(wanted, taken) is some(source) { return source }
+  if is_thrifty and route.choose(wanted, taken) is some(source) { return source }
+  result_of(route, maker_of(reach, wanted), from: reach.start.things.size)
+}
+
+fn maker_of(reach: Reach, wanted: Str) -> Int {
+  proved require reach.has(wanted) and not reach.start.has(wanted)
+  claim reach.can_make(result, wanted)
+
+  reach.recipes.get(wanted)?.function else never
+}
+
+// Adds a link's call with the thing at `carried`, after any calls that its other arguments take.
+fn add_link(reach: Reach, edit route: Tray, link: Link, carried: Int) {
+  spec function = reach.start.library.functions[link.function]
+  proved require route.continues(reach.start) and keeps_clear(reach, route)
+  proved require reach.can_call(link.function)
+  proved require function.needs.get(link.slot) is some(it) and route.offers(carried, it.type_name)
   claim route.continues(old route) and keeps_clear(reach, route)
   claim route.things.size > old route.things.size
   claim route.things[route.things.size - 1].call is some(call)
-    and call.function == id
-    and if carried is some((slot, at)) { call.arguments[slot] == at }
+    and call.function == link.function
+    and call.arguments[link.slot] == carried
 
   var arguments = List<Int>()
-  var taken: List<Int> = if carried is some((_, at)) { [at] } else { [] }
-  needs = reach.start.library.functions[id].needs
+  var taken: List<Int> = [carried]
+  needs = reach.start.library.functions[link.function].needs
   for done, need in needs {
     invariant route.continues(old route) and keeps_clear(reach, route) and arguments.size == done
 
     // The route only grows, so the arguments that were found earlier still fit.
     invariant every slot in 0..done { route.offers(arguments[slot], needs[slot].type_name) }
-    invariant if carried is some((slot, at)) and slot < done { arguments[slot] == at }
+    invariant if link.slot < done { arguments[link.slot] == carried }
 
-    argument = match carried {
-      some((slot, at)) if slot == done => at
-      else => obtain(reach, edit route, need.type_name, taken, is_thrifty)
+    argument = if done == link.slot {
+      carried
+    } else {
+      obtain(reach, edit route, need.type_name, taken, is_thrifty: true)
     }
 
     arguments.push(argument)
     taken.push(argument)
   }
 
-  _ = route.add(Call { function: id, arguments })
+  _ = route.add(Call { function: link.function, arguments })
 }
 
 // Finds a call that has been suggested already, so that its result is used again.
