@@ -62,6 +62,16 @@ test "a draft isn't thrown away without asking" {
   expect tab.is_visible("6 calls to Thumbnail")
 }
 
+test "restoring the example asks before it throws a draft away" {
+  tab = open_tab("/")
+  tab.click("Edit signatures")
+  tab.type("Signatures", "f() -> A")
+  tab.click("Restore the example")
+  expect tab.is_visible("Discard your changes?")
+  tab.click("Discard")
+  expect tab.value("Signatures") == Shelf.imaging.original()
+}
+
 test "an example that was emptied can be restored" {
   tab = open_tab("/?type=File")
   tab.click("Edit signatures")
