@@ -62,14 +62,31 @@ test "a draft isn't thrown away without asking" {
   expect tab.is_visible("6 calls to Thumbnail")
 }
 
-test "restoring the example asks before it throws a draft away" {
-  tab = open_tab("/")
+fn drafting(browser: Str) -> BrowserTab {
+  tab = open_tab("/", browser: browser)
   tab.click("Edit signatures")
   tab.type("Signatures", "f() -> A")
+  tab
+}
+
+test "restoring the example asks before it throws a draft away" {
+  tab = drafting("only")
   tab.click("Restore the example")
   expect tab.is_visible("Discard your changes?")
   tab.click("Discard")
   expect tab.value("Signatures") == Shelf.imaging.original()
+}
+
+test "whichever of the editor's buttons is pressed, a draft is kept unless it's given up" {
+  set_time_limit(120s)
+  first = drafting("first")
+  for label in first.texts(css(".editor button")) {
+    tab = drafting(label)
+    tab.click(label)
+    if tab.is_visible("Keep editing") { tab.click("Keep editing") }
+    if tab.count(css(".editor")) == 0 { tab.click("Edit signatures") }
+    expect (label, tab.value("Signatures")) == (label, "f() -> A")
+  }
 }
 
 test "an example that was emptied can be restored" {
