@@ -32,20 +32,26 @@ view EditorDialog(shelf: Shelf) {
     await router.ask_before_leaving("Leave without using these signatures?")
   }
 
+  fn may_discard() -> Bool {
+    if not @is_changed { return true }
+    await dialog.confirm(
+      "Discard your changes?",
+      accept: "Discard",
+      decline: "Keep editing",
+      is_destructive: true,
+    )
+  }
+
   action cancel() {
     skip if running
 
-    if @is_changed
-        and not await dialog.confirm(
-          "Discard your changes?",
-          accept: "Discard",
-          decline: "Keep editing",
-          is_destructive: true,
-        ) {
-      return
-    }
+    if await may_discard() { @editing = none }
+  }
 
-    @editing = none
+  action restore() {
+    skip if running
+
+    if await may_discard() { @draft = shelf.original() }
   }
 
   action add_file(file: File) {
@@ -93,7 +99,7 @@ view EditorDialog(shelf: Shelf) {
         "Add from a file"
       </uploads.FileButton>
       if shelf != :own and @draft != shelf.original() {
-        <button class="ghost" on.click={@draft = shelf.original()}>"Restore the example"</button>
+        <button class="ghost" on.click={restore()}>"Restore the example"</button>
       }
       <button class="cancel" on.click={cancel()}>"Cancel"</button>
       <button class="primary" on.click={use_draft()}>"Use these signatures"</button>
