@@ -89,6 +89,22 @@ test "whichever of the editor's buttons is pressed, a draft is kept unless it's 
   }
 }
 
+test "a listing that another tab has saved meanwhile isn't replaced without asking" {
+  set_time_limit(120s)
+  first = open_tab("/")
+  second = open_tab("/")
+  paste(first, "f() -> A")
+  paste(second, pets)
+  second.click("Use these signatures")
+  first.click("Use these signatures")
+  expect second.is_visible("2 calls to Friend")
+  first.click("Keep editing")
+  expect first.value("Signatures") == "f() -> A"
+  first.click("Use these signatures")
+  first.click("Replace")
+  expect second.texts(css(".entry")) == ["A"]
+}
+
 test "an example that was emptied can be restored" {
   tab = open_tab("/?type=File")
   tab.click("Edit signatures")
