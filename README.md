@@ -133,6 +133,10 @@ and the missing inputs are also compared with calling every function, on generat
 - The missing inputs are root causes where there are any: the `Credentials` that nothing makes, and
   not the `Session` that they'd make. An avoided function makes nothing. Types that can only be made
   from each other have no root, so then any input on their way may be named, nearest the goal first.
+- Tabs share their work. One that has missed another's change catches up instead of saving over it,
+  and the editor asks before it replaces a listing that has changed since it opened.
+- Undo goes back until you reload or switch libraries, or another tab saves anything. If the browser
+  can't save, the page says so and goes on, and that work lasts until the tab is reloaded or closed.
 - The index shows a type under its first parent. Its entry lists them all.
 
 ## The code

@@ -1,6 +1,7 @@
 // What the page knows, and every way to change it.
 import storage
 import extra/undo
+import widgets/toasts
 import ./notation/listing { Question, read_listing }
 import ./rules/outlook { Outlook, outlook_for }
 import ./rules/reach { Reach }
@@ -49,16 +50,29 @@ pub live sequence = if @answer is some(:route(route)) { route } else { @tray }
 live suggested_calls = @sequence.things[@tray.things.size..].filter_map(thing => thing.call)
 pub live suggested = @suggested_calls.map(call => call.function)
 
-// Makes a change as one step that can be undone.
-fn commit(next: Workspace) {
-  if next == @current { return }
+// Makes a change as one step that can be undone. Returns false if `save` refuses it.
+fn commit(next: Workspace) -> ignorable Bool {
+  if next == @current { return true }
   @history.record(@current)
   save(next)
 }
 
-fn save(next: Workspace) {
+// A tab that was frozen may not have heard of another's work, so it only replaces what it has seen.
+fn save(next: Workspace) -> ignorable Bool {
   name: Text = @shelf.name
-  @saved.change(it => it[name] = next)
+  seen = copy @saved.value.get(name)
+  is_saved = @saved.change(it => {
+    if it.get(name) != seen { return false }
+    it[name] = next
+    true
+  })
+
+  if not is_saved {
+    @history.clear()
+    toasts.show("Another tab had changed this library. Please try that again.", kind: :warning)
+  }
+
+  is_saved
 }
 
 fn keep_tray(next: Tray) { commit(Workspace { ..@current, trail: trail_of(next) }) }
@@ -140,11 +154,12 @@ pub fn source_on(other: Shelf) -> Text {
   @saved.value.get(other.name)?.source else other.original()
 }
 
-// Opens a shelf with a new listing. Returns how many things in its tray didn't outlast the change.
-pub fn use_source(chosen: Shelf, text: Str) -> Int {
+// Opens a shelf with a new listing. Returns how many things in its tray didn't outlast the change,
+// or none if it was refused.
+pub fn use_source(chosen: Shelf, text: Str) -> Int? {
   switch_to(chosen)
   before = trail_of(@tray)
   count = @tray.things.size
-  commit(@current.revised(text))
+  if not commit(@current.revised(text)) { return none }
   count - before.replay(@library).things.size
 }

@@ -20,7 +20,8 @@ pub view Editor() {
 }
 
 view EditorDialog(shelf: Shelf) {
-  var draft = session.source_on(shelf)
+  var first_draft = session.source_on(shelf)
+  var draft = @first_draft
   live listing = read_listing(@draft)
   live marks =
     @listing.problems.map(problem => Mark { line: problem.line, start: 0, end: problem.width })
@@ -65,8 +66,21 @@ view EditorDialog(shelf: Shelf) {
     @draft = if @draft.is_blank() { text } else { "{@draft}\n{text}" }
   }
 
-  fn use_draft() {
-    lost = session.use_source(shelf, @draft)
+  action use_draft() {
+    skip if running
+
+    if session.source_on(shelf) != @first_draft
+        and not await dialog.confirm(
+          "Replace the other tab's signatures?",
+          detail: "Another tab has changed them since you began editing.",
+          accept: "Replace",
+          decline: "Keep editing",
+          is_destructive: true,
+        ) {
+      return
+    }
+
+    lost = session.use_source(shelf, @draft) else return
     if lost > 0 {
       toasts.show(
         "The change took {lost.with_noun("thing", "things")} out of your tray.",
