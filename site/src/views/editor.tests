@@ -126,3 +126,15 @@ test "a file is added to the draft, unless it isn't text" {
   expect tab.is_visible("That file isn't UTF-8 text.")
   expect tab.value("Signatures") == "f() -> A\n{pets}"
 }
+
+test "Escape leaves the field, and then Tab leads to the buttons, or Escape cancels" {
+  tab = open_tab("/")
+  paste(tab, pets)
+  for key in ["escape", "tab", "tab", "tab"] { tab.press(key) }
+
+  expect tab.texts(css("button:focus")) == ["Use these signatures"]
+  expect tab.value("Signatures") == pets
+  tab.press_in("Signatures", "escape")
+  tab.press("escape")
+  expect tab.is_visible("Discard your changes?")
+}
