@@ -13,7 +13,8 @@ keeps your work there. Three made-up libraries come with it.
   which function you meant, so **avoid** one to get a way without it.
 - **If there's no way,** you get up to three sets of missing inputs, any one of which would do.
 
-`/` goes to the search, and Ctrl+Z or ⌘Z undoes.
+`/` goes to the search, and Ctrl+Z or ⌘Z undoes. In the editor, Tab indents and Escape leaves the
+field.
 
 It's written in Stet, whose pages are experimental, and it has only been tried in Chromium.
 

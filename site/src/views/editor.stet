@@ -98,11 +98,13 @@ view EditorDialog(shelf: Shelf) {
         <code_view.CodeField
           id="draft"
           aria-label="Signatures"
-          placeholder="Paste here, one signature to a line."
+          placeholder="Paste here, one signature to a line. Escape leaves this field."
           autofocus
           language="python"
           value={edit @draft}
           marks={@marks}
+          // Tab indents here, so Escape has to lead out of the field without closing the dialog.
+          on.keydown.escape.prevent={Window.focus("tally")}
         />
         <Report listing={@listing} draft={@draft}/>
       </div>
@@ -131,7 +133,7 @@ view Report(listing: Listing, draft: Str) {
   types = listing.library.types.size.with_noun("type", "types")
   skipped = listing.problems.size
 
-  <p class="tally" role="status">
+  <p id="tally" class="tally" role="status" tabindex="-1">
     "{functions} and {types}."
     if skipped > 0 {
       <strong>" {skipped.with_noun("line", "lines")} will be skipped."</strong>
