@@ -50,6 +50,13 @@ test "removing a thing removes what was made from it, and Undo brings it all bac
   expect tray(tab) == ["size: Size"] and tab.is_disabled("Redo")
 }
 
+test "a double click removes one thing" {
+  tab = open_tab("/")
+  tab.click("Url, Caption → Poster")
+  tab.double_click("Remove url")
+  expect tray(tab) == ["caption: Caption"]
+}
+
 test "a starting thing can be added late, and passed to a call that was made before" {
   tab = open_tab("/")
   decode_a_file(tab)
