@@ -26,6 +26,36 @@ test "the keys undo, redo and search, and typing replaces the goal" {
   expect tab.value("I need") == "p"
 }
 
+test "a double click makes one change, whatever its first half brings under the pointer" {
+  set_time_limit(240s)
+  tab = open_tab("/")
+
+  // Asking for the layout moves the test to Chromium, where a click lands on whatever is there.
+  _ = tab.bounding_box(css(".side-panel"))
+  for label in [
+    "Avoid Size.preview",
+    "Avoid Image.size",
+    "Supply Size",
+    "Allow Size.preview",
+    "Avoid Image.thumbnail",
+    "Allow Image.thumbnail",
+    "Avoid open",
+    "Supply Image",
+    "Follow all",
+    "Remove file_name",
+    "Remove thumbnail",
+    "Remove size",
+    "Follow Font.system",
+    "Folder → Pdf",
+  ] {
+    before = tab.texts(css(".side-panel"))
+    tab.double_click(label)
+    tab.click("Undo")
+    expect (label, tab.texts(css(".side-panel"))) == (label, before)
+    tab.click("Redo")
+  }
+}
+
 test "nothing that's clicked or typed at random makes the page panic" {
   set_time_limit(120s)
   open_tab("/").run_random_steps(120)
