@@ -70,7 +70,11 @@ view Steps(route: Tray) {
           class="ghost icon small"
           aria-label="Avoid {title}"
           data-tip="Find a way without this"
-          on.click={session.set_avoided(call.function, true)}
+          on.click={
+            // The second half of a double click lands on the call that has taken this one's place.
+            if event.click_count > 1 { return }
+            session.set_avoided(call.function, true)
+          }
         >
           <Icon name={icons.ban}/>
         </button>

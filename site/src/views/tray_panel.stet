@@ -30,7 +30,11 @@ pub view TrayPanel() {
             class="ghost icon small"
             aria-label="Remove {@names[at]}"
             data-tip="Remove, with all that's made from it"
-            on.click={session.remove(at)}
+            on.click={
+              // The second half of a double click lands on the thing that has moved up.
+              if event.click_count > 1 { return }
+              session.remove(at)
+            }
           >
             <Icon name={icons.x}/>
           </button>
