@@ -12,6 +12,7 @@ test "a detour goes below the line that bypasses it" {
 
 expect chart_of(tray_of("", [])).spots.is_empty()
 expect shortened("AbstractSingletonProxyFactoryBean") == "AbstractSingletonProx…"
+expect shortened("ОбработчикИзображенийВход") == "ОбработчикИзображений…"
 
 test "lines run rightward, and no box covers a line or another box" (
   lines: List<helpers.Line>,
