@@ -102,7 +102,7 @@ fn place(tray: Tray, columns: [Int], lanes: [Int]) -> List<Spot> {
 }
 
 fn shortened(name: Str) -> Text {
-  if name.char_count() <= max_letters { name } else { "{name.first_bytes(max_letters - 1)}…" }
+  if name.char_count() <= max_letters { name } else { "{name.first_chars(max_letters - 1)}…" }
 }
 
 // Runs along the lane, turns in the last gap, and ends in an arrowhead.
