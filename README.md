@@ -106,12 +106,16 @@ rules, and all that the views draw. Unless a folder is given, the files are in s
    it had, unless it's removed, its signature is gone, or its arguments are gone or no longer fit.
    Nothing is added. With no removal or edit, a tray comes back from its record as it was, if its
    starting things come first, are known and differ, and no signature is repeated (trail.stet).
-   Choosing another argument changes only that argument (tray.stet). How a signature is spelled, and
-   that a listing's repeats are skipped, is only tested.
+   Choosing another argument changes only that argument (tray.stet). An edit keeps the goal and the
+   avoided functions that the listing still has, and trying a question or following a suggestion
+   leaves the listing alone (site/src/workspace.stet). How a signature is spelled, that a listing's
+   repeats are skipped, and that an edit which keeps nothing starts at the first question, is only
+   tested.
 8. **A type's entry lists each function that makes it once, and each that accepts it once,** with
    those that it inherits, and no others. A function's heading is a type that it returns or takes, and
    no heading is empty or repeated (lookup.stet). Their order, and which is chosen when several would
-   do, is only tested.
+   do, is only tested. A function is said to need just those of its types that your tray lacks
+   (tray.stet), and adding one to a library adds just the types that it mentions (library.stet).
 
 The rest is only tested: that a suggestion is short and uses every result that it adds, reading the
 notation, the map, how a name is spelled and which words it mustn't hide, undo and saving. The search

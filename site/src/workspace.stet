@@ -24,7 +24,16 @@ pub fn Workspace.new(source: Str) -> Workspace { Workspace { source }.revised(so
 // Keeps as much as still makes sense with another listing. If that's nothing, it starts at the
 // listing's first question.
 pub fn Workspace.revised(self, source: Str) -> Workspace {
-  claim source == @source or result.plan is none
+  spec known = read_listing(source).library
+  spec kept = trail_of(@trail.replay(Frozen.of(known)))
+  claim result.source == source
+  claim result.plan == if source == @source { @plan } else { none }
+  claim if kept != Trail {} { result.trail == kept }
+  claim if @goal is some(goal) and known.types.has(goal) { result.goal == goal }
+  claim every signature: Text {
+    result.avoided.has(signature)
+      == (@avoided.has(signature) and known.id_of(signature) is not none)
+  }
 
   listing = read_listing(source)
   library = Frozen.of(listing.library)
@@ -45,7 +54,7 @@ pub fn Workspace.revised(self, source: Str) -> Workspace {
 }
 
 pub fn Workspace.ask(edit self, question: Question) {
-  claim @plan is none
+  claim @plan is none and @source == old @source
 
   @trail = Trail { have: question.have }
   @goal = question.goal
@@ -57,6 +66,7 @@ pub fn Workspace.ask(edit self, question: Question) {
 pub fn Workspace.advance(edit self, suggested: Trail, count: Size) {
   require count <= suggested.steps.size
   claim @planned_trail() == suggested and @trail.steps.size == count
+  claim identical(self, Workspace { ..old self, trail: @trail, plan: @plan })
 
   @trail = Trail { have: suggested.have, steps: suggested.steps[..count] }
   @plan = Plan { trail: @trail, goal: @goal, avoided: @avoided, steps: suggested.steps[count..] }

@@ -86,6 +86,12 @@ pub fn Library.add_parent(edit self, child: Str, parent: Str) -> Bool {
 // Adds a function, and any type that it's the first to mention.
 pub fn Library.add_function(edit self, take function: Function) {
   claim identical(@hierarchy, old @hierarchy) and @functions == old @functions + [function]
+  claim every name: Text {
+    @types.has(name)
+      == ((old @types).has(name)
+        or function.returns == name
+        or any parameter in function.needs + function.options { parameter.type_name == name })
+  }
 
   for parameter in function.needs + function.options { @add_type(parameter.type_name) }
   if function.returns is some(made) { @add_type(made) }

@@ -47,7 +47,9 @@ pub fn Tray.has(self, wanted: Str) -> Bool {
 // The types that a function needs and the tray doesn't have. It can be called if there are none.
 pub fn Tray.lacks(self, function: Function) -> List<Text> {
   claim result.is_empty() == (every need in function.needs { @has(need.type_name) })
-  claim every name in result { not @has(name) }
+  claim every name: Text {
+    result.has(name) == (not @has(name) and any need in function.needs { need.type_name == name })
+  }
 
   var names = List<Text>()
   for need in function.needs {
