@@ -176,6 +176,7 @@ fn calls_for(start: Tray, recipes: Recipes, id: Int) -> Set<Int> {
 fn adopt(start: Tray, avoided: Set<Int>, edit recipes: Recipes, id: Int, round: Size) {
   proved require is_on_track(start, avoided, recipes)
   proved require 0 <= id < start.library.functions.size and not avoided.has(id)
+  proved require start.library.functions[id].returns is not none
   proved require every need in start.library.functions[id].needs {
     recipes.get(need.type_name) is some(earlier) and earlier.round < round
   }
@@ -184,7 +185,7 @@ fn adopt(start: Tray, avoided: Set<Int>, edit recipes: Recipes, id: Int, round: 
   claim every name, recipe in old recipes { identical(recipes.get(name), some(recipe)) }
   claim every name, recipe in recipes { (old recipes).has(name) or recipe.round == round }
 
-  made = start.library.functions[id].returns else return
+  made = start.library.functions[id].returns else never
   recipe = Recipe { function: id, round, calls: calls_for(start, recipes, id) }
   add_recipe(edit recipes, start.library.hierarchy.lineage(made), recipe)
 }

@@ -155,7 +155,7 @@ pub fn Tray.add(edit self, take call: Call) -> Bool {
   claim if result { @things[@things.size - 1].call == call }
 
   if not @allows(call) { return false }
-  type_name = @library.functions[call.function].returns else return false
+  type_name = @library.functions[call.function].returns else never
   @things.push(Thing { type_name, call })
   true
 }
