@@ -135,9 +135,12 @@ and the missing inputs are also compared with calling every function, on generat
   unless a line says so.
 - Optional parameters come last, and calls leave them out. A function that returns nothing is marked
   when it's possible, but can't be followed.
+- A result of `void`, `None`, `Unit` or `()` is no result, even if the listing has such a type.
+- Two functions count as a repeat if they differ only in their optional parameters, or in `static`.
+- The code is in no real language, so a variable may be named `class` or `return`.
 - The missing inputs are root causes where there are any: the `Credentials` that nothing makes, and
   not the `Session` that they'd make. An avoided function makes nothing. Types that can only be made
-  from each other have no root, so then any input on their way may be named, nearest the goal first.
+  from each other have no root, so then any type from there to the goal may be named.
 - Tabs share their work. One that has missed another's change catches up instead of saving over it,
   and the editor asks before it replaces a listing that has changed since it opened.
 - Undo goes back until you reload or switch libraries, or another tab saves anything. If the browser

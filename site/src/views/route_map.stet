@@ -89,7 +89,7 @@ view Drawing(tray: Tray, roles: [Role]) {
   </Zoomable>
 }
 
-// The lists beside the map have the same links, for keyboards and screen readers.
+// The index opens the same entries, for keyboards and screen readers.
 view Stop(spot: Spot, name: Str, role: Role, is_goal: Bool) {
   middle = spot.width / 2
 
