@@ -37,9 +37,9 @@ Each goes on one line. A type needs declaring only to give it parents or a note.
 `fn` and `function` are ignored, and `:` will do for `->`. A line that can't be read, or that would
 make a type its own ancestor, is reported and skipped.
 
-The name before a function's last dot is a module if its first letter is a small one, and is otherwise
-the receiver's type. A method may list `self` or `this`, but `Self` isn't a type, so write the name.
-Any kind of space counts as a plain one, and characters that can't be seen are ignored.
+The name before a function's last dot is a module if it has a small first letter and no brackets,
+and is otherwise the receiver's type. A method may list `self` or `this`, but `Self` isn't a type,
+so write the name. Any kind of space is a plain one, and characters that can't be seen are ignored.
 
 ## What a suggestion is made from
 

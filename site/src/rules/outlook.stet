@@ -25,7 +25,7 @@ pub fn outlook_for(reach: Reach, goal: Str, promised: [Call]) -> Outlook {
   }
 
   // The goal is saved, so a panic would return at every visit. No answer runs out of stack, and
-  // only the functions that price the ways have checks that aren't proved to pass.
+  // only these functions have checks that aren't proved to pass.
   claim never panics except [
     Reach.new,
     reach.calls_for,
