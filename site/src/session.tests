@@ -1,4 +1,4 @@
-import test_tabs { css, open_blank_tab, open_tab }
+import test_tabs { BrowserTab, css, open_blank_tab, open_tab }
 
 with test_tabs
 
@@ -32,6 +32,48 @@ test "two tabs build on each other's work, and neither can undo the other's" {
   expect first.is_disabled("Undo")
   second.type("Library", "Kitchen")
   expect first.is_visible("4 calls to Thumbnail")
+}
+
+fn calls(tab: BrowserTab) -> List<Text> { tab.texts(css(".tray .call")) }
+
+test "a listing that was replaced can be brought back after a look at another library" {
+  set_time_limit(120s)
+  tab = open_tab("/")
+  for (button, source) in [("Paste your own", "f() -> A"), ("Edit signatures", "g() -> B")] {
+    tab.click(button)
+    tab.type("Signatures", source)
+    tab.click("Use these signatures")
+  }
+
+  tab.type("Library", "Imaging")
+  tab.click("Follow the next call")
+  tab.type("Library", "Your own")
+  expect not tab.is_disabled("Undo")
+  tab.click("Undo")
+  expect tab.texts(css(".signature")) == ["f() → A"]
+  tab.type("Library", "Imaging")
+  expect calls(tab) == ["open(file_name)"]
+  tab.click("Undo")
+  expect calls(tab).is_empty()
+  tab.type("Library", "Your own")
+  tab.click("Redo")
+  expect tab.texts(css(".signature")) == ["g() → B"]
+}
+
+test "another tab's work ends Undo and Redo for just the library that it changed" {
+  set_time_limit(120s)
+  first = open_tab("/")
+  second = open_tab("/")
+  first.click("Follow the next call")
+  first.type("Library", "Kitchen")
+  first.click("Follow the next call")
+  second.click("Follow the next call")
+  expect calls(first).size == 1 and not first.is_disabled("Undo")
+  first.click("Undo")
+  expect calls(first).is_empty()
+  first.type("Library", "Imaging")
+  expect calls(first) == ["open(file_name)", "sniff(file)"]
+  expect first.is_disabled("Undo") and first.is_disabled("Redo")
 }
 
 // A tab that's frozen, or in the back/forward cache, doesn't hear what the others save.
