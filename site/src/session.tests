@@ -1,3 +1,4 @@
+import random
 import test_tabs { BrowserTab, css, open_blank_tab, open_tab }
 
 with test_tabs
@@ -76,6 +77,64 @@ test "another tab's work ends Undo and Redo for just the library that it changed
   expect first.is_disabled("Undo") and first.is_disabled("Redo")
 }
 
+// What Undo and Redo would bring back in one tab and library, as numbers of calls in the tray.
+data Stacks { back: List<Int> = [], forward: List<Int> = [] }
+
+test "whatever two tabs do, each library has its own Undo and Redo in each tab" {
+  set_time_limit(240s)
+  titles: List<Text> = ["Imaging", "Kitchen"]
+  tabs: List<BrowserTab> = [open_tab("/"), open_tab("/")]
+  var rng = random.new(each(1, 2)), at = 0, last_chosen = 0
+  var shelves = [0, 0], counts = [0, 0], stacks = Map<(Int, Int), Stacks>()
+  for _ in 0..60 {
+    if rng.below(4) == 0 { at = 1 - at }
+    tab = tabs[at]
+    here = copy shelves[at]
+    before = copy counts[here]
+    edit own = stacks.get_or_insert((at, here), Stacks {})
+    match rng.below(16) {
+      0..=3 if before < 6 => {
+        tab.click("Follow the next call")
+        own = Stacks { back: own.back + [before] }
+        counts[here] += 1
+      }
+      4..=7 => {
+        tab.press("ctrl+z")
+        if own.back.pop() is some(count) {
+          own.forward.push(before)
+          counts[here] = count
+        }
+      }
+      8..=10 => {
+        tab.press("ctrl+shift+z")
+        if own.forward.pop() is some(count) {
+          own.back.push(before)
+          counts[here] = count
+        }
+      }
+      11 => {
+        tab.reload()
+        stacks.retain((key, _) => key.0 != at)
+        shelves[at] = last_chosen
+      }
+      else => {
+        last_chosen = 1 - here
+        shelves[at] = last_chosen
+        tab.type("Library", titles[last_chosen])
+      }
+    }
+
+    if counts[here] != before { _ = stacks.swap_remove((1 - at, here)) }
+    for index, shown in tabs {
+      expected = stacks.get((index, shelves[index])) else Stacks {}
+      expect shown.value("Library") == titles[shelves[index]].lower_ascii()
+      expect calls(shown).size == counts[shelves[index]]
+      expect shown.is_disabled("Undo") == expected.back.is_empty()
+      expect shown.is_disabled("Redo") == expected.forward.is_empty()
+    }
+  }
+}
+
 // A tab that's frozen, or in the back/forward cache, doesn't hear what the others save.
 test "no change erases another tab's work that this one hasn't heard of" {
   set_time_limit(180s)
@@ -118,6 +177,27 @@ test "unheard work on another library is kept, and doesn't hold up a change" {
   expect tab.is_visible("You've reached Thumbnail")
   tab.type("Library", "Your own")
   expect tab.texts(css(".entry")) == ["A"]
+}
+
+test "unheard work ends Undo for just its own library, whichever one the next change is to" {
+  tab = open_tab("/")
+  tab.click("Follow the next call")
+  tab.type("Library", "Kitchen")
+  tab.click("Follow the next call")
+  theirs = tab.stored(:local, "workspaces")?.replace(`"goal":"Thumbnail"`, `"goal":"File"`)
+  tab.store(:local, "workspaces", theirs, is_heard: false)
+  if each(false, true) {
+    tab.type("Library", "Imaging")
+    tab.click("Undo")
+    tab.type("Library", "Kitchen")
+  }
+
+  expect not tab.is_disabled("Undo")
+  tab.click("Undo")
+  expect calls(tab).is_empty() and not tab.is_disabled("Redo")
+  tab.type("Library", "Imaging")
+  expect tab.value("I need") == "File" and calls(tab) == ["open(file_name)"]
+  expect tab.is_disabled("Undo") and tab.is_disabled("Redo")
 }
 
 test "the page goes on working when nothing more can be saved" {
