@@ -143,8 +143,11 @@ and the missing inputs are also compared with calling every function, on generat
   from each other have no root, so then any type from there to the goal may be named.
 - Tabs share their work. One that has missed another's change catches up instead of saving over it,
   and the editor asks before it replaces a listing that has changed since it opened.
-- Undo goes back until you reload or switch libraries, or another tab saves anything. If the browser
-  can't save, the page says so and goes on, and that work lasts until the tab is reloaded or closed.
+- Each library has its own Undo and Redo, of up to 200 steps. They last until you reload, or another
+  tab changes that library. They never change or switch to another library, and never erase what
+  another tab has saved.
+- If the browser can't save, the page says so and goes on, and that work lasts until the tab is
+  reloaded or closed. It doesn't ask before you leave, since that would interrupt browsing.
 - The index shows a type under its first parent. Its entry lists them all.
 
 ## The code

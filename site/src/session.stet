@@ -10,15 +10,22 @@ import ./rules/tray { Call, Tray }
 import ./shelf { Shelf }
 import ./workspace { Workspace }
 
-// Each shelf's workspace, by the shelf's name. Undo mustn't erase what another tab has done.
-live saved = storage.slot("workspaces", Map<Text, Workspace>(), on.outside_change: @history.clear())
+// Each shelf's workspace, by the shelf's name.
+live saved =
+  storage.slot("workspaces", Map<Text, Workspace>(), on.outside_change: drop_stale_pasts())
 
 // Each tab keeps to its own shelf, and a new tab opens at the one that was chosen last.
 live last_shelf = storage.slot<Text>("shelf", "")
 pub var shelf = Shelf.from_name(@last_shelf.value) else Shelf.imaging
 
 live current = @saved.value.get(@shelf.name) else Workspace(@shelf.original())
-pub var history = undo.History<Workspace>.new(max_steps: 200)
+
+// A shelf's Undo and Redo, and the workspace that this tab last saved there.
+data Past { history: undo.History<Workspace>, latest: Workspace }
+
+var pasts = Map<Shelf, Past>()
+pub live can_undo = @pasts.get(@shelf) is some(past) and past.history.can_undo()
+pub live can_redo = @pasts.get(@shelf) is some(past) and past.history.can_redo()
 
 // The source has a live value of its own, so that it's only read again when it has changed.
 pub live source = @current.source
@@ -50,15 +57,26 @@ pub live sequence = if @answer is some(:route(route)) { route } else { @tray }
 live suggested_calls = @sequence.things[@tray.things.size..].filter_map(thing => thing.call)
 pub live suggested = @suggested_calls.map(call => call.function)
 
+// Undo mustn't erase what another tab has done.
+fn drop_stale_pasts() {
+  @pasts.retain((other, past) => @saved.value.get(other.name) == past.latest)
+}
+
+// `save` puts the history back, unless it refuses the change.
+fn take_history() -> undo.History<Workspace> {
+  @pasts.swap_remove(@shelf)?.history else undo.History<Workspace>.new(max_steps: 200)
+}
+
 // Makes a change as one step that can be undone. Returns false if `save` refuses it.
 fn commit(next: Workspace) -> ignorable Bool {
   if next == @current { return true }
-  @history.record(@current)
-  save(next)
+  var history = take_history()
+  history.record(@current)
+  save(next, history)
 }
 
 // A tab that was frozen may not have heard of another's work, so it only replaces what it has seen.
-fn save(next: Workspace) -> ignorable Bool {
+fn save(next: Workspace, take history: undo.History<Workspace>) -> ignorable Bool {
   name: Text = @shelf.name
   seen = copy @saved.value.get(name)
   is_saved = @saved.change(it => {
@@ -67,8 +85,9 @@ fn save(next: Workspace) -> ignorable Bool {
     true
   })
 
-  if not is_saved {
-    @history.clear()
+  if is_saved {
+    @pasts[@shelf] = Past { history, latest: next }
+  } else {
     toasts.show("Another tab had changed this library. Please try that again.", kind: :warning)
   }
 
@@ -78,19 +97,22 @@ fn save(next: Workspace) -> ignorable Bool {
 fn keep_tray(next: Tray) { commit(Workspace { ..@current, trail: trail_of(next) }) }
 
 pub fn step_back() {
-  var restored = copy @current
-  if @history.undo(edit restored) { save(restored) }
+  if not @can_undo { return }
+  var history = take_history(), restored = copy @current
+  history.undo(edit restored)
+  save(restored, history)
 }
 
 pub fn step_forward() {
-  var restored = copy @current
-  if @history.redo(edit restored) { save(restored) }
+  if not @can_redo { return }
+  var history = take_history(), restored = copy @current
+  history.redo(edit restored)
+  save(restored, history)
 }
 
 pub fn switch_to(chosen: Shelf) {
   if chosen == @shelf { return }
   @shelf = chosen
-  @history.clear()
   @last_shelf.set(chosen.name)
 }
 

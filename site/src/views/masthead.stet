@@ -28,7 +28,7 @@ pub view Masthead() {
         class="ghost icon"
         aria-label="Undo"
         data-tip="Undo"
-        disabled={not session.history.can_undo()}
+        disabled={not session.can_undo}
         on.click={session.step_back()}
       >
         <Icon name={icons.undo_2}/>
@@ -37,7 +37,7 @@ pub view Masthead() {
         class="ghost icon"
         aria-label="Redo"
         data-tip="Redo"
-        disabled={not session.history.can_redo()}
+        disabled={not session.can_redo}
         on.click={session.step_forward()}
       >
         <Icon name={icons.redo_2}/>
