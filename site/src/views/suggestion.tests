@@ -343,6 +343,69 @@ test "it's forgotten if the listing is edited, even if that's put back" {
   expect suggested(tab) == ["image.letter(caption)"]
 }
 
+fn edit_to(tab: BrowserTab, source: Str) {
+  tab.click("Edit signatures")
+  tab.type("Signatures", source)
+  tab.click("Use these signatures")
+}
+
+test "it outlasts a comment, a move and the loss of an avoided function, but not of its own" {
+  set_time_limit(120s)
+  (printing, letter) = ("print(Caption) -> Image\n", "Image.letter(Caption) -> Image\n")
+  source = "type Caption\n{printing}{lettering}"
+  tab = open_with(source)
+  for label in ["Avoid print", "Follow the next call"] { tab.click(label) }
+
+  expect tab.texts(css(".tray .call")) == ["blank()"]
+  commented = source.replace("blank() -> Image", "blank() -> Image  # Empty.")
+  moved = letter + commented.replace(letter, "")
+  shortened = moved.replace(printing, "")
+  for edited in [commented, moved, shortened] {
+    edit_to(tab, edited)
+    expect suggested(tab) == ["image.letter(caption)"]
+    tab.reload()
+    expect suggested(tab) == ["image.letter(caption)"]
+  }
+
+  for edited in [shortened.replace(letter, ""), shortened] {
+    edit_to(tab, edited)
+    expect tab.is_visible("You've reached Image")
+  }
+
+  for _ in 0..2 { tab.click("Undo") }
+
+  expect suggested(tab) == ["image.letter(caption)"]
+}
+
+test "it outlasts an edit while it's set aside" {
+  tab = halfway_through(lettering)
+  pick(tab, "I need", "Caption")
+  edit_to(tab, "{lettering}\ntype Key")
+  pick(tab, "I need", "Image")
+  expect suggested(tab) == ["image.letter(caption)"]
+}
+
+const posters =
+  "type Photo\nblank() -> Image\nImage.letter(Caption) -> Poster\ntry Photo, Caption -> Poster"
+
+fn halfway_with_a_new_scan() -> BrowserTab {
+  tab = halfway_through(posters)
+  expect tab.texts(css(".tray .call")) == ["blank()"]
+  edit_to(tab, "{posters}\nscan(Photo) -> Image")
+  tab
+}
+
+test "an edit that gives an earlier thing a way to the goal is answered afresh" {
+  tab = halfway_with_a_new_scan()
+  expect suggested(tab) == ["scan(photo)", "image_2.letter(caption)"] and unused(tab).is_empty()
+}
+
+test "Follow then calls the function that's pressed, though the old suggestion had it next" {
+  tab = halfway_with_a_new_scan()
+  follow_by_hand(tab, "Image.letter")
+  expect tab.texts(css(".tray .call")) == ["blank()", "image.letter(caption)"]
+}
+
 test "it's forgotten once another suggestion is followed" {
   tab = halfway_through("{lettering}\ntranslate(Caption) -> French")
   pick(tab, "I need", "French")
