@@ -22,7 +22,7 @@ pub type Line =
   | two(Letter, Letter, Letter)
   | free(Letter)
 
-pub fn generated_tray(lines: [Line], have: [Letter]) -> Tray {
+pub fn source_of(lines: [Line]) -> Text {
   written = lines.map(line => match line {
     :link(child, parent) => "type {child.name} extends {parent.name}"
     :one(need, made) => "one({need.name}) -> {made.name}"
@@ -30,7 +30,11 @@ pub fn generated_tray(lines: [Line], have: [Letter]) -> Tray {
     :free(made) => "free() -> {made.name}"
   })
 
-  tray_of(written.join("\n"), have.map(letter => Text(letter.name)))
+  written.join("\n")
+}
+
+pub fn generated_tray(lines: [Line], have: [Letter]) -> Tray {
+  tray_of(source_of(lines), have.map(letter => Text(letter.name)))
 }
 
 // Which calls to follow. A dozen make every kind of tray, and keep a slow model quick.
