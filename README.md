@@ -95,9 +95,10 @@ rules, and all that the views draw. Unless a folder is given, the files are in s
    names them is only tested.
 5. **A goal that's in your tray is reached,** unless what's suggested is the rest of the calls that
    you were following (outlook.stet). Following a call remembers the rest. They're offered again just
-   when the tray, the goal and what's avoided are as they were, and are forgotten when the listing
-   changes or a question is tried (site/src/workspace.stet). That they're then suggested, and run to
-   their end, is only tested.
+   when the tray, the goal and what's avoided are as they were. They're forgotten when a question is
+   tried. They outlast an edit just when the listing still has their goal and starting things, and
+   each of them can still be made (site/src/workspace.stet, trail.stet). That they're the same calls
+   after an edit, that they're then suggested, and that they run to their end, is only tested.
 6. **No further call to a function that you avoid is suggested.** That goes for a fresh suggestion,
    the rest of one that you're following, and the way with missing inputs (outlook.stet, gaps.stet).
    That "Avoid" marks the right function is only tested.
@@ -109,8 +110,8 @@ rules, and all that the views draw. Unless a folder is given, the files are in s
    Choosing another argument changes only that argument (tray.stet). An edit keeps the goal and the
    avoided functions that the listing still has, and trying a question or following a suggestion
    leaves the listing alone (site/src/workspace.stet). How a signature is spelled, that a listing's
-   repeats are skipped, and that an edit which keeps nothing starts at the first question, is only
-   tested.
+   repeats are skipped, and that an edit which keeps none of these starts at the first question, is
+   only tested.
 8. **A type's entry lists each function that makes it once, and each that accepts it once,** with
    those that it inherits, and no others. A function's heading is a type that it returns or takes, and
    no heading is empty or repeated (lookup.stet). Their order, and which is chosen when several would
@@ -127,9 +128,14 @@ and the missing inputs are also compared with calling every function, on generat
   result that's used twice is counted once.
 - You're following a suggestion once you've pressed "Follow the next call". That outlasts a reload,
   Undo, and making its next call by hand. Any other change to the tray, the goal or what's avoided
-  sets it aside, and the page answers afresh. It returns once all three are as they were. It's
-  forgotten if you edit the listing, try one of its questions or follow another suggestion, and then
-  only Undo brings it back.
+  sets it aside, and the page answers afresh. It returns once all three are as they were, in whatever
+  order the functions were avoided.
+- A suggestion that you're following, or have set aside, outlasts an edit if the listing still has
+  its goal, all its starting things and the signatures of all its calls, and their arguments still
+  fit. A function that you avoid may go, and so may a call in your tray that the suggestion doesn't
+  use. While an edit gives an earlier starting thing a way to the goal, the page answers afresh.
+- Any other edit forgets the suggestion, as does trying a question or following another suggestion.
+  Then only Undo brings it back.
 - Passing a thing doesn't use it up, and the starting tray has at most one thing of each type.
 - `List<Image>` is just a name. There are no type variables, and `List<Bitmap>` isn't a subtype of it
   unless a line says so.

@@ -127,8 +127,13 @@ pub fn follow(id: Int) {
   var next = copy @tray
   if not next.follow(id, suggested: @suggested_calls) { return }
 
-  // Making the promised call by hand is still following the suggestion.
-  if next.things.last()?.call == @promised.first() { follow_next() } else { keep_tray(next) }
+  // Making the promised call by hand is still following the suggestion. After an edit, though, the
+  // page may be suggesting another way.
+  if @promised == @suggested_calls and next.things.last()?.call == @promised.first() {
+    follow_next()
+  } else {
+    keep_tray(next)
+  }
 }
 
 pub fn pass(at: Int, slot: Int, from: Int) {

@@ -1,6 +1,7 @@
 // Everything that someone has chosen for one library. The rest of the page is derived from it.
 import json { Json }
 import ./notation/listing { Question, read_listing }
+import ./rules/library { Library }
 import ./rules/trail { Step, Trail, trail_of }
 
 // The `steps` that are left of a suggestion that's being followed, and the choices that it's good
@@ -21,13 +22,13 @@ Workspace is Json
 
 pub fn Workspace.new(source: Str) -> Workspace { Workspace { source }.revised(source) }
 
-// Keeps as much as still makes sense with another listing. If that's nothing, it starts at the
-// listing's first question.
+// Keeps as much as still makes sense with another listing. If that leaves no tray, no goal and
+// nothing avoided, it starts at the listing's first question.
 pub fn Workspace.revised(self, source: Str) -> Workspace {
   spec known = read_listing(source).library
   spec kept = trail_of(@trail.replay(Frozen.of(known)))
   claim result.source == source
-  claim result.plan == if source == @source { @plan } else { none }
+  claim result.plan == if source == @source { @plan } else { @plan?.revised(Frozen.of(known)) }
   claim if kept != Trail {} { result.trail == kept }
   claim if @goal is some(goal) and known.types.has(goal) { result.goal == goal }
   claim every signature: Text {
@@ -43,14 +44,47 @@ pub fn Workspace.revised(self, source: Str) -> Workspace {
     trail: trail_of(@trail.replay(library)),
     goal: if @goal is some(name) and library.types.has(name) { name } else { none },
     avoided: @avoided.filter(signature => ids.has(signature)),
-    plan: if source == @source { @plan } else { none },
   }
 
   if next == Workspace { source } and listing.questions.first() is some(question) {
     next.ask(question)
   }
 
+  next.plan = if source == @source { @plan } else { @plan?.revised(library) }
   next
+}
+
+fn Plan.whole(self) -> Trail { Trail { have: @trail.have, steps: @trail.steps + @steps } }
+
+// The same plan for another library, unless that lacks its goal or a starting thing, or one of the
+// calls that are left could no longer be made.
+fn Plan.revised(self, library: Frozen<Library>) -> Plan? {
+  claim (result is not none)
+    == (@goal is some(goal)
+      and library.types.has(goal)
+      and (every name in @trail.have { library.types.has(name) })
+      and @whole().replay_from(@trail.steps.size, library) is not none)
+
+  // It changes just as the workspace does, so an edit doesn't set it aside.
+  claim if result is some(plan) {
+    plan.trail == trail_of(@trail.replay(library))
+      and plan.goal == @goal
+      and plan.steps == @whole().replay_from(@trail.steps.size, library)
+      and every signature: Text {
+        plan.avoided.has(signature)
+          == (@avoided.has(signature) and library.id_of(signature) is not none)
+      }
+  }
+
+  if not library.types.has(try @goal) { return none }
+  if not @trail.have.all(name => library.types.has(name)) { return none }
+  ids = library.ids()
+  Plan {
+    trail: trail_of(@trail.replay(library)),
+    goal: @goal,
+    avoided: @avoided.filter(signature => ids.has(signature)),
+    steps: try @whole().replay_from(@trail.steps.size, library),
+  }
 }
 
 pub fn Workspace.ask(edit self, question: Question) {
@@ -87,5 +121,5 @@ pub fn Workspace.planned_trail(self) -> Trail? {
   plan = try @plan
   if plan.trail != @trail or plan.goal != @goal { return none }
   if Set.of(plan.avoided) != Set.of(@avoided) { return none }
-  Trail { have: @trail.have, steps: @trail.steps + plan.steps }
+  plan.whole()
 }

@@ -118,6 +118,26 @@ pub fn Trail.replay(self, library: Frozen<Library>, skipped: Int? = none) -> Tra
   tray
 }
 
+// The steps from `first` on, with their arguments numbered as they are after a replay. Returns none
+// if any of those steps can no longer be taken.
+pub fn Trail.replay_from(self, first: Size, library: Frozen<Library>) -> List<Step>? {
+  require first <= @steps.size
+  spec rule = Replay { trail: self, library, skipped: none }
+  claim (result is not none)
+    == every number in first..@steps.size { rule.made_by(number) is not none }
+  claim if result is some(steps) { steps.size == @steps.size - first }
+
+  begun = Trail { have: @have, steps: @steps[..first] }
+  whole = @replay(library)
+  count = @steps.size - first
+  proof starts_alike(Replay { trail: begun, library, skipped: none }, rule, first)
+  proof grows_by_kept(rule, first, @steps.size)
+  if whole.things.size != begun.replay(library).things.size + count { return none }
+
+  steps = trail_of(whole).steps
+  steps[steps.size - count..]
+}
+
 // Where these things are, or none if any of them is gone.
 fn look_up(positions: Map<Source, Int>, sources: [Source]) -> List<Int>? {
   claim if result is some(found) {

@@ -328,13 +328,11 @@ test "it returns when the same functions are avoided again, in whatever order" {
   expect suggested(tab) == ["image.letter(caption)"]
 }
 
-test "it's forgotten if the listing is edited, even if that's put back" {
+test "it's forgotten if an edit takes one of its calls, even if that's put back" {
   set_time_limit(120s)
   tab = halfway_through(lettering)
-  for source in ["{lettering}\ntype Key", "{lettering}"] {
-    tab.click("Edit signatures")
-    tab.type("Signatures", source)
-    tab.click("Use these signatures")
+  for source in [lettering.replace("letter", "stamp"), lettering] {
+    edit_to(tab, source)
     expect tab.texts(css(".outcome")) == ["image is what you need."]
   }
 

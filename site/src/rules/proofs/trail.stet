@@ -1,4 +1,4 @@
-// The lemmas that show that a tray comes back from its trail.
+// The lemmas that show that a tray comes back from its trail, and when a trail's last steps do.
 part of trail
 
 proof fn given_first(things: [Thing], count: Size) {
@@ -69,4 +69,26 @@ proof fn same_thing(tray: Tray, rule: Replay, again: Tray, at: Int) {
       rule.position(source) == call.arguments[slot]
     }
   }
+}
+
+// Whether a step is kept doesn't depend on the steps after it.
+proof fn starts_alike(short: Replay, long: Replay, end: Int) {
+  require identical(short.library, long.library) and short.skipped == long.skipped
+  require short.trail.have == long.trail.have and short.trail.steps.is_prefix_of(long.trail.steps)
+  require 0 <= end <= short.trail.steps.size
+  claim every number in 0..end { short.made_by(number) == long.made_by(number) }
+  claim short.size_before(end) == long.size_before(end)
+  decreases end
+
+  if end > 0 { starts_alike(short, long, end - 1) }
+}
+
+proof fn grows_by_kept(rule: Replay, first: Int, end: Int) {
+  require 0 <= first <= end
+  claim rule.size_before(end) <= rule.size_before(first) + end - first
+  claim (rule.size_before(end) == rule.size_before(first) + end - first)
+    == every number in first..end { rule.made_by(number) is not none }
+  decreases end
+
+  if end > first { grows_by_kept(rule, first, end - 1) }
 }
