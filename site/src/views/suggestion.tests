@@ -412,3 +412,17 @@ test "it's forgotten once another suggestion is followed" {
   pick(tab, "I need", "Image")
   expect tab.texts(css(".outcome")) == ["image is what you need."]
 }
+
+test "Unit can be made just while a line declares it" {
+  set_time_limit(120s)
+  units = "unit_named(Name) -> Unit\nmeasure(Unit) -> Quantity\ntry Name -> Quantity"
+  tab = open_with(units)
+  expect tab.is_visible("Quantity is out of reach")
+  expect tab.texts(css(".gap .missing")) == ["Missing Unit"]
+  edit_to(tab, "{units}\n{each("type Unit", "type Meter extends Unit")}")
+  expect suggested(tab) == ["unit_named(name)", "measure(unit)"]
+  tab.click("Follow all")
+  expect tab.texts(css(".tray .call")).size == 2
+  edit_to(tab, units)
+  expect tab.texts(css(".tray .variable")) == ["name: Name"]
+}
