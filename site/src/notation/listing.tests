@@ -128,6 +128,48 @@ test "lines with two parents agree with a plain list of links" (
   }
 }
 
+type Word = unit | units | nothing | void | other
+
+fn spelled(word: Word) -> Text { ["Unit", "List<Unit>", "None", "void", "Meter"][Int(word)] }
+
+type Mention = alone(Word) | link(Word, Word) | unreadable(Word) | need(Word) | made(Word)
+
+test "a result is real unless it's a word for nothing, as Unit is until it's declared" (
+  mentions: List<Mention>,
+) {
+  var lines = List<Text>(), results = List<Text?>(), naming_unit = List<Size>()
+  for at, mention in mentions {
+    if mention is :alone(:unit) | :link(:unit, _) | :link(_, :unit) { naming_unit.push(at + 1) }
+    lines.push(match mention {
+      :alone(word) => "type {spelled(word)}"
+      :link(child, parent) => "type {spelled(child)} extends Base, {spelled(parent)}"
+      :unreadable(word) => "type {spelled(word)} extends ?"
+      :need(word) => "f{at}({spelled(word)})  # type Unit"
+      :made(word) => "f{at}() -> {spelled(word)}"
+    })
+  }
+
+  listing = read_listing(lines.join("\n"))
+  is_declared = naming_unit.any(line => listing.problems.all(problem => problem.line != line))
+  for mention in mentions {
+    match mention {
+      :made(:unit) if is_declared => results.push("Unit")
+      :need(_) | :made(:unit | :nothing | :void) => results.push(none)
+      :made(word) => results.push(spelled(word))
+      else => {}
+    }
+  }
+
+  expect listing.library.functions.map(function => function.returns) == results
+}
+
+test "Unit is declared and returned in any spelling, and the types keep their order" {
+  library = read_listing("f(A): Unit\ng(B) → Unit\nh() -> ()\ntype\tUn\u{200b}it;").library
+  expect library.functions.map(function => function.signature())
+    == ["f(A) -> Unit", "g(B) -> Unit", "h()"]
+  expect library.types.keys() == ["A", "Unit", "B"]
+}
+
 const scraps: List<Text> = [
   "type ", "try ", " extends ", "new ", "A", "é", "f", ".", "(", ")", "<", ">", "[", "]", ",", ":",
   "->", "?", "=", "\"", " ", "#", "//", "\n",
