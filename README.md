@@ -141,7 +141,8 @@ and the missing inputs are also compared with calling every function, on generat
   unless a line says so.
 - Optional parameters come last, and calls leave them out. A function that returns nothing is marked
   when it's possible, but can't be followed.
-- A result of `void`, `None`, `Unit` or `()` is no result, even if the listing has such a type.
+- A result of `void`, `None` or `()` is no result, even if the listing has such a type. So is `Unit`,
+  unless a `type` line that's accepted, anywhere in the listing, names it as the type or a parent.
 - Two functions count as a repeat if they differ only in their optional parameters, or in `static`.
 - The code is in no real language, so a variable may be named `class` or `return`.
 - The missing inputs are root causes where there are any: the `Credentials` that nothing makes, and

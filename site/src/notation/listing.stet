@@ -13,14 +13,17 @@ pub data Problem { key line: Size, width: Size, reason: Text }
 pub data Listing { library: Library, questions: List<Question> = [], problems: List<Problem> = [] }
 
 // `lines` has the line on which each signature was first given.
-type Reader { listing: Listing, lines: Map<Text, Int> = Map() }
+type Reader { listing: Listing, is_unit_declared: Bool, lines: Map<Text, Int> = Map() }
 
 // One bad line in a long paste shouldn't lose the rest, so it's reported and skipped.
 pub fn read_listing(source: Str) -> Listing {
-  var reader = Reader { listing: Listing { library: Library() } }
   lines = source.lines()
+  parts = lines.map(text => cut_note(text))
+  is_unit_declared = declares_unit(parts.filter_map(part => part.0.strip_prefix("type ")))
+  var reader = Reader { listing: Listing { library: Library() }, is_unit_declared }
   for index, text in lines {
-    reader.read_line(text, index + 1) catch e {
+    (code, note) = parts[index]
+    reader.read_line(code, note, index + 1) catch e {
       reader.listing.problems.push(Problem { line: index + 1, width: text.size, reason: e.reason })
     }
   }
@@ -31,12 +34,23 @@ pub fn read_listing(source: Str) -> Listing {
   listing
 }
 
-fn Reader.read_line(edit self, text: Str, line: Size) {
-  (code, note) = cut_note(text)
+// A function may come before the line that declares its Unit, so the declarations are tried first.
+fn declares_unit(declarations: [Str]) -> Bool {
+  if not declarations.any(text => text.contains("Unit")) { return false }
+
+  var library = Library()
+  for text in declarations {
+    read_declaration(edit library, text, "") catch Unreadable(_) { continue }
+  }
+
+  library.types.has("Unit")
+}
+
+fn Reader.read_line(edit self, code: Str, note: Str, line: Size) {
   if code.is_empty() { return }
 
   if code.strip_prefix("type ") is some(rest) {
-    @read_declaration(rest, note)
+    read_declaration(edit @listing.library, rest, note)
   } else if code.strip_prefix("try ") is some(rest) {
     @listing.questions.push(read_question(rest, line))
   } else {
@@ -79,9 +93,9 @@ fn find_note(text: Str) -> (Str, Str) {
   (text, "")
 }
 
-fn Reader.read_declaration(edit self, text: Str, note: Str) {
+fn read_declaration(edit library: Library, text: Str, note: Str) {
   (child_text, parents_text) = text.cut_text(" extends ")
-  declare(edit @listing.library, read_type(child_text), read_types(parents_text else ""), note)
+  declare(edit library, read_type(child_text), read_types(parents_text else ""), note)
 }
 
 fn declare(edit library: Library, child: Str, parents: [Text], note: Str) {
@@ -108,7 +122,7 @@ fn declare(edit library: Library, child: Str, parents: [Text], note: Str) {
 }
 
 fn Reader.read_function(edit self, text: Str, note: Str, line: Size) {
-  var function = read_signature(text)
+  var function = read_signature(text, is_unit_declared: @is_unit_declared)
   signature = function.signature()
   if @lines.get(signature) is some(first) {
     fail Unreadable { reason: "This repeats line {first}." }

@@ -8,10 +8,10 @@ const ignored_words: List<Text> = [
   "async", "def", "export", "fn", "func", "function", "pub", "public",
 ]
 
-const words_for_nothing: List<Text> = ["void", "None", "Unit", "()"]
+const words_for_nothing: List<Text> = ["void", "None", "()"]
 const words_for_receiver: List<Text> = ["self", "&self", "&mut self", "this"]
 
-pub fn read_signature(line: Str) -> Function {
+pub fn read_signature(line: Str, is_unit_declared: Bool = false) -> Function {
   (head, some(rest)) = line.cut('(') else fail Unreadable {
     reason: "Write a function like open(FileName) -> File, or begin with “type”.",
   }
@@ -20,7 +20,10 @@ pub fn read_signature(line: Str) -> Function {
 
   var function = read_head(head)
   for item in split_list(rest[..close]) { add_parameter(edit function, item) }
-  if read_result(rest[close + 1..]) is some(made) { function.returns = made }
+  if read_result(rest[close + 1..]) is some(made) and (made != "Unit" or is_unit_declared) {
+    function.returns = made
+  }
+
   function
 }
 
