@@ -21,3 +21,25 @@ test "there's no code for a way that has an input missing" with test_tabs {
   tab.click("FileName → ShareLink")
   expect tab.is_disabled("As code")
 }
+
+test "no variable in the code is a reserved word" with test_tabs {
+  tab = open_tab("/")
+  tab.click("Paste your own")
+  tab.type(
+    "Signatures",
+    """
+      for_name(Name) -> Class
+      Class.method() -> Function
+      Function.wrap() -> Lambda
+      try Name -> Lambda
+      """,
+  )
+  for label in ["Use these signatures", "As code", "Copy code"] { tab.click(label) }
+
+  expect tab.copied() == """
+    # Given name: Name
+    class_2 = for_name(name)
+    function_2 = class_2.method()
+    lambda_2 = function_2.wrap()
+    """
+}
