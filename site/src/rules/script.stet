@@ -2,6 +2,18 @@
 import ./library { Library }
 import ./tray { Call, Tray }
 
+// The words that Python 3 or JavaScript in strict mode always reserves. Strict mode won't let
+// `arguments` or `eval` be assigned either.
+const reserved_words: List<Text> = [
+  "False", "None", "True", "and", "arguments", "as", "assert", "async", "await", "break", "case",
+  "catch", "class", "const", "continue", "debugger", "def", "default", "del", "delete", "do",
+  "elif", "else", "enum", "eval", "except", "export", "extends", "false", "finally", "for", "from",
+  "function", "global", "if", "implements", "import", "in", "instanceof", "interface", "is",
+  "lambda", "let", "new", "nonlocal", "not", "null", "or", "package", "pass", "private",
+  "protected", "public", "raise", "return", "static", "super", "switch", "this", "throw", "true",
+  "try", "typeof", "var", "void", "while", "with", "yield",
+]
+
 // A name for each thing. It depends only on the things before it, so a suggestion's names are the
 // ones that the tray will use.
 pub fn variable_names(tray: Tray) -> List<Text> {
@@ -11,6 +23,7 @@ pub fn variable_names(tray: Tray) -> List<Text> {
   }
 
   claim every name in result { not hides(tray.library, name) }
+  claim every name in result { not reserved_words.has(name) }
 
   // This fixes each name, which keeps_names relies on.
   claim every at, name in result {

@@ -31,6 +31,32 @@ test "nor does it hide a class that's constructed, or a module that's written wi
   expect variable_names(tray) == ["json_2", "set_2", "fs_2"]
 }
 
+// These are each language's own lists, so that a word that's missing from ours is noticed.
+const python_words = """
+  and as assert async await break class continue def del elif else except finally for from global
+  if import in is lambda nonlocal not or pass raise return try while with yield
+  """
+
+const javascript_words = """
+  await break case catch class const continue debugger default delete do else enum export extends
+  false finally for function if import in instanceof new null return super switch this throw true
+  try typeof var void while with yield
+  implements interface let package private protected public static
+  arguments eval
+  """
+
+test "a reserved word counts as a name that's taken" {
+  for word in "{python_words} {javascript_words}".words() {
+    tray = tray_of("", [word.upper_ascii(), "{word}_2", word])
+    expect variable_names(tray) == ["{word}_2", "{word}_2_2", "{word}_3"]
+  }
+}
+
+test "a word that's only special in places, or in another language, is still used" {
+  tray = tray_of("", ["Type", "Match", "Object", "None", "Of", "Int", "Struct"])
+  expect variable_names(tray) == ["type", "match", "object", "none", "of", "int", "struct"]
+}
+
 // Types whose plain names run into each other's, into their numbered names, and into functions'.
 const lookalikes: List<Text> = ["Row", "ROW", "Row_2", "Row_2_2", "Row[]", "RowList", "Join", "Db"]
 
