@@ -71,9 +71,10 @@ rules, and all that the views draw. Unless a folder is given, the files are in s
    Each has its parameter's type or a subtype of it, and the same holds for the calls that you follow
    by hand. Following a suggested function, once you have its arguments, makes the call that's shown
    (tray.stet). A suggestion adds only calls to your tray, and then has the goal
-   (outlook.stet). No two things get the same name, and a thing has the same name in the suggestion
-   as in your tray (script.stet). That a call is written with its own arguments' names is only
-   tested, by reading generated code back.
+   (outlook.stet). No two things get the same name, none gets one from the list of reserved words,
+   and a thing has the same name in the suggestion as in your tray (script.stet). That the list is
+   complete is only tested. So is that a call is written with its own arguments' names, by reading
+   generated code back.
 2. **A subtype may stand in for its parent, never the reverse.** Two different types never stand in
    for each other (hierarchy.stet). A type stands in for its declared parents, and for others only by
    way of those (library.stet). An `extends` line lets the child and its subtypes stand in for the
@@ -144,7 +145,9 @@ and the missing inputs are also compared with calling every function, on generat
 - A result of `void`, `None` or `()` is no result, even if the listing has such a type. So is `Unit`,
   unless a `type` line that's accepted, anywhere in the listing, names it as the type or a parent.
 - Two functions count as a repeat if they differ only in their optional parameters, or in `static`.
-- The code is in no real language, so a variable may be named `class` or `return`.
+- The code is in no real language. A word that Python 3 or JavaScript in strict mode always reserves
+  counts as a name that's taken, so a Class is `class_2`. So do `arguments` and `eval`, which strict
+  mode won't assign to. Other languages' words aren't avoided.
 - The missing inputs are root causes where there are any: the `Credentials` that nothing makes, and
   not the `Session` that they'd make. An avoided function makes nothing. Types that can only be made
   from each other have no root, so then any type from there to the goal may be named.

@@ -30,11 +30,10 @@ pub fn variable_names(tray: Tray) -> List<Text> {
     is_first_free(tray.library, result[..at], stem_of(tray.things[at].type_name), name)
   }
 
-  var taken = Set.of(
-    tray.library.functions
-      .filter(function => not function.is_method)
-      .map(function => first_word(function.name))
-  )
+  called = tray.library.functions
+    .filter(function => not function.is_method)
+    .map(function => first_word(function.name))
+  var taken = Set.of(reserved_words + called)
   var names = List<Text>()
   for done, thing in tray.things {
     invariant every it: Text { taken.has(it) == is_taken(tray.library, names, it) }
@@ -71,7 +70,7 @@ spec fn hides(library: Library, name: Str) -> Bool {
 }
 
 spec fn is_taken(library: Library, earlier: [Text], name: Str) -> Bool {
-  earlier.has(name) or hides(library, name)
+  earlier.has(name) or reserved_words.has(name) or hides(library, name)
 }
 
 // Whether `name` is the first of stem, stem_2, stem_3 and so on that isn't taken.
