@@ -74,6 +74,21 @@ test "a note keeps the joiners that its emoji need" {
   expect read_listing("f() # 👩\u{200d}🍳").library.functions[0].note == "👩\u{200d}🍳"
 }
 
+test "a bracket or a comment's sign in a default's quotes is plain text" {
+  listing = read_listing(
+    `split(text: Text, close: Text = ")", mark: Text = " #", tail: Text = ' //') -> Parts`
+      + "  # Doesn't trim."
+  )
+  expect listing.problems.is_empty()
+  expect listing.library.functions is [function]
+    and function.signature() == "split(Text) -> Parts"
+    and function.options.map(option => option.name) == ["close", "mark", "tail"]
+    and function.note == "Doesn't trim."
+}
+
+expect problems(`split(text: Text, sep: Text = ") -> Parts`)
+  == [`1: The brackets or quotes in “text: Text, sep: Text = "” don't pair up.`]
+
 type Digit = Int where 0 <= it <= 4
 
 // Follows the parents that the reference shows, one link at a time.
