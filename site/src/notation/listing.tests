@@ -194,3 +194,35 @@ test "no jumble of the notation's pieces makes the reader panic" (picks: List<u8
   source = picks.map(pick => scraps[Int(pick) % scraps.size]).join("")
   expect read_listing(source).problems.size <= source.lines().size
 }
+
+fn jumble(picks: [u8]) -> Text {
+  pieces = scraps.filter(scrap => scrap != "\n") + ["'", " #", " //", ";", "\{", "}", "\\"]
+  picks.map(pick => pieces[Int(pick) % pieces.size]).join("")
+}
+
+test "a line reads the same whatever its defaults' quotes and its comment hold" (
+  defaults: List<(Bool, List<u8>)>,
+  comment: List<u8>,
+) {
+  var plain = "", filled = ""
+  for (is_single, picks) in defaults {
+    quote = if is_single { "'" } else { `"` }
+    plain.add(", b?: B")
+    filled.add(", b: B = {quote}{jumble(picks).replace(quote, "")}{quote}")
+  }
+
+  note = jumble(comment)
+  var expected = read_signature("f(A{plain}) -> C")
+  expected.note = note.trim()
+  for sign in ["#", "//"] {
+    expect read_listing("f(A{filled}) -> C {sign}{note}").library.functions == [expected]
+  }
+}
+
+test "a quote that's never closed is reported, even if the comment has an apostrophe" {
+  default = each("'", `"`) + each("", ")", " #", "a")
+  comment = each("", "# Doesn't trim.", "# Splits (doesn't trim)", `// Splits (as at "," or ';')`)
+  listing = read_listing("f(a: A = {default}) -> B  {comment}\ng(B) -> C")
+  expect listing.problems.map(problem => problem.line) == [1]
+  expect listing.library.functions.map(function => function.name) == ["g"]
+}
