@@ -41,6 +41,10 @@ The name before a function's last dot is a module if it has a small first letter
 and is otherwise the receiver's type. A method may list `self` or `this`, but `Self` isn't a type,
 so write the name. Any kind of space is a plain one, and characters that can't be seen are ignored.
 
+A parameter with a default, as in `sep: Text = ")"`, is optional. Inside its single or double quotes,
+brackets, `#` and `//` are plain text. So is a backslash, which doesn't escape a quote. A line with a
+quote that's never closed is skipped, but a comment may have any quotes.
+
 ## What a suggestion is made from
 
 A result is *made from* a thing if that thing, or something made from it, is an argument or the

@@ -2,7 +2,7 @@
 import unicode
 import ../rules/library { Library }
 import ./signature { read_signature }
-import ./words { Unreadable, read_type, read_types }
+import ./words { Unreadable, mask_quotes, read_type, read_types }
 
 // A starting tray and a goal that the listing's author thought worth trying.
 pub data Question { key line: Size, have: List<Text>, goal: Text }
@@ -80,10 +80,10 @@ fn as_it_looks(text: Str) -> Text {
   unicode.nfc(plain)
 }
 
-// A comment's sign has to begin a word, so that a default such as "#fff" isn't taken for one.
+// A comment's sign has to be outside quotes, and to begin a word.
 fn find_note(text: Str) -> (Str, Str) {
   var begins_word = true
-  for (at, letter) in unicode.char_indices(text) {
+  for (at, letter) in unicode.char_indices(mask_quotes(text)) {
     if unicode.is_default_ignorable(letter) { continue }
     if begins_word and letter == '#' { return (text[..at], text[at + 1..]) }
     if begins_word and text.bytes[at..].starts_with("//") { return (text[..at], text[at + 2..]) }

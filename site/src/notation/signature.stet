@@ -1,7 +1,7 @@
 // Reads one function's signature, such as "Image.resize(size: Size) -> Image".
 import unicode
 import ../rules/function { Function, Parameter }
-import ./words { Unreadable, is_name, is_path, read_type, split_list }
+import ./words { Unreadable, is_name, is_path, mask_quotes, read_type, split_list }
 
 // Words that come along when a signature is pasted from real code, and that mean nothing here.
 const ignored_words: List<Text> = [
@@ -29,7 +29,7 @@ pub fn read_signature(line: Str, is_unit_declared: Bool = false) -> Function {
 
 fn closing_parenthesis(text: Str) -> Int? {
   var depth = 1
-  for at, byte in text.bytes {
+  for at, byte in mask_quotes(text).bytes {
     if byte == '(' { depth += 1 }
     if byte == ')' { depth -= 1 }
     if depth == 0 { return at }

@@ -15,6 +15,22 @@ pub fn is_name(text: Str) -> Bool {
 // A name that may be inside modules, such as "os.path.join" or "fs::File".
 pub fn is_path(text: Str) -> Bool { text.replace("::", ".").split('.').all(is_name) }
 
+// The same text with a "_" for each byte that's in quotes, so that a search for a sign passes over
+// them. From a quote that's never closed, it's left as it is, for `split_list` to report.
+pub fn mask_quotes(text: Str) -> Text {
+  var masked = "", rest = text
+  while rest.bytes.find_where(byte => byte is '"' | '\'') is some(open) {
+    (inside, some(after)) = rest[open + 1..].cut(rest[open]) else break
+
+    // The apostrophe in a comment's "doesn't" closes nothing.
+    if rest[open] == '\'' and after.bytes.first() is some('a'..='z' | 'A'..='Z') { break }
+    masked.add(rest[..open] + "_".repeat(inside.size + 2))
+    rest = after
+  }
+
+  masked + rest
+}
+
 // Splits at the commas that are outside brackets and quotes. A comma may follow the last item.
 pub fn split_list(text: Str) -> List<Text> {
   var items = List<Text>(), start = 0, depth = 0
