@@ -222,6 +222,30 @@ test "a workspace that was saved without a plan still opens" {
   expect tab.texts(css(".call")) == ["f(a)", "g(b)"] and tab.is_visible("1 call to C")
 }
 
+const apology = "Your saved work couldn't be read."
+const cut_short = `{"own":{"source":"f() -> A"},"imaging":{"sour`
+
+fn open_on(text: Str) -> BrowserTab {
+  tab = open_blank_tab()
+  tab.store(:local, "workspaces", text)
+  tab.visit("/")
+  tab
+}
+
+fn rescued(tab: BrowserTab) -> Text? {
+  if not tab.is_visible(apology) { return none }
+  tab.click("Copy the old text")
+  tab.copied()
+}
+
+test "saved work that's damaged is reported, and can be copied even after a change" {
+  expect not open_tab("/", browser: "new").is_visible(apology)
+  tab = open_on(cut_short)
+  expect tab.is_visible("6 calls to Thumbnail") and tab.is_visible(apology)
+  tab.click("Follow the next call")
+  expect tab.is_visible("5 calls to Thumbnail") and rescued(tab) == cut_short
+}
+
 // The goal is saved, so an answer that crashed the page would do it again at every visit.
 test "the page opens on a goal that's thousands of calls away" {
   set_time_limit(240s)
