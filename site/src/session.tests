@@ -246,6 +246,49 @@ test "saved work that's damaged is reported, and can be copied even after a chan
   expect tab.is_visible("5 calls to Thumbnail") and rescued(tab) == cut_short
 }
 
+test "whatever the damage, the old text is offered until that's dismissed, and isn't erased" {
+  set_time_limit(240s)
+  text = each("", " né\r\n", "[]", `{"own":{"source":7}}`, `{"own":{"source":"f()"},"kitchen":{}}`)
+  tab = open_on(text)
+  if each(false, true) { tab.click("Follow the next call") }
+  followed = calls(tab)
+  tab.reload()
+  expect rescued(tab) == text
+  tab.click("Dismiss")
+  expect not tab.is_visible(apology)
+  tab.reload()
+  expect not tab.is_visible(apology) and calls(tab) == followed
+  expect tab.stored(:local, "workspaces.old") == text
+
+  // The same damage is news again.
+  tab.store(:local, "workspaces", text)
+  expect rescued(tab) == text
+}
+
+test "damage is reported in an empty library, and when nothing more can be saved" {
+  tab = open_on(cut_short)
+  tab.set_storage_full(true)
+  tab.click("Follow the next call")
+  tab.type("Library", "Your own")
+  expect tab.is_visible("Bring your own library") and rescued(tab) == cut_short
+}
+
+test "damage that a tab didn't hear of is reported at its next change" {
+  tab = open_tab("/")
+  if each(false, true) { tab.click("Follow the next call") }
+  tab.store(:local, "workspaces", cut_short, is_heard: false)
+  tab.click("Follow the next call")
+  expect rescued(tab) == cut_short
+}
+
+test "dismissing the damage doesn't erase what another tab has saved since" {
+  tab = open_on(cut_short)
+  theirs = `{"imaging":{"source":"theirs() -> A"}}`
+  tab.store(:local, "workspaces", theirs, is_heard: false)
+  tab.click("Dismiss")
+  expect tab.stored(:local, "workspaces") == theirs
+}
+
 // The goal is saved, so an answer that crashed the page would do it again at every visit.
 test "the page opens on a goal that's thousands of calls away" {
   set_time_limit(240s)
