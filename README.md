@@ -162,6 +162,9 @@ and the missing inputs are also compared with calling every function, on generat
   another tab has saved.
 - If the browser can't save, the page says so and goes on, and that work lasts until the tab is
   reloaded or closed. It doesn't ask before you leave, since that would interrupt browsing.
+- If the saved work is damaged, every library starts afresh, and the page opens at the one that you
+  chose last. It says "Your saved work couldn't be read." and lets you copy the old text, at each
+  visit until you dismiss that. The browser then keeps the text under "workspaces.old".
 - The index shows a type under its first parent. Its entry lists them all.
 
 ## The code
@@ -171,4 +174,5 @@ session.stet has the state and every change to it, and views/ draws it.
 
 The page uses Stet's look, icons, combobox, dialog, toasts, tooltips, shortcuts, uploads, tree_view,
 code_view, zoomable and undo. It leaves out data_table, since a signature reads as one line and not
-as columns, and panes, since the parts have to stack and scroll as one page on a phone.
+as columns, and panes, since the parts have to stack and scroll as one page on a phone. The notice of
+damaged work isn't a toast, since a toast goes as soon as its button is pressed.

@@ -4,6 +4,7 @@ import widgets/shortcuts { Command }
 import widgets/toasts
 import widgets/tooltips
 import ./session
+import ./views/damage_notice { DamageNotice }
 import ./views/editor { Editor }
 import ./views/masthead { Masthead }
 import ./views/question_bar { QuestionBar }
@@ -39,7 +40,10 @@ view Page() {
     class="page"
     on.keydown={if @listener.press(event, commands) is some(id) { run_shortcut(id) }}
   >
-    <Masthead/>
+    <div>
+      <Masthead/>
+      if session.unread is some(text) { <DamageNotice key={text} text={text}/> }
+    </div>
     if session.library.types.is_empty() { <Welcome/> } else { <Workbench key={session.shelf}/> }
     <Editor/>
     <dialog.ConfirmDialog/>

@@ -1,4 +1,5 @@
 // What the page knows, and every way to change it.
+import json
 import storage
 import extra/undo
 import widgets/toasts
@@ -13,6 +14,38 @@ import ./workspace { Workspace }
 // Each shelf's workspace, by the shelf's name.
 live saved =
   storage.slot("workspaces", Map<Text, Workspace>(), on.outside_change: drop_stale_pasts())
+
+// Saved work that couldn't be read, until that's dismissed.
+pub var unread: Text? = none
+
+task notice_damage {
+  restart on @saved.is_unreadable
+
+  @unread = unread_text()
+}
+
+// The slot moves such text to "workspaces.unread" at its next save. While it can't save, it doesn't
+// see that another tab has saved good work, so that's checked here.
+fn unread_text() -> Text? {
+  if @saved.is_unreadable
+      and Storage.get(:local, "workspaces") is some(text)
+      and json.try_decode<Map<Text, Workspace>>(text) is none {
+    return text
+  }
+
+  Storage.get(:local, "workspaces.unread")
+}
+
+// The text may be the only copy of a listing, so it's put out of the way and not erased.
+pub fn dismiss_unread() {
+  text = @unread else return
+  for key in ["workspaces", "workspaces.unread"] {
+    if Storage.get(:local, key) == text { _ = Storage.set(:local, key, none) }
+  }
+
+  _ = Storage.set(:local, "workspaces.old", text)
+  @unread = unread_text()
+}
 
 // Each tab keeps to its own shelf, and a new tab opens at the one that was chosen last.
 live last_shelf = storage.slot<Text>("shelf", "")
@@ -91,6 +124,8 @@ fn save(next: Workspace, take history: undo.History<Workspace>) -> ignorable Boo
     toasts.show("Another tab had changed this library. Please try that again.", kind: :warning)
   }
 
+  // The save may have been the first to meet damage that this tab hadn't heard of.
+  @unread = unread_text()
   is_saved
 }
 

@@ -235,6 +235,7 @@ fn open_on(text: Str) -> BrowserTab {
 fn rescued(tab: BrowserTab) -> Text? {
   if not tab.is_visible(apology) { return none }
   tab.click("Copy the old text")
+  expect tab.is_visible("Copied.")
   tab.copied()
 }
 
