@@ -124,8 +124,9 @@ rules, and all that the views draw. Unless a folder is given, the files are in s
    (tray.stet), and adding one to a library adds just the types that it mentions (library.stet).
 
 The rest is only tested: that a suggestion is short and uses every result that it adds, reading the
-notation, the map, how a name is spelled and which words it mustn't hide, undo and saving. The search
-and the missing inputs are also compared with calling every function, on generated libraries.
+notation, the map, how a name is spelled and which words it mustn't hide, undo, saving and the
+notice of damaged work. The search and the missing inputs are also compared with calling every
+function, on generated libraries, and Undo in two tabs with plain stacks.
 
 ## Where the brief is silent
 
@@ -149,6 +150,7 @@ and the missing inputs are also compared with calling every function, on generat
 - A result of `void`, `None` or `()` is no result, even if the listing has such a type. So is `Unit`,
   unless a `type` line that's accepted, anywhere in the listing, names it as the type or a parent.
 - Two functions count as a repeat if they differ only in their optional parameters, or in `static`.
+  The second is reported and skipped.
 - The code is in no real language. A word that Python 3 or JavaScript in strict mode always reserves
   counts as a name that's taken, so a Class is `class_2`. So do `arguments` and `eval`, which strict
   mode won't assign to. Other languages' words aren't avoided.
