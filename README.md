@@ -166,7 +166,8 @@ function, on generated libraries, and Undo in two tabs with plain stacks.
   reloaded or closed. It doesn't ask before you leave, since that would interrupt browsing.
 - If the saved work is damaged, every library starts afresh, and the page opens at the one that you
   chose last. It says "Your saved work couldn't be read." and lets you copy the old text, at each
-  visit until you dismiss that. The browser then keeps the text under "workspaces.old".
+  visit until you dismiss that. The browser then keeps the text under "workspaces.old". If it has no
+  room for the text twice, new work can't be saved until you dismiss the notice and reload.
 - The index shows a type under its first parent. Its entry lists them all.
 
 ## The code
