@@ -45,6 +45,45 @@ A parameter with a default, as in `sep: Text = ")"`, is optional. Inside its sin
 brackets, `#` and `//` are plain text. So is a backslash, which doesn't escape a quote. A line with a
 quote that's never closed is skipped, but a comment may have any quotes.
 
+## Generic types
+
+    List<T>.first() -> T                        # T is a variable.
+    def last[Item](items: list[Item]) -> Item   # So is Item.
+    type Stack<T> extends List<T>               # Every such Stack has its List as a parent.
+    find(name: FileName | None) -> Image?       # Takes a FileName, and gives an Optional<Image>.
+
+A name is a **variable** on its line if it's listed after the function's name. So is a single capital
+letter inside a type's brackets or before `[]`, unless the listing declares it, as in `type A`. A
+generic function has to have each variable in something that it needs, and has to need or return one
+type with all of them inside brackets. Optional parameters count for neither. A line that falls
+short, or that has bounds, is reported and skipped. So is one that differs from an earlier function
+only in its variables' names.
+
+A **use** is a generic function with its variables filled in, and is followed, suggested and saved
+like any function. A type is *written* if an accepted function or `type` line has it with no
+variable, even inside brackets. A function that needs a type with all its variables in brackets has
+a use for each matching type that's written, or that another use or a generic parent brings in. If
+only its result is such a type, it has a use for each matching written type. Where two lines give
+the same use, one without variables wins, and otherwise the earlier.
+
+**The limit is that a variable stands only for a written type,** and never for `void` or `None`.
+That goes for parents and the built-in steps too. So `Query<T>.all() -> Promise<List<T>>` turns a
+`Query<User>` into a `Promise<List<User>>`, but that can't be awaited unless some line has
+`List<User>`. A line `type List<User>` is enough.
+
+A **parent's** variables have to be among the child's, and inside brackets. `List<Bitmap>` isn't a
+`List<Image>` unless a line says so.
+
+Two steps are **built in.** `await` takes a Promise or a Future, and `unwrap` takes an Optional, an
+Option or a Result. Each gives the first type in the angle or square brackets, unless a function of
+the listing needs just that wrapper and gives the same result. `Image?`, `Image | None`,
+`Image | null` and `Image | undefined` mean `Optional<Image>`, or Image as a parameter's whole type.
+A line with any other union is skipped.
+
+A type's entry and "Possible now" list uses, and a search shows each generic function once, as it's
+written. Avoiding a use avoids all the uses of its function, now and after edits. Renaming a variable
+keeps your tray, your suggestion and what you avoid.
+
 ## What a suggestion is made from
 
 A result is *made from* a thing if that thing, or something made from it, is an argument or the
@@ -143,8 +182,6 @@ function, on generated libraries, and Undo in two tabs with plain stacks.
 - Any other edit forgets the suggestion, as does trying a question or following another suggestion.
   Then only Undo brings it back.
 - Passing a thing doesn't use it up, and the starting tray has at most one thing of each type.
-- `List<Image>` is just a name. There are no type variables, and `List<Bitmap>` isn't a subtype of it
-  unless a line says so.
 - Optional parameters come last, and calls leave them out. A function that returns nothing is marked
   when it's possible, but can't be followed.
 - A result of `void`, `None` or `()` is no result, even if the listing has such a type. So is `Unit`,
