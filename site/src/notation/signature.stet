@@ -1,7 +1,9 @@
 // Reads one function's signature, such as "Image.resize(size: Size) -> Image".
 import unicode
 import ../rules/function { Function, Parameter }
-import ./words { Unreadable, is_name, is_path, mask_quotes, read_type, split_list }
+import ./words {
+  Unreadable, is_name, is_path, mask_quotes, read_parameter_type, read_type, split_list,
+}
 
 // Words that come along when a signature is pasted from real code, and that mean nothing here.
 const ignored_words: List<Text> = [
@@ -70,7 +72,7 @@ fn method_named(path: Str) -> Function? {
 // A small first letter tells a module, as in os.open, from a type, as in fs::File.read. An alphabet
 // with no capitals can't show which is meant, so there a module's function has to say "static".
 fn is_module(owner: Str) -> Bool {
-  if owner.ends_with(">") or owner.ends_with("]") { return false }
+  if owner.ends_with(">") or owner.ends_with("]") or owner.ends_with("?") { return false }
   (_, last_part) = unicode.split_suffix_where(owner, letter => letter is not '.' | ':')
   for letter in last_part.chars {
     if letter is not '_' | '$' { return unicode.is_lower(letter) }
@@ -92,10 +94,10 @@ fn add_parameter(edit function: Function, text: Str) {
     fail Unreadable { reason: "“{label}” isn't a parameter's name." }
   }
 
-  parameter = Parameter { name, type_name: read_type(type_text) }
+  parameter = Parameter { name, type_name: read_parameter_type(type_text) }
   if function.is_method and words_for_receiver.has(name) {
     owner = function.needs[0].type_name
-    if parameter.type_name == owner { return }
+    if parameter.type_name == owner or read_type(type_text) == owner { return }
     fail Unreadable { reason: "The receiver can't be both {owner} and {parameter.type_name}." }
   }
 

@@ -110,3 +110,39 @@ test "each mistake is explained" {
 test "a type that's nested absurdly deep is refused" {
   expect read_signature("f({"A<".repeat(5000)}B{">".repeat(5000)})") fails Unreadable { .. }
 }
+
+test "each way to write an optional means Optional, except as a parameter's whole type" {
+  maybe = each("Image?", "Image ?", "Image | None", "Image|null", "Image | undefined")
+  expect reading("f() -> {maybe}") == "f() -> Optional<Image>"
+  expect reading("f({maybe}, b: {maybe})") == "f(Image, Image)"
+  expect reading("f(Map<{maybe}, {maybe}>)") == "f(Map<Optional<Image>, Optional<Image>>)"
+  expect read_signature("f(a: {maybe} = None)").options
+    == [Parameter { name: "a", type_name: "Image" }]
+}
+
+test "an Optional that's spelled out, is a receiver or is in an array stays one" {
+  expect reading("f(Optional<Image>)") == "f(Optional<Image>)"
+  expect reading("string?.or_empty(self: string?) -> string")
+    == "Optional<string>.or_empty() -> string"
+  expect reading("f(Image?[]) -> Image[]?") == "f(Optional<Image>[]) -> Optional<Image[]>"
+  expect reading("f(Image[] | null) -> List<Image?> | None")
+    == "f(Image[]) -> Optional<List<Optional<Image>>>"
+}
+
+test "any other union is refused, wherever it stands" {
+  union = each(
+    "Image | Text",
+    "None | Image",
+    "Image | Text | None",
+    "Image | null | undefined",
+    "Image | None[]",
+    "Image | None?",
+    "Image | Text?",
+    "| None",
+    "?",
+  )
+  line = each("f() -> _", "f(a: _)", "f(List<_>)").replace("_", union)
+  expect read_signature(line) fails Unreadable { .. }
+}
+
+expect read_signature("f() -> A{"?".repeat(5000)}") fails Unreadable { .. }

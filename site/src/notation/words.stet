@@ -73,7 +73,27 @@ pub fn read_type(text: Str) -> Text {
 
 pub fn read_types(text: Str) -> List<Text> { split_list(text).map(item => read_type(item)) }
 
+// Whoever has an Image can pass it for an `Image?`, so that's all that such a parameter needs.
+pub fn read_parameter_type(text: Str) -> Text {
+  whole = read_type(text)
+  if optional_item(text.trim()) is some(item) { read_type(item) } else { whole }
+}
+
+// The Image of `Image?` or `Image | None`.
+fn optional_item(text: Str) -> Str? {
+  (before, after) = text.cut_last('|')
+  is_union = after?.trim() is some("None" | "null" | "undefined")
+  (if is_union { before } else { try text.strip_suffix("?") }).trim()
+}
+
+// Only a whole type may be a union, so that `A | None[]` and `A | None | None` are refused.
 fn spell_type(text: Str, levels_left: Int) -> Text? fails Unreadable {
+  item = optional_item(text) else return spell_member(text, levels_left)
+  if levels_left == 0 { return none }
+  "Optional<{try spell_member(item, levels_left - 1)}>"
+}
+
+fn spell_member(text: Str, levels_left: Int) -> Text? fails Unreadable {
   // These mean another type on each line, so taking one for a name would mix those types up.
   first_word = text[..text.bytes.find_where(byte => not is_name_byte(byte)) else text.size]
   if first_word is "Self" | "self" | "this" {
@@ -83,7 +103,11 @@ fn spell_type(text: Str, levels_left: Int) -> Text? fails Unreadable {
   if is_path(text) { return text }
   if levels_left == 0 { return none }
   if text.strip_suffix("[]") is some(item) {
-    return "{try spell_type(item.trim(), levels_left - 1)}[]"
+    return "{try spell_member(item.trim(), levels_left - 1)}[]"
+  }
+
+  if text.strip_suffix("?") is some(item) {
+    return "Optional<{try spell_member(item.trim(), levels_left - 1)}>"
   }
 
   (open, close) = if text.ends_with(">") { ("<", ">") } else { ("[", "]") }
