@@ -1,7 +1,9 @@
 // Reads a whole listing: a function, a type or a question on each line.
 import unicode
+import ../rules/generic { Declaration, Generic }
 import ../rules/library { Library }
 import ./signature { read_signature }
+import ./variables { declared_by, function_variables }
 import ./words { Unreadable, mask_quotes, read_type, read_types }
 
 // A starting tray and a goal that the listing's author thought worth trying.
@@ -12,45 +14,66 @@ pub data Problem { key line: Size, width: Size, reason: Text }
 
 pub data Listing { library: Library, questions: List<Question> = [], problems: List<Problem> = [] }
 
-// `lines` has the line on which each signature was first given.
-type Reader { listing: Listing, is_unit_declared: Bool, lines: Map<Text, Int> = Map() }
+type Reader {
+  listing: Listing,
+  // Which of Unit and the capital letters are taken for types.
+  declared: Set<Text>,
+  // Those of them that an accepted line has declared.
+  confirmed: Set<Text> = Set(),
+  // The line on which each signature was first given.
+  lines: Map<Text, Int> = Map(),
+}
 
 // One bad line in a long paste shouldn't lose the rest, so it's reported and skipped.
 pub fn read_listing(source: Str) -> Listing {
   lines = source.lines()
   parts = lines.map(text => cut_note(text))
-  is_unit_declared = declares_unit(parts.filter_map(part => part.0.strip_prefix("type ")))
-  var reader = Reader { listing: Listing { library: Library() }, is_unit_declared }
-  for index, text in lines {
-    (code, note) = parts[index]
-    reader.read_line(code, note, index + 1) catch e {
-      reader.listing.problems.push(Problem { line: index + 1, width: text.size, reason: e.reason })
+  var declared = declared_names(parts.filter_map(part => part.0.strip_prefix("type ")))
+  loop {
+    var reader = Reader { listing: Listing { library: Library() }, declared }
+    for index, text in lines {
+      (code, note) = parts[index]
+      reader.read_line(code, note, index + 1) catch e {
+        reader.listing.problems.push(Problem {
+          line: index + 1,
+          width: text.size,
+          reason: e.reason,
+        })
+      }
     }
-  }
 
-  var listing = take reader.listing
-  listing.check_questions(lines)
-  listing.problems.sort_by(problem => problem.line)
-  listing
+    // A line that was skipped declares nothing, which changes how the others read.
+    if not reader.confirmed.has_all(declared) {
+      declared.retain_all(reader.confirmed)
+      continue
+    }
+
+    var listing = take reader.listing
+    listing.check_questions(lines)
+    listing.problems.sort_by(problem => problem.line)
+    return listing
+  }
 }
 
-// A function may come before the line that declares its Unit, so the declarations are tried first.
-fn declares_unit(declarations: [Str]) -> Bool {
-  if not declarations.any(text => text.contains("Unit")) { return false }
-
-  var library = Library()
+// A function may come before the line that declares its Unit or its A, so those are looked for
+// first.
+fn declared_names(declarations: [Str]) -> Set<Text> {
+  var names = Set<Text>()
   for text in declarations {
-    read_declaration(edit library, text, "") catch Unreadable(_) { continue }
+    declaration = read_declaration(text, "") catch Unreadable(_) { continue }
+    names.extend(declared_by(declaration))
   }
 
-  library.types.has("Unit")
+  names
 }
 
 fn Reader.read_line(edit self, code: Str, note: Str, line: Size) {
   if code.is_empty() { return }
 
   if code.strip_prefix("type ") is some(rest) {
-    read_declaration(edit @listing.library, rest, note)
+    declaration = read_declaration(rest, note)
+    declare(edit @listing.library, declaration.child, declaration.parents, note)
+    @confirmed.extend(declared_by(declaration))
   } else if code.strip_prefix("try ") is some(rest) {
     @listing.questions.push(read_question(rest, line))
   } else {
@@ -93,9 +116,9 @@ fn find_note(text: Str) -> (Str, Str) {
   (text, "")
 }
 
-fn read_declaration(edit library: Library, text: Str, note: Str) {
+fn read_declaration(text: Str, note: Str) -> Declaration {
   (child_text, parents_text) = text.cut_text(" extends ")
-  declare(edit library, read_type(child_text), read_types(parents_text else ""), note)
+  Declaration { child: read_type(child_text), parents: read_types(parents_text else ""), note }
 }
 
 fn declare(edit library: Library, child: Str, parents: [Text], note: Str) {
@@ -122,15 +145,25 @@ fn declare(edit library: Library, child: Str, parents: [Text], note: Str) {
 }
 
 fn Reader.read_function(edit self, text: Str, note: Str, line: Size) {
-  var function = read_signature(text, is_unit_declared: @is_unit_declared)
-  signature = function.signature()
+  var function = read_signature(text, is_unit_declared: @declared.has("Unit"))
+  function.note = note
+  variables = function_variables(function, @declared)
+  signature = if variables.is_empty() {
+    function.signature()
+  } else {
+    Generic { function, variables }.signature()
+  }
+
   if @lines.get(signature) is some(first) {
     fail Unreadable { reason: "This repeats line {first}." }
   }
 
   @lines[signature] = line
-  function.note = note
-  @listing.library.add_function(function)
+  if variables.is_empty() {
+    @listing.library.add_function(function)
+  } else {
+    @listing.library.add_generic(Generic { function, variables })
+  }
 }
 
 fn read_question(text: Str, line: Size) -> Question {

@@ -54,6 +54,29 @@ fn read_head(head: Str) -> Function {
     return Function { name: "new {read_type(made)}", returns: read_type(made) }
   }
 
+  (bare, listed) = cut_listed(name)
+  Function { ..function_named(bare), listed }
+}
+
+// Cuts "first<T>" in two.
+fn cut_listed(name: Str) -> (Str, Str) {
+  if not name.ends_with(">") and not name.ends_with("]") { return (name, "") }
+  var depth = 0
+  for at, byte in reverse name.bytes {
+    if byte is '>' | ']' { depth += 1 }
+    if byte is '<' | '[' { depth -= 1 }
+    if depth > 0 { continue }
+    if at > 0 and (name[at] == '<') == name.ends_with(">") {
+      return (name[..at].trim(), name[at..])
+    }
+
+    break
+  }
+
+  (name, "")
+}
+
+fn function_named(name: Str) -> Function {
   if name.strip_prefix("static ") is some(path) and is_path(path) { return Function { name: path } }
   if method_named(name) is some(method) { return method }
   if not is_path(name) {

@@ -5,6 +5,8 @@ pub data Parameter { name: Text = "", type_name: Text }
 
 pub data Function {
   name: Text,
+  // The variables that follow the name, with their brackets, as in "<K, V>".
+  listed: Text = "",
   // A method's receiver is the first of its needs.
   is_method: Bool = false,
   needs: List<Parameter> = [],
@@ -22,6 +24,32 @@ pub fn Function.title(self) -> Text {
 // The needs that are written between the parentheses.
 pub fn Function.listed_needs(self) -> [Parameter] {
   if @is_method { @needs[1..] } else { @needs[..] }
+}
+
+// The types that it needs, and its result.
+pub fn Function.main_types(self) -> List<Text> {
+  var names = @needs.map(need => need.type_name)
+  if @returns is some(made) { names.push(made) }
+  names
+}
+
+// Every type on its line, including the one in a constructor's name.
+pub fn Function.types(self) -> List<Text> {
+  var names = @main_types() + @options.map(option => option.type_name)
+  if @name.strip_prefix("new ") is some(made) { names.push(made) }
+  names
+}
+
+// The same function with each of those types changed, and no variables listed.
+pub fn Function.with_types(self, changed: fn(Str) -> Text) -> Function {
+  Function {
+    ..self,
+    name: if @name.strip_prefix("new ") is some(made) { "new {changed(made)}" } else { @name },
+    listed: "",
+    needs: @needs.map(need => Parameter { ..need, type_name: changed(need.type_name) }),
+    options: @options.map(option => Parameter { ..option, type_name: changed(option.type_name) }),
+    returns: @returns.map(made => changed(made)),
+  }
 }
 
 // Tells a function from its overloads, and stays the same when a note or a parameter's name is

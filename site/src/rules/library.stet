@@ -1,6 +1,8 @@
 // A library's types and functions, and the links between them. A function's id is its position.
 import ./function { Function }
+import ./generic { Generic }
 import ./hierarchy { Hierarchy }
+import ./pattern { has_any }
 
 pub data TypeInfo { parents: List<Text> = [], note: Text = "" }
 
@@ -8,6 +10,8 @@ pub type Library {
   pub readonly types: Map<Text, TypeInfo>,
   pub readonly functions: List<Function>,
   pub readonly hierarchy: Hierarchy,
+  // The generic functions as they're written, by their signatures. Their uses are in `functions`.
+  pub readonly generics: Map<Text, Generic>,
 }
   // A type stands in for each of its declared parents, and never the reverse.
   claim every child: Text, parent: Text {
@@ -31,7 +35,7 @@ spec fn has_parent(types: Map<Text, TypeInfo>, child: Str, parent: Str) -> Bool 
 pub fn Library.new() -> Library {
   claim every given: Text, wanted: Text { result.fits(given, wanted) == (given == wanted) }
 
-  Library { types: Map(), functions: [], hierarchy: Hierarchy() }
+  Library { types: Map(), functions: [], hierarchy: Hierarchy(), generics: Map() }
 }
 
 // Adds a type, unless it's there already. An empty note doesn't replace an earlier one.
@@ -96,6 +100,16 @@ pub fn Library.add_function(edit self, take function: Function) {
   for parameter in function.needs + function.options { @add_type(parameter.type_name) }
   if function.returns is some(made) { @add_type(made) }
   @functions.push(function)
+}
+
+// Adds a generic function, and the types that it mentions without a variable.
+pub fn Library.add_generic(edit self, take generic: Generic) {
+  for name in generic.function.types() {
+    if not has_any(name, generic.variables) { @add_type(name) }
+  }
+
+  signature = generic.signature()
+  @generics[signature] = generic
 }
 
 pub fn Library.fits(self, given: Str, wanted: Str) -> Bool { @hierarchy.fits(given, wanted) }

@@ -29,6 +29,17 @@ pub fn parts_of(name: Str) -> List<Text> {
   parts
 }
 
+// Whether the type is one of these variables, or has one inside it.
+pub fn has_any(name: Str, variables: [Text]) -> Bool {
+  not variables.is_empty() and words_in(name).any(word => variables.has(word))
+}
+
+// Whether each of these variables is inside this type's brackets.
+pub fn holds_all(name: Str, variables: [Text]) -> Bool {
+  inside = parts_of(name)[1..]
+  variables.all(variable => inside.has(variable))
+}
+
 // All that comes before a comma or a closing bracket of the type that this text is inside.
 fn first_type(text: Str) -> Str {
   var depth = 0
