@@ -1,7 +1,8 @@
 // Reads a whole listing: a function, a type or a question on each line.
 import unicode
-import ../rules/generic { Declaration, Generic }
+import ../rules/generic { Declaration, Generic, Statement }
 import ../rules/library { Library }
+import ./assembly { Assembly, assemble }
 import ./signature { read_signature }
 import ./variables { declared_by, function_variables }
 import ./words { Unreadable, mask_quotes, read_type, read_types }
@@ -15,11 +16,12 @@ pub data Problem { key line: Size, width: Size, reason: Text }
 pub data Listing { library: Library, questions: List<Question> = [], problems: List<Problem> = [] }
 
 type Reader {
-  listing: Listing,
   // Which of Unit and the capital letters are taken for types.
   declared: Set<Text>,
-  // Those of them that an accepted line has declared.
-  confirmed: Set<Text> = Set(),
+  // What each line says, or why it's skipped.
+  statements: Map<Size, Statement> = Map(),
+  questions: List<Question> = [],
+  reasons: Map<Size, Text> = Map(),
   // The line on which each signature was first given.
   lines: Map<Text, Int> = Map(),
 }
@@ -30,28 +32,26 @@ pub fn read_listing(source: Str) -> Listing {
   parts = lines.map(text => cut_note(text))
   var declared = declared_names(parts.filter_map(part => part.0.strip_prefix("type ")))
   loop {
-    var reader = Reader { listing: Listing { library: Library() }, declared }
-    for index, text in lines {
-      (code, note) = parts[index]
-      reader.read_line(code, note, index + 1) catch e {
-        reader.listing.problems.push(Problem {
-          line: index + 1,
-          width: text.size,
-          reason: e.reason,
-        })
-      }
+    var reader = Reader { declared }
+    for index, (code, note) in parts {
+      reader.read_line(code, note, index + 1) catch e { reader.reasons[index + 1] = e.reason }
     }
 
+    Assembly { library, refused } = assemble(reader.statements, declared.has("Unit"))
+    for line, reason in refused { reader.reasons[line] = reason }
+
     // A line that was skipped declares nothing, which changes how the others read.
-    if not reader.confirmed.has_all(declared) {
-      declared.retain_all(reader.confirmed)
+    confirmed = reader.confirmed_names()
+    if not confirmed.has_all(declared) {
+      declared.retain_all(confirmed)
       continue
     }
 
-    var listing = take reader.listing
-    listing.check_questions(lines)
-    listing.problems.sort_by(problem => problem.line)
-    return listing
+    reader.check_questions(library)
+    problems = reader.reasons
+      .map((line, reason) => Problem { line, width: lines[line - 1].size, reason })
+      .sorted_by(problem => problem.line)
+    return Listing { library, questions: reader.questions, problems }
   }
 }
 
@@ -67,15 +67,22 @@ fn declared_names(declarations: [Str]) -> Set<Text> {
   names
 }
 
+fn Reader.confirmed_names(self) -> Set<Text> {
+  var names = Set<Text>()
+  for line, statement in @statements {
+    if statement is :declaration(it) and not @reasons.has(line) { names.extend(declared_by(it)) }
+  }
+
+  names
+}
+
 fn Reader.read_line(edit self, code: Str, note: Str, line: Size) {
   if code.is_empty() { return }
 
   if code.strip_prefix("type ") is some(rest) {
-    declaration = read_declaration(rest, note)
-    declare(edit @listing.library, declaration.child, declaration.parents, note)
-    @confirmed.extend(declared_by(declaration))
+    @statements[line] = :declaration(read_declaration(rest, note))
   } else if code.strip_prefix("try ") is some(rest) {
-    @listing.questions.push(read_question(rest, line))
+    @questions.push(read_question(rest, line))
   } else {
     @read_function(code, note, line)
   }
@@ -121,29 +128,6 @@ fn read_declaration(text: Str, note: Str) -> Declaration {
   Declaration { child: read_type(child_text), parents: read_types(parents_text else ""), note }
 }
 
-fn declare(edit library: Library, child: Str, parents: [Text], note: Str) {
-  spec before = old library
-  claim fails == any parent in parents { before.fits(parent, child) }
-  claim if fails { identical(library, before) }
-
-  // The only new fits are those that go up from the child to one of its parents.
-  claim if succeeds {
-    every low: Text, high: Text {
-      library.fits(low, high)
-        == (before.fits(low, high)
-          or (before.fits(low, child) and any parent in parents { before.fits(parent, high) }))
-    }
-  }
-
-  // All the parents are checked first, so that a skipped line leaves nothing behind.
-  if parents.first_where(parent => library.fits(parent, child)) is some(parent) {
-    fail Unreadable { reason: "Extending {parent} would make {child} its own ancestor." }
-  }
-
-  library.add_type(child, note)
-  for parent in parents { _ = library.add_parent(child, parent) }
-}
-
 fn Reader.read_function(edit self, text: Str, note: Str, line: Size) {
   var function = read_signature(text, is_unit_declared: @declared.has("Unit"))
   function.note = note
@@ -159,10 +143,10 @@ fn Reader.read_function(edit self, text: Str, note: Str, line: Size) {
   }
 
   @lines[signature] = line
-  if variables.is_empty() {
-    @listing.library.add_function(function)
+  @statements[line] = if variables.is_empty() {
+    :function(function)
   } else {
-    @listing.library.add_generic(Generic { function, variables })
+    :generic(Generic { function, variables })
   }
 }
 
@@ -174,12 +158,11 @@ fn read_question(text: Str, line: Size) -> Question {
 }
 
 // A question may come before the lines that mention its types, so this waits until the end.
-fn Listing.check_questions(edit self, lines: [Str]) {
+fn Reader.check_questions(edit self, library: Library) {
   for question in replace(edit @questions, []) {
     names = question.have + [question.goal]
-    if names.first_where(name => not @library.types.has(name)) is some(unknown) {
-      reason = "No other line mentions {unknown}."
-      @problems.push(Problem { line: question.line, width: lines[question.line - 1].size, reason })
+    if names.first_where(name => not library.types.has(name)) is some(unknown) {
+      @reasons[question.line] = "No other line mentions {unknown}."
     } else {
       @questions.push(question)
     }

@@ -80,6 +80,6 @@ test "lines that differ only in their variables' names are repeats" {
 }
 
 test "a generic function's types are in the index, unless they have a variable" {
-  library = read_listing("List<T>.join(Map<Key, T>, by?: Text) -> List<Line>").library
-  expect library.types.keys().sorted() == ["List<Line>", "Text"]
+  library = read_listing("List<T>.join(Map<Key, T>, by?: Text) -> Set<Line>").library
+  expect library.types.keys().sorted() == ["Set<Line>", "Text"]
 }

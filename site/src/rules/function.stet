@@ -14,6 +14,8 @@ pub data Function {
   options: List<Parameter> = [],
   returns: Text? = none,
   note: Text = "",
+  // For a use, the signature of its generic function.
+  origin: Text? = none,
 } where not is_method or needs.size > 0
 
 // The name with its receiver's type, as in "Image.resize".

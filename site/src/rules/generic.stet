@@ -10,6 +10,13 @@ pub fn Generic.filled(self, types: [Text]) -> Function {
   @function.with_types(name => Pattern(name, @variables).filled(types))
 }
 
+// A use is read as if it were written out, so an undeclared Unit is no result.
+pub fn Generic.use(self, types: [Text], is_unit_declared: Bool) -> Function {
+  var function = @filled(types)
+  if function.returns == "Unit" and not is_unit_declared { function.returns = none }
+  function
+}
+
 // The signature with the variables numbered, so that it stays the same when one is renamed. No
 // type's name has a "#".
 pub fn Generic.signature(self) -> Text {
@@ -18,3 +25,18 @@ pub fn Generic.signature(self) -> Text {
 
 // A `type` line.
 pub data Declaration { child: Text, parents: List<Text>, note: Text = "" }
+
+// What a line says about the library.
+pub type Statement = function(Function) | generic(Generic) | declaration(Declaration)
+
+pub fn Statement.types(self) -> List<Text> {
+  match self {
+    :function(function) => function.types()
+    :generic(generic) => generic.function.types()
+    :declaration(declaration) => [declaration.child] + declaration.parents
+  }
+}
+
+pub fn Statement.variables(self) -> [Text] {
+  if self is :generic(generic) { generic.variables } else { [] }
+}

@@ -102,13 +102,15 @@ pub fn Library.add_function(edit self, take function: Function) {
   @functions.push(function)
 }
 
-// Adds a generic function, and the types that it mentions without a variable.
-pub fn Library.add_generic(edit self, take generic: Generic) {
+// Adds a generic function, the types that it mentions without a variable, and its uses.
+pub fn Library.add_generic(edit self, take generic: Generic, uses: [Function]) {
   for name in generic.function.types() {
     if not has_any(name, generic.variables) { @add_type(name) }
   }
 
   signature = generic.signature()
+  for use in uses { @add_function(Function { ..use, origin: signature }) }
+
   @generics[signature] = generic
 }
 
