@@ -1,35 +1,89 @@
 // Puts a library together from the lines that could be read, as if each use were written out.
-import ../rules/expansion { Expansion }
+import ../rules/circles { find_circle }
+import ../rules/expansion { Expansion, written_types }
 import ../rules/function { Function }
-import ../rules/generic { Statement }
+import ../rules/generic { Declaration, Statements }
+import ../rules/hierarchy { Hierarchy }
 import ../rules/library { Library }
+import ../rules/pattern { has_any, parts_of }
 import ./words { Unreadable }
 
 // `refused` has the reason for each line that would make a type its own ancestor.
 pub data Assembly { library: Library, refused: Map<Size, Text> }
 
-// The statements are keyed by their lines.
-pub fn assemble(statements: Map<Size, Statement>, is_unit_declared: Bool) -> Assembly {
-  expansion = Expansion(statements.values(), is_unit_declared)
-  var uses: List<List<Function>> = List.filled(statements.size, [])
-  for _, use in expansion.uses { uses[use.owner].push(use.function) }
+pub fn assemble(statements: Statements, is_unit_declared: Bool) -> Assembly {
+  expansion = Expansion(statements, written_types(statements), is_unit_declared)
+  var uses = Map<Size, List<Function>>()
+  for _, use in expansion.uses { uses.get_or_insert(use.line, []).push(use.function) }
 
-  var library = Library(), refused = Map<Size, Text>()
-  for at in 0..statements.size {
-    match statements.value_at(at) {
-      :function(function) => library.add_function(function)
-      :generic(generic) => library.add_generic(generic, uses[at])
-      :declaration(it) => declare(edit library, it.child, it.parents, it.note) catch e {
-        refused[statements.key_at(at)] = e.reason
+  var library = Library(), sketch = Sketch(statements), refused = Map<Size, Text>()
+  for line, statement in statements {
+    {
+      match statement {
+        :function(function) => library.add_function(function)
+        :generic(generic) => library.add_generic(generic, uses.get(line) else [])
+        :declaration(it) if it.variables.is_empty() =>
+          declare(edit library, it.child, it.parents, it.note)
+        :declaration(it) => {
+          instances = expansion.instances.get(line) else []
+          refuse_circle(sketch.hierarchy, sketch.links[line])
+          refuse_circle(library.hierarchy, instances)
+          sketch.add(line)
+          declare_all(edit library, it, instances)
+        }
       }
+    } catch e {
+      refused[line] = e.reason
     }
   }
 
-  if refused.is_empty() or expansion.uses.is_empty() { return Assembly { library, refused } }
+  if refused.is_empty() or (uses.is_empty() and expansion.instances.is_empty()) {
+    return Assembly { library, refused }
+  }
 
-  // A refused line writes no type, so it mustn't lead to a use. Fewer lines close no new circle.
-  rest = statements.filter((line, _) => not refused.has(line))
-  Assembly { library: assemble(rest, is_unit_declared).library, refused }
+  // A refused line writes no type, so it mustn't lead to a use or a parent.
+  var again = assemble(statements.filter((line, _) => not refused.has(line)), is_unit_declared)
+  for line, reason in refused { again.refused[line] = reason }
+
+  again
+}
+
+// What the generic `type` lines would link if their variables were types. That shows a circle among
+// them even if the listing has no type that they match.
+type Sketch { links: Map<Size, List<Declaration>>, hierarchy: Hierarchy }
+
+fn Sketch.new(statements: Statements) -> Sketch {
+  lines = statements.filter((_, it) => it is :declaration(_) and not it.variables().is_empty())
+  types = Set.of(lines.values().flat_map(it => it.types()).flat_map(name => parts_of(name)))
+  Sketch { links: Expansion(lines, types, false).instances, hierarchy: Hierarchy() }
+}
+
+fn Sketch.add(edit self, line: Size) {
+  for link in @links[line] {
+    for parent in link.parents { _ = @hierarchy.extend(link.child, parent) }
+  }
+}
+
+fn refuse_circle(hierarchy: Hierarchy, links: [Declaration]) {
+  if find_circle(hierarchy, links) is some((child, parent)) { fail circle(child, parent) }
+}
+
+fn circle(child: Str, parent: Str) -> Unreadable {
+  Unreadable { reason: "Extending {parent} would make {child} its own ancestor." }
+}
+
+fn declare_all(edit library: Library, generic: Declaration, instances: [Declaration]) {
+  for parent in generic.parents {
+    if not has_any(parent, generic.variables) { library.add_type(parent) }
+  }
+
+  for it in instances {
+    // A type's own note is better than the one that all its kind share.
+    has_note = library.types.get(it.child) is some(info) and not info.note.is_empty()
+    declare(edit library, it.child, it.parents, if has_note { "" } else { it.note }) catch _ {
+      panic("the links have been checked for a circle")
+    }
+  }
 }
 
 fn declare(edit library: Library, child: Str, parents: [Text], note: Str) {
@@ -48,7 +102,7 @@ fn declare(edit library: Library, child: Str, parents: [Text], note: Str) {
 
   // All the parents are checked first, so that a skipped line leaves nothing behind.
   if parents.first_where(parent => library.fits(parent, child)) is some(parent) {
-    fail Unreadable { reason: "Extending {parent} would make {child} its own ancestor." }
+    fail circle(child, parent)
   }
 
   library.add_type(child, note)

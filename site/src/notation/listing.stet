@@ -1,10 +1,10 @@
 // Reads a whole listing: a function, a type or a question on each line.
 import unicode
-import ../rules/generic { Declaration, Generic, Statement }
+import ../rules/generic { Declaration, Generic, Statements }
 import ../rules/library { Library }
 import ./assembly { Assembly, assemble }
 import ./signature { read_signature }
-import ./variables { declared_by, function_variables }
+import ./variables { declaration_variables, declared_by, function_variables }
 import ./words { Unreadable, mask_quotes, read_type, read_types }
 
 // A starting tray and a goal that the listing's author thought worth trying.
@@ -19,7 +19,7 @@ type Reader {
   // Which of Unit and the capital letters are taken for types.
   declared: Set<Text>,
   // What each line says, or why it's skipped.
-  statements: Map<Size, Statement> = Map(),
+  statements: Statements = Map(),
   questions: List<Question> = [],
   reasons: Map<Size, Text> = Map(),
   // The line on which each signature was first given.
@@ -80,7 +80,9 @@ fn Reader.read_line(edit self, code: Str, note: Str, line: Size) {
   if code.is_empty() { return }
 
   if code.strip_prefix("type ") is some(rest) {
-    @statements[line] = :declaration(read_declaration(rest, note))
+    var declaration = read_declaration(rest, note)
+    declaration.variables = declaration_variables(declaration, @declared)
+    @statements[line] = :declaration(declaration)
   } else if code.strip_prefix("try ") is some(rest) {
     @questions.push(read_question(rest, line))
   } else {

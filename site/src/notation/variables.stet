@@ -37,6 +37,20 @@ pub fn function_variables(function: Function, declared: Set<Text>) -> List<Text>
   variables
 }
 
+// Returns no variables for a plain `type` line.
+pub fn declaration_variables(declaration: Declaration, declared: Set<Text>) -> List<Text> {
+  found = variables_in([declaration.child] + declaration.parents, [], declared)
+  if found.first_where(name => not holds_all(declaration.child, [name])) is some(free) {
+    fail Unreadable { reason: "A parent has the variable {free}, and {declaration.child} doesn't." }
+  }
+
+  if declaration.parents.first_where(parent => found.has(parent)) is some(bare) {
+    fail Unreadable { reason: "A parent can only have the variable {bare} inside brackets." }
+  }
+
+  found
+}
+
 fn listed_variables(listed: Str) -> List<Text> {
   if listed.is_empty() { return [] }
   names = split_list(listed[1..listed.size - 1])

@@ -3,29 +3,35 @@
 // Each type that's known is matched against the generic lines, and the types that those then
 // mention become known too. That ends, since a variable stands only for a type that's written.
 import ./function { Function }
-import ./generic { Generic, Statement }
+import ./generic { Declaration, Statement, Statements }
 import ./pattern { Pattern, has_any, holds_all, parts_of, words_in }
 
-// The generic function of the statement at `owner`, with `types` for its variables.
-pub data Use { owner: Size, types: List<Text>, function: Function }
+// The generic function on this line, with `types` for its variables.
+pub data Use { line: Size, types: List<Text>, function: Function }
 
 pub type Expansion {
-  // The types that the statements have with no variable, even inside brackets.
+  // The types that a variable may stand for, but for void and None.
   pub readonly written: Set<Text>,
   // Those, and then the ones that have been brought in.
   pub readonly known: Set<Text>,
   // By signature. One that a plain function has is left out.
   pub readonly uses: Map<Text, Use> = Map(),
+  // Each generic `type` line as it reads for each type that it matches, by its line.
+  pub readonly instances: Map<Size, List<Declaration>> = Map(),
 }
 
-pub fn Expansion.new(statements: [Statement], is_unit_declared: Bool) -> Expansion {
-  written = written_types(statements)
+pub fn Expansion.new(
+  statements: Statements,
+  written: Set<Text>,
+  is_unit_declared: Bool,
+) -> Expansion {
   var found = Expansion { written, known: written }
   anchors = anchors_of(statements)
   if anchors.is_empty() { return found }
 
   by_word = index_by_word(anchors)
-  plain = Set.of(statements.filter_map(it => if it is :function(f) { f.signature() } else { none }))
+  plain =
+    Set.of(statements.filter_map((_, it) => if it is :function(f) { f.signature() } else { none }))
   var done = 0, settled = 0
   while done < found.known.size {
     name = copy found.known.key_at(done)
@@ -34,9 +40,13 @@ pub fn Expansion.new(statements: [Statement], is_unit_declared: Bool) -> Expansi
       if anchor.is_result and not found.written.has(name) { continue }
       types = anchor.pattern.types_for(name) else continue
       if not types.all(it => found.may_fill(it)) { continue }
-      :generic(generic) = statements[anchor.owner] else panic("only a generic has an anchor")
-      function = generic.use(types, is_unit_declared)
-      found.add_use(Use { owner: anchor.owner, types, function }, plain)
+      line = anchor.line
+      match statements[line] {
+        :generic(generic) =>
+          found.add_use(Use { line, types, function: generic.use(types, is_unit_declared) }, plain)
+        :declaration(declaration) => found.add_instance(line, declaration.filled(types))
+        :function(_) => panic("a plain function has no anchor")
+      }
     }
 
     done += 1
@@ -62,14 +72,20 @@ pub fn Expansion.may_fill(self, name: Str) -> Bool {
 fn Expansion.add_use(edit self, take use: Use, plain: Set<Text>) {
   signature = use.function.signature()
   if plain.has(signature) { return }
-  if @uses.get(signature) is some(rival) and rival.owner <= use.owner { return }
+  if @uses.get(signature) is some(rival) and rival.line <= use.line { return }
   @known.extend(use.function.main_types())
   @uses[signature] = use
 }
 
-fn written_types(statements: [Statement]) -> Set<Text> {
+fn Expansion.add_instance(edit self, line: Size, take instance: Declaration) {
+  @known.extend(instance.parents)
+  @instances.get_or_insert(line, []).push(instance)
+}
+
+// The types that these lines have with no variable, even inside brackets.
+pub fn written_types(statements: Statements) -> Set<Text> {
   var written = Set<Text>()
-  for statement in statements {
+  for _, statement in statements {
     for name in statement.types() {
       if written.has(name) { continue }
       written.extend(parts_of(name).filter(part => not has_any(part, statement.variables())))
@@ -80,27 +96,32 @@ fn written_types(statements: [Statement]) -> Set<Text> {
 }
 
 // A type with all of its line's variables inside it, so that a match fills them all in.
-data Anchor { owner: Size, pattern: Pattern, keys: List<Text>, is_result: Bool }
+data Anchor { line: Size, pattern: Pattern, keys: List<Text>, is_result: Bool }
 
-fn anchors_of(statements: [Statement]) -> List<Anchor> {
+fn anchors_of(statements: Statements) -> List<Anchor> {
   var anchors = List<Anchor>()
-  for owner, statement in statements {
-    :generic(generic) = statement else continue
-    variables = generic.variables
-    var names = generic.function.needs.map(need => need.type_name)
-    names.retain(name => holds_all(name, variables))
-    is_result = names.is_empty()
-    if is_result {
-      names.push(generic.function.returns else panic("it was checked when it was read"))
-    }
-
+  for line, statement in statements {
+    variables = statement.variables()
+    if variables.is_empty() { continue }
+    (names, is_result) = anchoring_types(statement)
     for name in names {
       keys = keys_of(name).filter(word => not variables.has(word))
-      anchors.push(Anchor { owner, pattern: Pattern(name, variables), keys, is_result })
+      anchors.push(Anchor { line, pattern: Pattern(name, variables), keys, is_result })
     }
   }
 
   anchors
+}
+
+// The types to match a generic line by, and whether that's just a function's result.
+fn anchoring_types(statement: Statement) -> (List<Text>, Bool) {
+  if statement is :declaration(declaration) { return ([declaration.child], false) }
+  :generic(generic) = statement else panic("a plain function has no variables")
+  needs = generic.function.needs
+    .map(need => need.type_name)
+    .filter(name => holds_all(name, generic.variables))
+  if not needs.is_empty() { return (needs, false) }
+  ([generic.function.returns else panic("a line with no anchor is refused")], true)
 }
 
 // A type only matches an anchor if it has all of that one's keys.

@@ -23,11 +23,23 @@ pub fn Generic.signature(self) -> Text {
   @filled(List.filled_by(@variables.size, at => "#{at + 1}")).signature()
 }
 
-// A `type` line.
-pub data Declaration { child: Text, parents: List<Text>, note: Text = "" }
+// A `type` line. Its variables, if it has any, are all inside the child's brackets.
+pub data Declaration { child: Text, parents: List<Text>, note: Text = "", variables: List<Text> = [] }
+
+// The line with a type for each variable.
+pub fn Declaration.filled(self, types: [Text]) -> Declaration {
+  Declaration {
+    child: Pattern(@child, @variables).filled(types),
+    parents: @parents.map(parent => Pattern(parent, @variables).filled(types)),
+    note: @note,
+  }
+}
 
 // What a line says about the library.
 pub type Statement = function(Function) | generic(Generic) | declaration(Declaration)
+
+// A listing's statements, by their lines.
+pub type Statements = Map<Size, Statement>
 
 pub fn Statement.types(self) -> List<Text> {
   match self {
@@ -38,5 +50,9 @@ pub fn Statement.types(self) -> List<Text> {
 }
 
 pub fn Statement.variables(self) -> [Text] {
-  if self is :generic(generic) { generic.variables } else { [] }
+  match self {
+    :function(_) => []
+    :generic(generic) => generic.variables
+    :declaration(declaration) => declaration.variables
+  }
 }
