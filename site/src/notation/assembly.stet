@@ -1,4 +1,5 @@
 // Puts a library together from the lines that could be read, as if each use were written out.
+import ../rules/built_ins { BuiltIn }
 import ../rules/circles { find_circle }
 import ../rules/expansion { Expansion, written_types }
 import ../rules/function { Function }
@@ -37,7 +38,12 @@ pub fn assemble(statements: Statements, is_unit_declared: Bool) -> Assembly {
     }
   }
 
-  if refused.is_empty() or (uses.is_empty() and expansion.instances.is_empty()) {
+  for step in BuiltIn.all {
+    library.add_generic(step.generic(), step.uses(expansion, library.functions, is_unit_declared))
+  }
+
+  if refused.is_empty()
+      or (expansion.instances.is_empty() and library.functions.all(it => it.origin is none)) {
     return Assembly { library, refused }
   }
 

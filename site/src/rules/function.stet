@@ -16,6 +16,7 @@ pub data Function {
   note: Text = "",
   // For a use, the signature of its generic function.
   origin: Text? = none,
+  is_built_in: Bool = false,
 } where not is_method or needs.size > 0
 
 // The name with its receiver's type, as in "Image.resize".
