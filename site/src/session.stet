@@ -4,6 +4,7 @@ import storage
 import extra/undo
 import widgets/toasts
 import ./notation/listing { Question, read_listing }
+import ./rules/avoidance
 import ./rules/outlook { Outlook, outlook_for }
 import ./rules/reach { Reach }
 import ./rules/trail { trail_of }
@@ -72,9 +73,10 @@ pub live goal: Text? = if @current.goal is some(name) and @library.types.has(nam
   none
 }
 
-live ids = @library.ids()
-pub live avoided = @current.avoided.filter_map(signature => @ids.get(signature))
-pub live reach = Reach(@tray, avoided: Set.of(@avoided))
+live avoided_signatures = @current.avoided
+live avoided_ids = avoidance.avoided_ids(@library, @avoided_signatures)
+pub live avoided = avoidance.list_avoided(@library, @avoided_signatures)
+pub live reach = Reach(@tray, avoided: @avoided_ids)
 
 // The rest of a suggestion that's being followed.
 live promised: List<Call> = if @current.planned_trail() is some(whole) {
@@ -205,11 +207,14 @@ fn follow_suggested(count: Size) {
   commit(next)
 }
 
-pub fn set_avoided(id: Int, is_avoided: Bool) {
-  signature = @library.functions[id].signature()
-  var signatures = @current.avoided.filter(other => other != signature)
-  if is_avoided { signatures.push(signature) }
-  commit(Workspace { ..@current, avoided: signatures })
+pub fn avoid(id: Int) {
+  signature = avoidance.avoided_as(@library.functions[id])
+  others = @current.avoided.filter(other => other != signature)
+  commit(Workspace { ..@current, avoided: others + [signature] })
+}
+
+pub fn allow(signature: Str) {
+  commit(Workspace { ..@current, avoided: avoidance.allowing(@library, @current.avoided, signature) })
 }
 
 pub fn source_on(other: Shelf) -> Text {

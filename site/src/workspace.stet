@@ -12,7 +12,7 @@ pub data Workspace {
   source: Text,
   trail: Trail = Trail {},
   goal: Text? = none,
-  // The signatures of the functions that a suggestion mustn't use.
+  // The signatures of the functions that a suggestion mustn't use, whether plain or generic.
   avoided: List<Text> = [],
   plan: Plan? = none,
 }
@@ -32,8 +32,7 @@ pub fn Workspace.revised(self, source: Str) -> Workspace {
   claim if kept != Trail {} { result.trail == kept }
   claim if @goal is some(goal) and known.types.has(goal) { result.goal == goal }
   claim every signature: Text {
-    result.avoided.has(signature)
-      == (@avoided.has(signature) and known.id_of(signature) is not none)
+    result.avoided.has(signature) == (@avoided.has(signature) and known.knows(signature))
   }
 
   listing = read_listing(source)
@@ -43,7 +42,7 @@ pub fn Workspace.revised(self, source: Str) -> Workspace {
     source,
     trail: trail_of(@trail.replay(library)),
     goal: if @goal is some(name) and library.types.has(name) { name } else { none },
-    avoided: @avoided.filter(signature => ids.has(signature)),
+    avoided: @avoided.filter(signature => ids.has(signature) or library.generics.has(signature)),
   }
 
   if next == Workspace { source } and listing.questions.first() is some(question) {
@@ -71,8 +70,7 @@ fn Plan.revised(self, library: Frozen<Library>) -> Plan? {
       and plan.goal == @goal
       and plan.steps == @whole().replay_from(@trail.steps.size, library)
       and every signature: Text {
-        plan.avoided.has(signature)
-          == (@avoided.has(signature) and library.id_of(signature) is not none)
+        plan.avoided.has(signature) == (@avoided.has(signature) and library.knows(signature))
       }
   }
 
@@ -82,7 +80,7 @@ fn Plan.revised(self, library: Frozen<Library>) -> Plan? {
   Plan {
     trail: trail_of(@trail.replay(library)),
     goal: @goal,
-    avoided: @avoided.filter(signature => ids.has(signature)),
+    avoided: @avoided.filter(signature => ids.has(signature) or library.generics.has(signature)),
     steps: try @whole().replay_from(@trail.steps.size, library),
   }
 }

@@ -173,6 +173,11 @@ pub fn Library.ids(self) -> Map<Text, Int> {
   ids
 }
 
+// Whether this is the signature of a function, of a use or of a generic function.
+pub spec fn Library.knows(self, signature: Str) -> Bool {
+  @id_of(signature) is not none or @generics.has(signature)
+}
+
 // A listing never repeats a signature, but a Library may, and then the last one counts.
 pub spec fn Library.id_of(self, signature: Str) -> Int? {
   @functions.find_last_where(function => function.signature() == signature)

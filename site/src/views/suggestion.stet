@@ -73,7 +73,7 @@ view Steps(route: Tray) {
           on.click={
             // The second half of a double click lands on the call that has taken this one's place.
             if event.click_count > 1 { return }
-            session.set_avoided(call.function, true)
+            session.avoid(call.function)
           }
         >
           <Icon name={icons.ban}/>
@@ -123,14 +123,13 @@ view MissingInputs(gaps: [Gap], goal: Str) {
 }
 
 view Avoided() {
-  for id in session.avoided {
-    function = session.library.functions.get(id) else continue
+  for function in session.avoided {
     <p class="avoided">
-      <span>"Avoiding " <code>{function.title()}</code></span>
+      <span>"Avoiding " <code>{function.title}</code></span>
       <button
         class="link"
-        aria-label="Allow {function.title()}"
-        on.click={session.set_avoided(id, false)}
+        aria-label="Allow {function.title}"
+        on.click={session.allow(function.signature)}
       >
         "Allow"
       </button>
