@@ -44,7 +44,8 @@ view Page() {
       <Masthead/>
       if session.unread is some(text) { <DamageNotice key={text} text={text}/> }
     </div>
-    if session.library.types.is_empty() { <Welcome/> } else { <Workbench key={session.shelf}/> }
+    is_empty = session.library.types.is_empty() and session.library.own_generic_count() == 0
+    if is_empty { <Welcome/> } else { <Workbench key={session.shelf}/> }
     <Editor/>
     <dialog.ConfirmDialog/>
     <toasts.ToastList/>

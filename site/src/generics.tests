@@ -1,5 +1,5 @@
 // Generic types as the page shows them.
-import test_tabs { BrowserTab, css, open_tab }
+import test_tabs { BrowserTab, css, open_blank_tab, open_tab }
 
 with test_tabs
 
@@ -32,6 +32,181 @@ const python = """
   try Folder -> Image
   """
 
+test "a way leads through promises, and its one missing input is at its start" {
+  tab = pasted("""
+    fetch(url: Url): Promise<Response>
+    Response.blob(): Promise<Blob>
+    async function createImageBitmap(image: Blob): Promise<ImageBitmap>
+    try Url -> ImageBitmap
+    """)
+  expect tab.count(css(".suggestion .built-in")) == 3
+  for label in ["As code", "Copy code", "Close", "Remove url"] { tab.click(label) }
+
+  expect tab.copied() == """
+    # Given url: Url
+    promise_response = fetch(url)
+    response = await(promise_response)
+    promise_blob = response.blob()
+    blob = await(promise_blob)
+    promise_image_bitmap = createImageBitmap(blob)
+    image_bitmap = await(promise_image_bitmap)
+    """
+  expect tab.texts(css(".gap .missing")) == ["Missing Url"]
+}
+
+const iterators = """
+  Folder.list() -> List<FileName>
+  List<T>.iter() -> Iterator<T>
+  Iterator<T>.next() -> T?
+  open(FileName) -> Result<Image, Error>
+  try Folder -> Image
+  """
+
+const to_image: List<Text> = [
+  "folder.list()", "list_file_name.iter()", "iterator_file_name.next()",
+  "unwrap(optional_file_name)", "open(file_name)", "unwrap(result_image_error)",
+]
+
+test "the index and the entries have uses, and unwrap gives way to the listing's own function" {
+  tab = pasted(iterators)
+  expect suggested(tab) == to_image
+  expect tab.texts(css(".entry")) == [
+    "FileName",
+    "Folder",
+    "Image",
+    "Iterator<FileName>",
+    "List<FileName>",
+    "Optional<FileName>",
+    "Result<Image, Error>",
+  ]
+  tab.click(css(".entry", text: "FileName"))
+  expect tab.texts(css(".makers .signature, .makers .note"))
+    == ["unwrap(Optional<FileName>) → FileName", "On the way to your goal. Built in."]
+  revise(tab, "{iterators}\nOptional<T>.get() -> T")
+  expect tab.texts(css(".makers .signature, .makers .note"))
+    == ["Optional<FileName>.get() → FileName", "On the way to your goal."]
+  expect suggested(tab) == to_image[..3] + ["optional_file_name.get()"] + to_image[4..]
+}
+
+test "renaming a variable keeps the tray and the suggestion, as does writing a use out" {
+  tab = pasted(iterators)
+  for _ in 0..2 { tab.click("Follow the next call") }
+
+  renamed = iterators.replace("T", "U")
+  revise(tab, renamed)
+  for _ in 0..2 {
+    expect tab.texts(css(".tray .call")) == to_image[..2] and suggested(tab) == to_image[2..]
+    tab.reload()
+  }
+
+  tab.click("Edit signatures")
+  tab.type(
+    "Signatures",
+    "{renamed}\nList<X>.iter() -> Iterator<X>\nList<FileName>.iter() -> Iterator<FileName>",
+  )
+  expect tab.texts(css(".problems li")) == ["Line 6: This repeats line 2."]
+  tab.click("Use these signatures")
+  tab.click(css(".entry", text: "List<FileName>"))
+  expect tab.texts(css(".users b")) == ["iter"] and tab.texts(css(".tray .call")) == to_image[..2]
+  revise(tab, renamed.lines().filter(line => not line.contains("iter")).join("\n"))
+  expect tab.texts(css(".tray .call")) == ["folder.list()"]
+}
+
+test "a Stack is a List of the same type, and a List of Bitmaps isn't one of Images" {
+  source = """
+    type Bitmap extends Image
+    type Stack<T> extends List<T>
+    scan(Paper) -> Stack<Bitmap>
+    List<T>.first() -> T
+    frame(Image) -> Picture
+    collage(List<Image>) -> Poster
+    type List<T> extends Stack<T>
+    try Paper -> Picture
+    """
+  tab = pasted(source)
+  expect suggested(tab) == ["scan(paper)", "stack_bitmap.first()", "frame(bitmap)"]
+  aim_at(tab, "Poster")
+  expect tab.is_visible("Poster is out of reach")
+  expect tab.texts(css(".gap .missing")) == ["Missing List<Image>"]
+  tab.click("Edit signatures")
+  tab.type("Signatures", "{source}\nlistOf<T>(item: T) -> List<T>")
+  expect tab.texts(css(".problems li"))
+    == ["Line 7: Extending Stack<T> would make List<T> its own ancestor."]
+  tab.click("Use these signatures")
+  expect suggested(tab)
+    == ["scan(paper)", "stack_bitmap.first()", "listOf(bitmap)", "collage(list_image)"]
+}
+
+test "“Possible now” lists just the uses that the tray allows" {
+  tab = pasted("""
+    type Bitmap extends Image
+    type List<Bitmap>
+    type List<Image>
+    List<T>.plus(item: T) -> List<T>
+    try List<Image>, Bitmap -> Image
+    try List<Bitmap>, Image -> Image
+    """)
+  expect tab.texts(css(".signature")) == ["List<Image>.plus(item: Image) → List<Image>"]
+  tab.click("List<Bitmap>, Image → Image")
+  expect tab.count(css(".signature")) == 0
+}
+
+test "each line that might make anything is reported, and a generic function is counted once" {
+  tab = pasted("type List<Row>\ntype List<Key>\nList<T>.first() -> T\nf() -> Promise<A>\ntype A")
+  tab.click("Edit signatures")
+  expect tab.texts(css(".tally")) == ["2 functions and 6 types."]
+  lines = """
+    parse<T>(Text) -> T
+    empty() -> List<T>
+    log<T>(T)
+    mix(List<A>, Set<B>) -> Text
+    top<T extends Image>(List<T>) -> T
+    pick() -> Image | Text
+    type Box<T> extends List<U>
+    f() -> A
+    """
+  tab.type("Signatures", lines)
+  expect tab.texts(css(".tally")) == ["1 function and 1 type. 7 lines will be skipped."]
+  tab.type("Signatures", "empty() -> List<T>\ntype T")
+  expect tab.texts(css(".tally")) == ["1 function and 2 types."]
+}
+
+test "nesting stops at what's written, and nothing is made of void" {
+  tab = pasted("pages() -> List<Page>\nList<T>.chunks() -> List<List<T>>\nclose() -> Promise<void>")
+  expect tab.texts(css(".entry"))
+    == ["List<List<List<Page>>>", "List<List<Page>>", "List<Page>", "Promise<void>"]
+  tab.click(css(".entry", text: "Promise<void>"))
+  expect tab.is_visible("No function accepts one.")
+  tab.type("Search", "chunks")
+  expect tab.texts(css(".signature, .verdict"))
+    == ["List<T>.chunks() → List<List<T>>", "Generic, with 2 uses"]
+}
+
+test "a search shows a generic function as it's written, even in a listing with no types" {
+  tab = pasted("def first[Item](items: list[Item]) -> Item:  # The head.")
+  tab.type("Search", "first")
+  expect tab.is_visible("0 types and 1 function") and tab.count(css(".signature a")) == 0
+  expect tab.texts(css(".signature, .note, .verdict"))
+    == ["first[Item](items: list[Item]) → Item", "The head.", "Generic, with no use"]
+  tab.type("Search", "await")
+  expect tab.texts(css(".signature, .note")) == ["await(Promise<T> | Future<T>) → T", "Built in."]
+}
+
+test "work that was saved when T was just a name opens without it" {
+  tab = open_blank_tab()
+  tab.store(
+    :local,
+    "workspaces",
+    `{"imaging":{"source":"List<T>.first() -> T\nf(Db) -> List<Row>","trail":{"have":`
+      + `["Db","List<T>"],"steps":[{"signature":"List<T>.first() -> T","arguments":[{"given":`
+      + `"List<T>"}]},{"signature":"f(Db) -> List<Row>","arguments":[{"given":"Db"}]}]},`
+      + `"goal":"T","avoided":[]}}`,
+  )
+  tab.visit("/")
+  expect tab.texts(css(".tray .variable")) == ["db: Db", "list_row: List<Row>"]
+  expect tab.is_visible("No goal yet")
+}
+
 test "avoiding a generic function avoids the uses that an edit gives it, whatever its variable" {
   tab = pasted(python)
   expect suggested(tab)
@@ -41,6 +216,8 @@ test "avoiding a generic function avoids the uses that an edit gives it, whateve
   revise(tab, source)
   aim_at(tab, "Url")
   expect tab.is_visible("Url is out of reach") and avoided(tab) == ["first"]
+  tab.type("Search", "first")
+  expect tab.texts(css(".signature")) == ["first[Item](items: list[Item]) → Item"]
   revise(tab, source.replace("Item", "Thing"))
   tab.reload()
   expect tab.is_visible("Url is out of reach") and avoided(tab) == ["first"]

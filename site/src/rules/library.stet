@@ -114,6 +114,11 @@ pub fn Library.add_generic(edit self, take generic: Generic, uses: [Function]) {
   @generics[signature] = generic
 }
 
+// How many generic functions the listing itself has.
+pub fn Library.own_generic_count(self) -> Int {
+  @generics.count((_, generic) => not generic.function.is_built_in)
+}
+
 pub fn Library.fits(self, given: Str, wanted: Str) -> Bool { @hierarchy.fits(given, wanted) }
 
 // The functions that return this type or one of its subtypes.

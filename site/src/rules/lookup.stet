@@ -1,6 +1,7 @@
 // Arranges a library's functions for the reference.
 import text_search
 import ./function { Function }
+import ./generic { Generic }
 import ./library { Library, is_ascending }
 
 // The functions that are linked to a type through `via`, which is that type or a relative of it.
@@ -129,11 +130,17 @@ pub fn search_types(library: Library, query: Str) -> List<Text> {
   })
 }
 
+// A search finds a generic function once, and not each of its uses.
 pub fn search_functions(library: Library, query: Str) -> List<Int> {
-  ids_where(
-    library,
-    function => text_search.contains("{function.title()} {function.note}", query.trim()),
-  )
+  ids_where(library, function => function.origin is none and is_found(function, query))
+}
+
+pub fn search_generics(library: Library, query: Str) -> List<Generic> {
+  library.generics.values().filter(generic => is_found(generic.function, query))
+}
+
+fn is_found(function: Function, query: Str) -> Bool {
+  text_search.contains("{function.title()} {function.note}", query.trim())
 }
 
 pub fn ids_where(library: Library, keep: fn(Function) -> Bool) -> List<Int> {

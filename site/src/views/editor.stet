@@ -129,7 +129,9 @@ view Report(listing: Listing, draft: Str) {
     Window.place_caret("draft", draft.lines()[..line].join("\n"))
   }
 
-  functions = listing.library.functions.size.with_noun("function", "functions")
+  // A generic function counts once, however many uses it has.
+  plain = listing.library.functions.count(function => function.origin is none)
+  functions = (plain + listing.library.own_generic_count()).with_noun("function", "functions")
   types = listing.library.types.size.with_noun("type", "types")
   skipped = listing.problems.size
 
@@ -156,6 +158,14 @@ const notation: List<(Text, Text)> = [
   ("static Font.system() -> Font", "This needs no Font."),
   ("save(Image, quality?: Quality)", "An optional parameter, and no result."),
   ("type Bitmap extends Image", "A subtype. Put commas between several parents."),
+  (
+    "List<T>.first() -> T",
+    "A lone capital in brackets is a variable, for any type that's written.",
+  ),
+  ("last[Item](list[Item]) -> Item", "So is a name that's listed after the function's."),
+  ("type Stack<T> extends List<T>", "A parent for every such Stack."),
+  ("find(Url) -> Image?", "An Optional<Image>, as is Image | None."),
+  ("fetch(Url) -> Promise<File>", "await is built in, as is unwrap for an Optional or a Result."),
   ("try FileName, Size -> Bitmap", "A question to offer above the map."),
   ("close(File)  # Ends it.", "A note for the reference."),
 ]

@@ -2,7 +2,7 @@
 import ../browsing
 import ../rules/lookup { Group }
 import ../session
-import ./function_list { FunctionList }
+import ./function_list { FunctionList, GenericList }
 import ./type_link { TypeLink, standing_of }
 
 pub view Reference() {
@@ -116,15 +116,16 @@ view Groups(groups: [Group], name: Str, relation: Str) {
 view SearchResults() {
   live types = lookup.search_types(session.library, browsing.query)
   live ids = lookup.search_functions(session.library, browsing.query)
+  live generics = lookup.search_generics(session.library, browsing.query)
+  live functions = (@ids.size + @generics.size).with_noun("function", "functions")
 
   <header>
     <hgroup>
       <h2>"Search results"</h2>
-      <p>
-        "{@types.size.with_noun("type", "types")} and {@ids.size.with_noun("function", "functions")}"
-      </p>
+      <p>"{@types.size.with_noun("type", "types")} and {@functions}"</p>
     </hgroup>
   </header>
   <Relatives label="Types" names={@types}/>
   if not @ids.is_empty() { <section><FunctionList ids={@ids}/></section> }
+  if not @generics.is_empty() { <section><GenericList generics={@generics}/></section> }
 }
