@@ -1,0 +1,220 @@
+// A slow model of generic types, from the ticket's words. It tries every written type for every
+// variable, and shares no code with the real thing.
+import ./notation/listing { read_listing }
+import ./rules/reach { Reach }
+import ./rules/tray { Tray }
+
+data Term { head: Text, inside: List<Term> = [] }
+
+fn Term.text(self) -> Text {
+  if @inside.is_empty() { return @head }
+  inside = @inside.map(it => it.text()).join(", ")
+  if @head == "[]" { "{inside}[]" } else { "{@head}<{inside}>" }
+}
+
+fn Term.parts(self) -> List<Term> { [self] + @inside.flat_map(it => it.parts()) }
+fn Term.is_variable(self) -> Bool { @head is "T" | "U" }
+fn Term.is_plain(self) -> Bool { not @parts().any(it => it.is_variable()) }
+
+fn Term.filled(self, t: Term, u: Term) -> Term {
+  if @is_variable() {
+    return if @head == "T" { t } else { u }
+  }
+
+  Term { head: @head, inside: @inside.map(it => it.filled(t, u)) }
+}
+
+// A function's needs and then its result, or else a child and then its parent.
+data Rule { line: Int, name: Text?, terms: List<Term> }
+
+fn Rule.inputs(self) -> [Term] { @terms[..@terms.size - 1] }
+fn Rule.output(self) -> Term { @terms[@terms.size - 1] }
+
+fn Rule.variables(self) -> List<Term> {
+  @terms.flat_map(it => it.parts()).filter(it => it.is_variable())
+}
+
+fn Rule.filled(self, t: Term, u: Term) -> Rule {
+  Rule { ..self, terms: @terms.map(it => it.filled(t, u)) }
+}
+
+fn Rule.text(self, listed: Str = "") -> Text {
+  inputs = @inputs().map(it => it.text()).join(", ")
+  name = @name else return "type {inputs} extends {@output().text()}"
+  "{name}{listed}({inputs}) -> {@output().text()}"
+}
+
+fn Rule.source(self) -> Text {
+  listed = Set.of(@variables().map(it => it.head)).keys().join(", ")
+  @text(listed: if listed.is_empty() { "" } else { "<{listed}>" })
+}
+
+fn Rule.has_all(self, term: Term) -> Bool {
+  @variables().all(variable => term.parts()[1..].has(variable))
+}
+
+fn Rule.is_readable(self) -> Bool {
+  if @name is none { return @has_all(@terms[0]) and not @output().is_variable() }
+  needed = @inputs().flat_map(it => it.parts())
+  @variables().all(it => needed.has(it)) and @terms.any(it => @has_all(it))
+}
+
+// Every rule with its variables filled in, in the order that the ticket lets them win.
+fn written_out(rules: [Rule]) -> List<Rule> {
+  written =
+    distinct(rules.flat_map(it => it.terms).flat_map(it => it.parts()).filter(it => it.is_plain()))
+  fillers = written.filter(it => it.head != "void")
+  var known = Set.of(written.map(it => it.text()))
+  var found = Map.of(rules.filter(it => it.variables().is_empty()), it => (it.text(), it))
+  loop {
+    before = found.size
+    for rule in rules.filter(it => not it.variables().is_empty()) {
+      for t in fillers {
+        for u in fillers {
+          use = rule.filled(t, u)
+          anchors = rule.inputs().filter(it => rule.has_all(it))
+          is_use = if anchors.is_empty() {
+            written.has(use.output())
+          } else {
+            anchors.any(it => known.has(it.filled(t, u).text()))
+          }
+
+          if not is_use { continue }
+          found[use.text()] = use
+          known.extend(use.terms.map(it => it.text()))
+        }
+      }
+    }
+
+    if found.size == before { break }
+  }
+
+  var all = found.values()
+  for wrapper in distinct(written + all.flat_map(it => it.terms)) {
+    [item] = wrapper.inside else continue
+    name = match wrapper.head {
+      "Promise" => "await"
+      "Optional" => "unwrap"
+      else => continue
+    }
+
+    if fillers.has(item)
+        and not all.any(it => it.name is not none and it.terms == [wrapper, item]) {
+      all.push(Rule { line: 0, name, terms: [wrapper, item] })
+    }
+  }
+
+  all
+}
+
+fn distinct(terms: [Term]) -> List<Term> { Map.of(terms, it => (it.text(), it)).values() }
+
+// All that these rules lead to from one type. A parent is a step like any other.
+fn reached(rules: [Rule], start: Term) -> Set<Text> {
+  var names = Set.of([start.text()])
+  loop {
+    before = names.size
+    for rule in rules {
+      if rule.inputs().all(it => names.has(it.text())) { names.add(rule.output().text()) }
+    }
+
+    if names.size == before { return names }
+  }
+}
+
+fn has_circle(links: [Rule]) -> Bool {
+  links.any(link => reached(links, link.output()).has(link.terms[0].text()))
+}
+
+// There are few names and shapes, so that lines often meet.
+table Leaf | head: Str {
+  t        | "T"
+  u        | "U"
+  row      | "Row"
+  key      | "Key"
+}
+
+table Wrapper | head: Str {
+  list        | "List"
+  array       | "[]"
+  promise     | "Promise"
+  optional    | "Optional"
+}
+
+type Shape =
+  | leaf(Leaf)
+  | once(Wrapper, Leaf)
+  | twice(Wrapper, Wrapper, Leaf)
+  | pair(Leaf, Leaf)
+  | empty(Wrapper)
+
+fn term_of(shape: Shape, is_generic: Bool) -> Term {
+  term = match shape {
+    :leaf(leaf) => Term { head: leaf.head }
+    :once(outer, leaf) => Term { head: outer.head, inside: [Term { head: leaf.head }] }
+    :twice(outer, inner, leaf) => Term {
+      head: outer.head,
+      inside: [term_of(:once(inner, leaf), true)],
+    }
+    :pair(a, b) => Term { head: "Pair", inside: [Term { head: a.head }, Term { head: b.head }] }
+    :empty(outer) => Term { head: outer.head, inside: [Term { head: "void" }] }
+  }
+
+  if is_generic { term } else { term.filled(Term { head: "Row" }, Term { head: "Key" }) }
+}
+
+type Line = parent(Shape, Shape) | one(Shape, Shape) | two(Shape, Shape, Shape)
+type Lines = List<(Bool, Line)> where it.size <= 12
+
+fn rules_of(lines: Lines) -> List<Rule> {
+  var rules = List<Rule>()
+  for at, (is_generic, line) in lines {
+    shapes: List<Shape> = match line {
+      :parent(a, b) | :one(a, b) => [a, b]
+      :two(a, b, c) => [a, b, c]
+    }
+
+    terms = shapes.map(shape => term_of(shape, is_generic))
+    name: Text? = if line is :parent(_, _) { none } else { "f{at}" }
+
+    // On a `type` line, a capital that's in no brackets would be a type.
+    if name is none and terms.any(it => it.is_variable()) { continue }
+    rules.push(Rule { line: rules.size + 1, name, terms })
+  }
+
+  rules
+}
+
+fn agrees(rules: [Rule]) {
+  listing = read_listing(rules.map(it => it.source()).join("\n"))
+  library = Frozen.of(listing.library)
+  skipped = listing.problems.map(problem => problem.line)
+  accepted = rules.filter(it => not skipped.has(it.line))
+  expect accepted.all(it => it.is_readable())
+
+  // A line that can be read is only skipped if, with those before it, some types make a circle.
+  parts = distinct(rules.flat_map(it => it.terms).flat_map(it => it.parts()))
+  for rule in rules.filter(it => skipped.has(it.line) and it.is_readable()) {
+    earlier = accepted.filter(it => it.name is none and it.line < rule.line) + [rule]
+    links = earlier.flat_map(it => parts.flat_map(t => parts.map(u => it.filled(t, u))))
+    expect rule.name is none and has_circle(Map.of(links, it => (it.text(), it)).values())
+  }
+
+  all = written_out(accepted)
+  links = all.filter(it => it.name is none)
+  expect not has_circle(links)
+  expect library.functions.map(it => it.signature()).sorted()
+    == all.filter(it => it.name is not none).map(it => it.text()).sorted()
+
+  types = distinct((all + accepted).flat_map(it => it.terms).filter(it => it.is_plain()))
+  expect library.types.keys().sorted() == types.map(it => it.text()).sorted()
+  for term in types {
+    expect Set.of(library.hierarchy.lineage(term.text())) == reached(links, term)
+    expect Set.of(Reach(Tray(library, [term.text()])).recipes.keys()) == reached(all, term)
+  }
+}
+
+test "uses, parents, the index and what's within reach agree with the model" (lines: Lines) {
+  set_time_limit(120s)
+  agrees(rules_of(lines))
+}
