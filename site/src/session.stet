@@ -214,7 +214,10 @@ pub fn avoid(id: Int) {
 }
 
 pub fn allow(signature: Str) {
-  commit(Workspace { ..@current, avoided: avoidance.allowing(@library, @current.avoided, signature) })
+  commit(Workspace {
+    ..@current,
+    avoided: avoidance.allowing(@library, @current.avoided, signature),
+  })
 }
 
 pub fn source_on(other: Shelf) -> Text {

@@ -1,4 +1,5 @@
-// A generic `type` line links many types at once, and is skipped whole if that would close a circle.
+// A generic `type` line links many types at once, and is skipped whole if that would close a
+// circle.
 import ./generic { Declaration }
 import ./hierarchy { Hierarchy }
 
@@ -7,7 +8,8 @@ import ./hierarchy { Hierarchy }
 pub fn find_circle(hierarchy: Hierarchy, links: [Declaration]) -> (Text, Text)? {
   parents = Map.of(links, link => (link.child, link.parents))
   for link in links {
-    if link.parents.first_where(it => leads_up(hierarchy, parents, it, link.child)) is some(parent) {
+    if link.parents.first_where(it => leads_up(hierarchy, parents, it, link.child))
+        is some(parent) {
       return (link.child, parent)
     }
   }

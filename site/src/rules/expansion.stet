@@ -25,6 +25,8 @@ pub fn Expansion.new(
   written: Set<Text>,
   is_unit_declared: Bool,
 ) -> Expansion {
+  claim every _, use in result.uses { is_filling(use, statements, written, is_unit_declared) }
+
   var found = Expansion { written, known: written }
   anchors = anchors_of(statements)
   if anchors.is_empty() { return found }
@@ -34,8 +36,16 @@ pub fn Expansion.new(
     Set.of(statements.filter_map((_, it) => if it is :function(f) { f.signature() } else { none }))
   var done = 0, settled = 0
   while done < found.known.size {
+    invariant identical(found.written, written)
+    invariant every _, use in found.uses { is_filling(use, statements, written, is_unit_declared) }
+
     name = copy found.known.key_at(done)
     for number in keys_of(name).flat_map(word => by_word.get(word) else []) {
+      invariant identical(found.written, written)
+      invariant every _, use in found.uses {
+        is_filling(use, statements, written, is_unit_declared)
+      }
+
       anchor = anchors[number]
       if anchor.is_result and not found.written.has(name) { continue }
       types = anchor.pattern.types_for(name) else continue
@@ -61,6 +71,20 @@ pub fn Expansion.new(
   }
 
   found
+}
+
+// The use is its line's function with one type for each variable. Each of those types is written,
+// and none is void or None.
+spec fn is_filling(
+  use: Use,
+  statements: Statements,
+  written: Set<Text>,
+  is_unit_declared: Bool,
+) -> Bool {
+  statements.get(use.line) is some(:generic(generic))
+    and use.types.size == generic.variables.size
+    and (every name in use.types { written.has(name) and name != "void" and name != "None" })
+    and use.function == generic.use(use.types, is_unit_declared)
 }
 
 // Whether a variable may stand for this type.
@@ -99,6 +123,10 @@ pub fn written_types(statements: Statements) -> Set<Text> {
 data Anchor { line: Size, pattern: Pattern, keys: List<Text>, is_result: Bool }
 
 fn anchors_of(statements: Statements) -> List<Anchor> {
+  claim every anchor in result {
+    statements.get(anchor.line) is some(it) and anchor.pattern.count == it.variables().size
+  }
+
   var anchors = List<Anchor>()
   for line, statement in statements {
     variables = statement.variables()

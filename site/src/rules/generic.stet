@@ -12,6 +12,15 @@ pub fn Generic.filled(self, types: [Text]) -> Function {
 
 // A use is read as if it were written out, so an undeclared Unit is no result.
 pub fn Generic.use(self, types: [Text], is_unit_declared: Bool) -> Function {
+  // A variable stands for the same type in every need, and in the result.
+  claim result.needs.size == @function.needs.size and every slot, need in @function.needs {
+    result.needs[slot].type_name == Pattern(need.type_name, @variables).filled(types)
+  }
+
+  claim if result.returns is some(made) {
+    @function.returns is some(it) and made == Pattern(it, @variables).filled(types)
+  }
+
   var function = @filled(types)
   if function.returns == "Unit" and not is_unit_declared { function.returns = none }
   function
@@ -24,7 +33,12 @@ pub fn Generic.signature(self) -> Text {
 }
 
 // A `type` line. Its variables, if it has any, are all inside the child's brackets.
-pub data Declaration { child: Text, parents: List<Text>, note: Text = "", variables: List<Text> = [] }
+pub data Declaration {
+  child: Text,
+  parents: List<Text>,
+  note: Text = "",
+  variables: List<Text> = [],
+}
 
 // The line with a type for each variable.
 pub fn Declaration.filled(self, types: [Text]) -> Declaration {

@@ -104,6 +104,9 @@ pub fn Library.add_function(edit self, take function: Function) {
 
 // Adds a generic function, the types that it mentions without a variable, and its uses.
 pub fn Library.add_generic(edit self, take generic: Generic, uses: [Function]) {
+  // Opening a wrapper takes a call, and never lets one type stand in for another.
+  claim identical(@hierarchy, old @hierarchy)
+
   for name in generic.function.types() {
     if not has_any(name, generic.variables) { @add_type(name) }
   }

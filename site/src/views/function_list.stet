@@ -16,7 +16,9 @@ pub view FunctionList(ids: [Int]) {
 // Generic functions as they're written. Only their uses can be followed.
 pub view GenericList(generics: [Generic]) {
   <ul class="functions">
-    for generic in generics key generic.signature() row_height 56 { <GenericRow generic={generic}/> }
+    for generic in generics key generic.signature() row_height 56 {
+      <GenericRow generic={generic}/>
+    }
   </ul>
 }
 
@@ -79,7 +81,9 @@ view Note(function: Function, is_suggested: Bool) {
 
 view Signature(function: Function, variables: [Text] = []) {
   <p class="signature">
-    if function.is_method { <Type name={function.needs[0].type_name} variables={variables}/> "." }
+    if function.is_method {
+      <Type name={function.needs[0].type_name} variables={variables}/> "."
+    }
     <b>{function.name}</b>
     "{function.listed}("
     for at, need in function.listed_needs() key at {

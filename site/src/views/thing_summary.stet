@@ -11,7 +11,9 @@ pub view ThingSummary(tray: Tray, names: [Text], at: Int) {
   call = thing.call else return
 
   <p class="call">{expression(tray, names, call)}</p>
-  if tray.library.functions[call.function].is_built_in { <small class="built-in">"Built in"</small> }
+  if tray.library.functions[call.function].is_built_in {
+    <small class="built-in">"Built in"</small>
+  }
   for slot, need in tray.library.functions[call.function].needs key slot {
     passed = tray.things[call.arguments[slot]].type_name
     if passed != need.type_name {
