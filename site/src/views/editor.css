@@ -4,11 +4,20 @@
 .tally { margin: .6rem 0 .25rem }
 .tally strong { color: var(--lack) }
 .problems { height: 4.5rem; margin: 0; padding: 0; overflow-y: auto; list-style: none; font-size: .84rem; overflow-wrap: anywhere }
-.guide { display: block; margin: 0 }
+.guide { display: block; max-height: min(33rem, 66dvh); margin: 0; overflow-y: auto }
 .guide dt { font: .78rem var(--mono); color: var(--could); white-space: pre-wrap }
 .guide dd { margin: .15rem 0 .9rem; font-size: .82rem; color: var(--muted-foreground) }
 footer { flex-wrap: wrap }
 .cancel { margin-inline-start: auto }
+
+/* With room for two columns, the whole guide shows beside the draft. */
+@media (min-width: 1200px) {
+  .editor { width: 84rem }
+  .sides { grid-template-columns: minmax(0, 1fr) 33rem }
+  .guide { columns: 2; max-height: none; overflow-y: visible }
+  .guide dt { break-after: avoid }
+  .guide dd { break-inside: avoid }
+}
 
 @media (max-width: 800px) {
   .sides { grid-template-columns: minmax(0, 1fr); gap: .5rem }

@@ -138,3 +138,15 @@ test "Escape leaves the field, and then Tab leads to the buttons, or Escape canc
   tab.press("escape")
   expect tab.is_visible("Discard your changes?")
 }
+
+test "the guide shows generic types, and leaves the buttons in sight" {
+  set_time_limit(120s)
+  tab = open_tab("/")
+  tab.click("Edit signatures")
+  expect tab.texts(css(".guide dt")).has("List<T>.first() -> T")
+  for width in [1280, 1000] {
+    tab.resize(width, 720)
+    button = tab.bounding_box("Use these signatures")
+    expect button.y + button.height < 720.0
+  }
+}

@@ -39,7 +39,7 @@ pub view TypeIndex() {
       view row(it) {
         <tree_view.TreeRow tree={@tree} row={it}>
           <Dot standing={standing_of(it.id)}/>
-          <span class="entry">{it.label}</span>
+          <span class="entry" title={it.label}>{it.label}</span>
         </tree_view.TreeRow>
       }
     </tree_view.Rows>
