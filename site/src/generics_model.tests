@@ -218,3 +218,13 @@ test "uses, parents, the index and what's within reach agree with the model" (li
   set_time_limit(120s)
   agrees(rules_of(lines))
 }
+
+test "renaming the variables changes nothing that's saved, nor the order of the uses" (
+  lines: Lines,
+) {
+  source = rules_of(lines).map(it => it.source()).join("\n")
+  before = read_listing(source).library
+  after = read_listing(source.replace("T", "V").replace("U", "T")).library
+  expect after.functions == before.functions and after.types.keys() == before.types.keys()
+  expect after.generics.keys() == before.generics.keys()
+}

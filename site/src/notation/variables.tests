@@ -83,3 +83,39 @@ test "a generic function's types are in the index, unless they have a variable" 
   library = read_listing("List<T>.join(Map<Key, T>, by?: Text) -> Set<Line>").library
   expect library.types.keys().sorted() == ["Set<Line>", "Text"]
 }
+
+const odd_types: List<Text> = [
+  "T", "U", "Row", "T[]", "T?", "List<T>", "List<U>", "List<Row>", "List<List<T>>", "list[T[]]",
+  "Pair<T, U>", "Pair<U, T>", "Pair<Row, T>", "Pair<Row, Row>", "Promise<T>", "Promise<void>",
+  "Unit", "List<Unit>", "T<Row>", "T.Item", "Row | None", "Result<Row, U>",
+]
+
+const odd_lines: List<Text> = [
+  "type @", "type @ extends @", "type @ extends @, @", "f(@) -> @", "f<T>(@, @) -> @",
+  "g[U, Row](a: @, b?: @) -> @", "@.f(@) -> @", "@.f<U>(@)", "new @(@)", "new @(@) -> @",
+]
+
+test "no odd mix of lines makes the reader panic, or puts a variable in the index" (
+  picks: List<(u8, u8, u8, u8)>,
+) {
+  lines = picks.map(((form, first, second, third)) => {
+    var line = copy odd_lines[Int(form) % odd_lines.size]
+    for pick in [first, second, third] {
+      line = line.replace_first("@", odd_types[Int(pick) % odd_types.size])
+    }
+
+    line
+  })
+
+  listing = read_listing(lines.join("\n"))
+  var named = List<Text>()
+  for at, line in lines {
+    if line.starts_with("type ") and listing.problems.all(problem => problem.line != at + 1) {
+      named.append(split_list(line[5..].replace(" extends ", ", ")))
+    }
+  }
+
+  for letter in ["T", "U"].filter(it => not named.has(it)) {
+    expect not listing.library.types.any((name, _) => parts_of(name)[1..].has(letter))
+  }
+}

@@ -103,3 +103,13 @@ test "a use that gives an undeclared Unit has no result" {
   expect uses(source) == ["Task<Unit>.join()"]
   expect uses("{source}\ntype Unit") == ["Task<Unit>.join() -> Unit"]
 }
+
+test "a large listing has each of its uses once" {
+  var source = "List<T>.iter() -> Iterator<T>\nIterator<T>.next() -> T?\n"
+  for at in 0..1000 {
+    source.add("load{at}() -> Promise<Map<Key{at}, List<Row{at}>>>\nMap<Key{at}, T>.get() -> T\n")
+  }
+
+  // Each load has an await, a get, an iter, a next and an unwrap.
+  expect uses(source).size == 5000
+}
