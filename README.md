@@ -105,7 +105,7 @@ time runs to its end.
 
 ## The rules, and what's proved
 
-These are proved for every library and tray. The proofs are about answers that are returned. A
+These are proved for every library and tray, and a use counts as a function. The proofs are about answers that are returned. A
 search can't run out of stack, or panic outside the eight functions that outlook.stet lists. That it
 doesn't panic in those, and that it ends, is only tested. So is all that session.stet passes to the
 rules, and all that the views draw. Unless a folder is given, the files are in site/src/rules.
@@ -120,10 +120,12 @@ rules, and all that the views draw. Unless a folder is given, the files are in s
    generated code back.
 2. **A subtype may stand in for its parent, never the reverse.** Two different types never stand in
    for each other (hierarchy.stet). A type stands in for its declared parents, and for others only by
-   way of those (library.stet). An `extends` line lets the child and its subtypes stand in for the
-   parents and their ancestors, and allows nothing else. It's refused just when it would close a
-   circle, and then changes nothing (notation/listing.stet). Picking the names out of the line is
-   only tested.
+   way of those (library.stet). An `extends` line with no variables lets the child and its subtypes
+   stand in for the parents and their ancestors, and allows nothing else. It's refused just when it
+   would close a circle, and then adds no type or parent (notation/assembly.stet). Adding a generic
+   function, such as `await`, never lets a wrapper or any other type stand in for another
+   (library.stet). Picking the names out of a line, which types a generic line gives parents to, and
+   when that line is refused, is only tested.
 3. **An unreachable goal is reported with inputs that are missing.** A goal is called out of reach
    just when no sequence of the functions that you allow reaches it (reach.stet, outlook.stet). One
    to three sets of inputs are then named. None of those inputs can be made from your tray. Each set
@@ -145,7 +147,9 @@ rules, and all that the views draw. Unless a folder is given, the files are in s
    after an edit, that they're then suggested, and that they run to their end, is only tested.
 6. **No further call to a function that you avoid is suggested.** That goes for a fresh suggestion,
    the rest of one that you're following, and the way with missing inputs (outlook.stet, gaps.stet).
-   That "Avoid" marks the right function is only tested.
+   What's avoided is just the functions whose signatures are saved, and every use of a generic
+   function whose signature is (avoidance.stet). That "Avoid" marks the right function, that a use
+   knows its generic function, and that this is listed once, is only tested.
 7. **A removal or an edit takes out of your tray just what it has to.** The starting things that the
    library knows stay, once each and in order. A call stays, in its order and with the arguments that
    it had, unless it's removed, its signature is gone, or its arguments are gone or no longer fit.
@@ -161,11 +165,17 @@ rules, and all that the views draw. Unless a folder is given, the files are in s
    no heading is empty or repeated (lookup.stet). Their order, and which is chosen when several would
    do, is only tested. A function is said to need just those of its types that your tray lacks
    (tray.stet), and adding one to a library adds just the types that it mentions (library.stet).
+9. **In each use of a listing's generic function, a variable stands for one type throughout** its
+   needs and its result. That type is among the written ones, and isn't `void` or `None`
+   (expansion.stet, generic.stet). By rule 1, every argument then fits its filled-in type. Finding a
+   line's variables, their places in a name, and the written types, is only tested. So are the
+   built-in steps, which line wins a use, and that every use is found, which rule 3 relies on.
 
 The rest is only tested: that a suggestion is short and uses every result that it adds, reading the
 notation, the map, how a name is spelled and which words it mustn't hide, undo, saving and the
 notice of damaged work. The search and the missing inputs are also compared with calling every
-function, on generated libraries, and Undo in two tabs with plain stacks.
+function, on generated libraries, and Undo in two tabs with plain stacks. Uses, generic parents and
+the built-in steps are compared with trying every written type for every variable.
 
 ## Where the brief is silent
 
@@ -182,6 +192,26 @@ function, on generated libraries, and Undo in two tabs with plain stacks.
 - Any other edit forgets the suggestion, as does trying a question or following another suggestion.
   Then only Undo brings it back.
 - Passing a thing doesn't use it up, and the starting tray has at most one thing of each type.
+- A letter is declared as `Unit` is, by a `type` line that's accepted and names it as the type or a
+  parent. It may be in any alphabet. `A?` means `Optional<A>`, so that A is a variable too.
+- A variable is a whole type, so a line with `T::Item` or `T<Image>` is reported and skipped. So is
+  one with a variable that only an optional parameter has.
+- A use brings in the types of its parameters and its result, but not those inside their brackets.
+  A generic line's types that have no variable are in the index even if it has no use.
+- A generic parent that would make a circle is reported even if no type matches it. Its note goes to
+  each type that has none of its own.
+- The built-in steps go by the exact name, so `io::Result<File>` needs a line of its own. Only the
+  first type in the brackets is their variable, so a `Result<Image, void>` can be unwrapped.
+- `None | Image` and `Image | null | undefined` count as other unions. A receiver written `Image?` is
+  an `Optional<Image>`, and so is a parameter that's written `Optional<Image>`.
+- A function that you avoided stays avoided if an edit makes it a use, but the other uses don't join
+  it. `await` and `unwrap` stay avoided through any edit. Work that was saved when `T` was just a name
+  opens without the things, the goal and the avoided functions that had a variable.
+- The editor counts a generic function once, and leaves the built-in ones out. "Possible now" counts
+  uses.
+- The number of uses has no limit. A few lines that reorder or replace the variables of a type that
+  has many can have millions, and are then as slow as if those were written out. That goes for `type`
+  lines too, even ones that end up skipped as a circle.
 - Optional parameters come last, and calls leave them out. A function that returns nothing is marked
   when it's possible, but can't be followed.
 - A result of `void`, `None` or `()` is no result, even if the listing has such a type. So is `Unit`,
@@ -209,7 +239,8 @@ function, on generated libraries, and Undo in two tabs with plain stacks.
 
 ## The code
 
-In site/src, notation/ reads a listing and rules/ has the logic, with no vars or views.
+In site/src, notation/ reads a listing and rules/ has the logic, with no vars or views. Variables are
+filled in as a listing is read (rules/expansion.stet), so the search only ever sees plain functions.
 session.stet has the state and every change to it, and views/ draws it.
 
 The page uses Stet's look, icons, combobox, dialog, toasts, tooltips, shortcuts, uploads, tree_view,
