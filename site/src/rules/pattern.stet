@@ -93,8 +93,6 @@ pub fn Pattern.types_for(self, name: Str) -> List<Text>? {
 
   var types: List<Text> = List.filled(@count, ""), rest = try name.strip_prefix(@start)
   for hole in @holes {
-    invariant types.size == @count
-
     // In T[], the last brackets are the pattern's own.
     item = try first_type(rest).strip_suffix(first_type(hole.after))
     types[hole.variable] = item
