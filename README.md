@@ -119,11 +119,11 @@ rules, and all that the views draw. Unless a folder is given, the files are in s
    complete is only tested. So is that a call is written with its own arguments' names, by reading
    generated code back.
 2. **A subtype may stand in for its parent, never the reverse.** Two different types never stand in
-   for each other (hierarchy.stet). A type stands in for its declared parents, and for others only by
-   way of those (library.stet). An `extends` line with no variables lets the child and its subtypes
-   stand in for the parents and their ancestors, and allows nothing else. It's refused just when it
-   would close a circle, and then adds no type or parent (notation/assembly.stet). Adding a generic
-   function, such as `await`, never lets a wrapper or any other type stand in for another
+   for each other (hierarchy.stet). A type stands in for its declared parents, and for others only
+   by way of those (library.stet). An `extends` line with no variables lets the child and its
+   subtypes stand in for the parents and their ancestors, and allows nothing else. It's refused just
+   when it would close a circle, and then adds no type or parent (notation/assembly.stet). Adding a
+   generic function, such as `await`, never lets a wrapper or any other type stand in for another
    (library.stet). Picking the names out of a line, which types a generic line gives parents to, and
    when that line is refused, is only tested.
 3. **An unreachable goal is reported with inputs that are missing.** A goal is called out of reach
