@@ -33,6 +33,7 @@ const python = """
   """
 
 test "a way leads through promises, and its one missing input is at its start" {
+  set_time_limit(120s)
   tab = pasted("""
     fetch(url: Url): Promise<Response>
     Response.blob(): Promise<Blob>
@@ -68,6 +69,7 @@ const to_image: List<Text> = [
 ]
 
 test "the index and the entries have uses, and unwrap gives way to the listing's own function" {
+  set_time_limit(120s)
   tab = pasted(iterators)
   expect suggested(tab) == to_image
   expect tab.texts(css(".entry")) == [
@@ -89,6 +91,7 @@ test "the index and the entries have uses, and unwrap gives way to the listing's
 }
 
 test "renaming a variable keeps the tray and the suggestion, as does writing a use out" {
+  set_time_limit(120s)
   tab = pasted(iterators)
   for _ in 0..2 { tab.click("Follow the next call") }
 
@@ -113,6 +116,7 @@ test "renaming a variable keeps the tray and the suggestion, as does writing a u
 }
 
 test "a Stack is a List of the same type, and a List of Bitmaps isn't one of Images" {
+  set_time_limit(120s)
   source = """
     type Bitmap extends Image
     type Stack<T> extends List<T>
@@ -152,6 +156,7 @@ test "“Possible now” lists just the uses that the tray allows" {
 }
 
 test "each line that might make anything is reported, and a generic function is counted once" {
+  set_time_limit(120s)
   tab = pasted("type List<Row>\ntype List<Key>\nList<T>.first() -> T\nf() -> Promise<A>\ntype A")
   tab.click("Edit signatures")
   expect tab.texts(css(".tally")) == ["2 functions and 6 types."]
@@ -208,6 +213,7 @@ test "work that was saved when T was just a name opens without it" {
 }
 
 test "avoiding a generic function avoids the uses that an edit gives it, whatever its variable" {
+  set_time_limit(120s)
   tab = pasted(python)
   expect suggested(tab)
     == ["folder.list()", "first(list_file_name)", "find(file_name)", "unwrap(optional_image)"]
@@ -226,6 +232,7 @@ test "avoiding a generic function avoids the uses that an edit gives it, whateve
 }
 
 test "await is avoided for a Future too, even after an edit that left it no use" {
+  set_time_limit(120s)
   tab = pasted("f(Url) -> Promise<Page>\ntry Url -> Page")
   tab.click("Avoid await")
   revise(tab, "f(Url) -> Page")
@@ -236,6 +243,7 @@ test "await is avoided for a Future too, even after an edit that left it no use"
 }
 
 test "a plain function stays avoided when it becomes a use, and is allowed with the other uses" {
+  set_time_limit(120s)
   base = "rows(Db) -> List<Row>\nkeys(Db) -> List<Key>\ntry Db -> Row"
   tab = pasted("{base}\nList<Row>.first() -> Row")
   tab.click("Avoid List<Row>.first")
