@@ -11,6 +11,7 @@ keeps your work there. Three made-up libraries come with it.
   the tray lets you choose. Removing a thing removes what was made from it.
 - **Take the suggestion** a call at a time or all at once, or copy it as code. Types can't tell
   which function you meant, so **avoid** one to get a way without it.
+- **Name** a starting thing with the pencil beside it, so that the code fits your own program.
 - **If there's no way,** you get up to three sets of missing inputs, any one of which would do.
 
 `/` goes to the search, and Ctrl+Z or ⌘Z undoes. In the editor, Tab indents and Escape leaves the
@@ -62,13 +63,13 @@ only in its variables' names.
 A **use** is a generic function with its variables filled in, and is followed, suggested and saved
 like any function. A type is *written* if an accepted function or `type` line has it with no
 variable, even inside brackets. A function that needs a type with all its variables in brackets has
-a use for each matching type that's written, or that another use or a generic parent brings in. If
-only its result is such a type, it has a use for each matching written type. Where two lines give
-the same use, one without variables wins, and otherwise the earlier.
+a use for each matching type that's written, or that another use, a built-in step or a generic parent
+brings in. If only its result is such a type, it has a use for each matching written type. Where two
+lines give the same use, one without variables wins, and otherwise the earlier.
 
 **The limit is that a variable stands only for a written type,** and never for `void` or `None`.
-That goes for parents and the built-in steps too. So `Query<T>.all() -> Promise<List<T>>` turns a
-`Query<User>` into a `Promise<List<User>>`, but that can't be awaited unless some line has
+That goes for parents too. So `Query<T>.pages() -> Feed<List<T>>` turns a `Query<User>` into a
+`Feed<List<User>>`, but `Feed<T>.next() -> T` can't be called on that unless some line has
 `List<User>`. A line `type List<User>` is enough.
 
 A **parent's** variables have to be among the child's, and inside brackets. `List<Bitmap>` isn't a
@@ -76,9 +77,12 @@ A **parent's** variables have to be among the child's, and inside brackets. `Lis
 
 Two steps are **built in.** `await` takes a Promise or a Future, and `unwrap` takes an Optional, an
 Option or a Result. Each gives the first type in the angle or square brackets, unless a function of
-the listing needs just that wrapper and gives the same result. `Image?`, `Image | None`,
-`Image | null` and `Image | undefined` mean `Optional<Image>`, or Image as a parameter's whole type.
-A line with any other union is skipped.
+the listing needs just that wrapper and gives the same result. They're exempt from the limit: they
+open every such wrapper that's written or brought in, though never to `void` or `None`, and what they
+give is brought in. So `Query<T>.all() -> Promise<List<T>>` leads on to a `List<User>`.
+
+`Image?`, `Image | None`, `Image | null` and `Image | undefined` mean `Optional<Image>`, or Image as a
+parameter's whole type. A line with any other union is skipped.
 
 A type's entry and "Possible now" list uses, and a search shows each generic function once, as it's
 written. Avoiding a use avoids all the uses of its function, now and after edits. Renaming a variable
@@ -102,6 +106,25 @@ of your file is made from your file too, so avoid a function that you didn't mea
 
 A goal that's in your tray is reached, except that a suggestion that you're following a call at a
 time runs to its end.
+
+## Your own names
+
+You can name each starting thing, and the page then uses that name wherever it showed its own. It
+still names the results of calls. A name has 1 to 40 ASCII letters, digits and underscores, and
+doesn't begin with a digit. Spaces around it are dropped, and a blank brings back the page's own.
+Anything else is refused with a reason, and the old name stays.
+
+The code has to mean what the tray does, so a name can't always be used as you typed it:
+
+- One that you've given to another thing is refused.
+- A reserved word gets a number, as in `class_2`. So does a name that would hide one of the listing's
+  functions, or the module or class that its call begins with. The tray says why for as long as that
+  lasts. An edit can start or end it, since what's remembered is the name that you typed.
+- The page's own names give way to yours. If you call your FileName `file`, a File is `file_2`.
+
+Naming is one step of Undo. It changes no call or argument, and doesn't set aside a suggestion that
+you're following. Each library remembers its own names, through reloads and edits. A name is
+forgotten when its thing leaves your tray, and trying a question forgets them all.
 
 ## The rules, and what's proved
 
