@@ -55,6 +55,42 @@ test "a way leads through promises, and its one missing input is at its start" {
   expect tab.texts(css(".gap .missing")) == ["Missing Url"]
 }
 
+test "await and unwrap open what a generic function returns, though no line has what's inside" {
+  set_time_limit(120s)
+  tab = pasted("""
+    connect(DatabaseUrl) -> Repository<User>
+    Repository<T>.findOne(id: Id): Promise<T | null>
+    Repository<T>.all(): Promise<List<T>>
+    List<T>.first() -> T
+    try DatabaseUrl -> User
+    """)
+  expect suggested(tab) == [
+    "connect(database_url)", "repository_user.all()", "await(promise_list_user)",
+    "list_user.first()",
+  ]
+  expect tab.texts(css(".entry")).has("List<User>")
+  tab.click("Avoid Repository<User>.all")
+  tab.click(css(".entry", text: "Id"))
+  tab.click("I have this")
+  expect suggested(tab) == [
+    "connect(database_url)", "repository_user.findOne(id)", "await(promise_optional_user)",
+    "unwrap(optional_user)",
+  ]
+}
+
+test "what await gives has its generic parents, and their functions" {
+  set_time_limit(120s)
+  tab = pasted("""
+    scan(Paper) -> Feed<Page>
+    Feed<T>.drain() -> Future<Stack<T>>
+    type Stack<T> extends List<T>
+    List<T>.first() -> T
+    try Paper -> Page
+    """)
+  expect suggested(tab)
+    == ["scan(paper)", "feed_page.drain()", "await(future_stack_page)", "stack_page.first()"]
+}
+
 const iterators = """
   Folder.list() -> List<FileName>
   List<T>.iter() -> Iterator<T>

@@ -66,8 +66,9 @@ fn written_out(rules: [Rule]) -> List<Rule> {
   fillers = written.filter(it => it.head != "void")
   var known = Set.of(written.map(it => it.text()))
   var found = Map.of(rules.filter(it => it.variables().is_empty()), it => (it.text(), it))
+  var steps = List<Rule>()
   loop {
-    before = found.size
+    before = (found.size, steps.size)
     for rule in rules.filter(it => not it.variables().is_empty()) {
       for t in fillers {
         for u in fillers {
@@ -86,25 +87,26 @@ fn written_out(rules: [Rule]) -> List<Rule> {
       }
     }
 
-    if found.size == before { break }
+    mentioned = (found.values() + steps).flat_map(it => it.terms)
+    steps = distinct(written + mentioned).filter_map(built_in_step)
+    known.extend(steps.map(it => it.output().text()))
+    if (found.size, steps.size) == before { break }
   }
 
-  var all = found.values()
-  for wrapper in distinct(written + all.flat_map(it => it.terms)) {
-    [item] = wrapper.inside else continue
-    name = match wrapper.head {
-      "Promise" => "await"
-      "Optional" => "unwrap"
-      else => continue
-    }
+  own = found.values()
+  own + steps.filter(step => not own.any(it => it.name is not none and it.terms == step.terms))
+}
 
-    if fillers.has(item)
-        and not all.any(it => it.name is not none and it.terms == [wrapper, item]) {
-      all.push(Rule { line: 0, name, terms: [wrapper, item] })
-    }
+// What's inside needn't be written.
+fn built_in_step(wrapper: Term) -> Rule? {
+  [item] = wrapper.inside else return none
+  name = match wrapper.head {
+    "Promise" => "await"
+    "Optional" => "unwrap"
+    else => return none
   }
 
-  all
+  if item.head == "void" { none } else { Rule { line: 0, name, terms: [wrapper, item] } }
 }
 
 fn distinct(terms: [Term]) -> List<Term> { Map.of(terms, it => (it.text(), it)).values() }
@@ -166,7 +168,7 @@ fn term_of(shape: Shape, is_generic: Bool) -> Term {
 type Line = parent(Shape, Shape) | one(Shape, Shape) | two(Shape, Shape, Shape)
 type Lines = List<(Bool, Line)> where it.size <= 12
 
-fn rules_of(lines: Lines) -> List<Rule> {
+fn rules_of(lines: [(Bool, Line)]) -> List<Rule> {
   var rules = List<Rule>()
   for at, (is_generic, line) in lines {
     shapes: List<Shape> = match line {
@@ -217,6 +219,22 @@ fn agrees(rules: [Rule]) {
 test "uses, parents, the index and what's within reach agree with the model" (lines: Lines) {
   set_time_limit(120s)
   agrees(rules_of(lines))
+}
+
+// Few generated listings have a wrapper whose contents aren't written, so each of these starts with
+// lines that may bring one in.
+test "so does all that follows from opening a wrapper that a use brings in" (
+  outer: Wrapper,
+  inner: Wrapper,
+  lines: Lines,
+) {
+  set_time_limit(120s)
+  start: List<(Bool, Line)> = [
+    (false, :one(:leaf(:row), :pair(:row, :key))),
+    (true, :one(:pair(:t, :u), :twice(outer, inner, :t))),
+  ]
+
+  agrees(rules_of(start + lines))
 }
 
 test "renaming the variables changes nothing that's saved, nor the order of the uses" (

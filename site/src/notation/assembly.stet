@@ -39,7 +39,8 @@ pub fn assemble(statements: Statements, is_unit_declared: Bool) -> Assembly {
   }
 
   for step in BuiltIn.all {
-    library.add_generic(step.generic(), step.uses(expansion, library.functions, is_unit_declared))
+    opened = step.uses(expansion.known, library.functions, is_unit_declared)
+    library.add_generic(step.generic(), opened)
   }
 
   if refused.is_empty()

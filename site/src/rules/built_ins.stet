@@ -1,8 +1,7 @@
 // The two generic functions that every listing has.
-import ./expansion { Expansion }
 import ./function { Function, Parameter }
 import ./generic { Generic }
-import ./pattern { contents, words_in }
+import ./pattern { contents, is_wrapper, words_in }
 
 pub table BuiltIn | accepted: Str {
   await           | "Promise<T> | Future<T>"
@@ -25,20 +24,26 @@ table opener_of(wrapper: Str) -> BuiltIn? {
   else                               => none
 }
 
-// One use for each wrapper that's known, unless one of the listing's `functions` does the same. A
-// use brings in no type, since what it gives is written.
+// The step that opens this type, and what it gives. That needn't be a written type.
+pub fn opening(name: Str) -> (BuiltIn, Text)? {
+  if not is_wrapper(name) or name.ends_with("[]") { return none }
+  step = try opener_of(words_in(name)[0])
+  [item, ..] = contents(name) else return none
+  if item == "void" or item == "None" { none } else { (step, item) }
+}
+
+// One use for each wrapper that's known, unless one of the listing's `functions` does the same.
 pub fn BuiltIn.uses(
   self,
-  expansion: Expansion,
+  known: Set<Text>,
   functions: [Function],
   is_unit_declared: Bool,
 ) -> List<Function> {
   generic = @generic()
   var uses = Map<Text, Function>()
-  for name in expansion.known {
-    if name.ends_with("[]") or opener_of(words_in(name)[0]) != self { continue }
-    [item, ..] = contents(name) else continue
-    if not expansion.may_fill(item) { continue }
+  for name in known {
+    (step, item) = opening(name) else continue
+    if step != self { continue }
     uses[name] = Function {
       ..generic.use([item], is_unit_declared),
       needs: [Parameter { type_name: name }],

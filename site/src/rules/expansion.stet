@@ -1,7 +1,9 @@
 // Finds every way to fill in a listing's variables.
 //
 // Each type that's known is matched against the generic lines, and the types that those then
-// mention become known too. That ends, since a variable stands only for a type that's written.
+// mention become known too. That ends, since a variable stands only for a type that's written,
+// and a built-in step only gives a part of a type that's known.
+import ./built_ins { opening }
 import ./function { Function }
 import ./generic { Declaration, Statement, Statements }
 import ./pattern { Pattern, has_any, holds_all, parts_of, words_in }
@@ -40,6 +42,7 @@ pub fn Expansion.new(
     invariant every _, use in found.uses { is_filling(use, statements, written, is_unit_declared) }
 
     name = copy found.known.key_at(done)
+    if opening(name) is some((_, item)) { found.known.add(item) }
     for number in keys_of(name).flat_map(word => by_word.get(word) else []) {
       invariant identical(found.written, written)
       invariant every _, use in found.uses {
@@ -88,7 +91,7 @@ spec fn is_filling(
 }
 
 // Whether a variable may stand for this type.
-pub fn Expansion.may_fill(self, name: Str) -> Bool {
+fn Expansion.may_fill(self, name: Str) -> Bool {
   @written.has(name) and name != "void" and name != "None"
 }
 
