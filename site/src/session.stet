@@ -66,6 +66,7 @@ pub live source = @current.source
 pub live listing = read_listing(@source)
 pub live library = Frozen.of(@listing.library)
 pub live tray = @current.trail.replay(@library)
+pub live chosen_names = @current.names
 
 pub live goal: Text? = if @current.goal is some(name) and @library.types.has(name) {
   name

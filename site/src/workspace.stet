@@ -2,6 +2,7 @@
 import json { Json }
 import ./notation/listing { Question, read_listing }
 import ./rules/library { Library }
+import ./rules/names { Names }
 import ./rules/trail { Step, Trail, trail_of }
 
 // The `steps` that are left of a suggestion that's being followed, and the choices that it's good
@@ -15,6 +16,8 @@ pub data Workspace {
   // The signatures of the functions that a suggestion mustn't use, whether plain or generic.
   avoided: List<Text> = [],
   plan: Plan? = none,
+  // These are apart from the trail, so that naming a thing doesn't set a plan aside.
+  names: Names = Names(),
 }
 
 Plan is Json

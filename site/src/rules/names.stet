@@ -28,7 +28,7 @@ pub type Names { pub readonly by_type: Map<Text, Name> }
     every second, other in @by_type { first == second or name != other }
   }
 
-Names is Json
+pub Names is Json
 
 pub fn Names.new() -> Names {
   claim result.by_type.is_empty()

@@ -1,6 +1,7 @@
 // Writes a tray as code, with a variable for each thing.
 import ./library { Library }
-import ./tray { Call, Tray }
+import ./names { Names }
+import ./tray { Call, Thing, Tray }
 
 // The words that Python 3 or JavaScript in strict mode always reserves. Strict mode won't let
 // `arguments` or `eval` be assigned either.
@@ -14,9 +15,9 @@ const reserved_words: List<Text> = [
   "try", "typeof", "var", "void", "while", "with", "yield",
 ]
 
-// A name for each thing. It depends only on the things before it, so a suggestion's names are the
-// ones that the tray will use.
-pub fn variable_names(tray: Tray) -> List<Text> {
+// A name for each thing. It depends only on the things before it and on the `chosen` names, so a
+// suggestion's names are the ones that the tray will use.
+pub fn variable_names(tray: Tray, chosen: Names) -> List<Text> {
   claim result.size == tray.things.size
   claim every later in 0..result.size {
     every earlier in 0..later { result[earlier] != result[later] }
@@ -27,7 +28,7 @@ pub fn variable_names(tray: Tray) -> List<Text> {
 
   // This fixes each name, which keeps_names relies on.
   claim every at, name in result {
-    is_first_free(tray.library, result[..at], stem_of(tray.things[at].type_name), name)
+    is_first_free(tray.library, chosen, result[..at], tray.things[at], name)
   }
 
   called = tray.library.functions
@@ -38,14 +39,16 @@ pub fn variable_names(tray: Tray) -> List<Text> {
   for done, thing in tray.things {
     invariant every it: Text { taken.has(it) == is_taken(tray.library, names, it) }
     invariant names.size == done and every at, it in names {
-      is_first_free(tray.library, names[..at], stem_of(tray.things[at].type_name), it)
+      is_first_free(tray.library, chosen, names[..at], tray.things[at], it)
     }
 
-    stem = stem_of(thing.type_name)
+    stem = stem_of(chosen, thing)
     var name = stem, number = 1
-    while taken.has(name) {
+    while taken.has(name) or is_anothers(chosen, thing, name) {
       invariant number >= 1 and name == numbered(stem, number)
-      invariant every lower in 1..number { taken.has(numbered(stem, lower)) }
+      invariant every lower in 1..number {
+        taken.has(numbered(stem, lower)) or is_anothers(chosen, thing, numbered(stem, lower))
+      }
 
       number += 1
       name = numbered(stem, number)
@@ -58,7 +61,37 @@ pub fn variable_names(tray: Tray) -> List<Text> {
   names
 }
 
-fn stem_of(type_name: Str) -> Text { snake_case(type_name.replace("[]", "List")) }
+// The page names the result of a call, even if it has the type of a thing that was named.
+pub fn chosen_for(chosen: Names, thing: Thing) -> Text? {
+  if thing.call is none { chosen.by_type.get(thing.type_name) } else { none }
+}
+
+fn stem_of(chosen: Names, thing: Thing) -> Text {
+  chosen_for(chosen, thing) else snake_case(thing.type_name.replace("[]", "List"))
+}
+
+// A chosen name is kept for its own thing, wherever in the tray that is.
+fn is_anothers(chosen: Names, thing: Thing, name: Str) -> Bool {
+  chosen.holder(name) is not none and chosen_for(chosen, thing) != name
+}
+
+// Why no variable can have some name.
+pub table Clash | words: Str {
+  reserved      | "is a reserved word"
+  hiding        | "would hide a function of this library"
+}
+
+pub fn clash_of(library: Library, name: Str) -> Clash? {
+  claim (result == :reserved) == reserved_words.has(name)
+  claim (result == :hiding) == (hides(library, name) and not reserved_words.has(name))
+
+  if reserved_words.has(Text(name)) { return :reserved }
+  if library.functions.any(it => not it.is_method and first_word(it.name) == name) {
+    return :hiding
+  }
+
+  none
+}
 
 fn numbered(stem: Str, number: Int) -> Text {
   if number == 1 { stem } else { "{stem}_{number}" }
@@ -73,12 +106,23 @@ spec fn is_taken(library: Library, earlier: [Text], name: Str) -> Bool {
   earlier.has(name) or reserved_words.has(name) or hides(library, name)
 }
 
-// Whether `name` is the first of stem, stem_2, stem_3 and so on that isn't taken.
-spec fn is_first_free(library: Library, earlier: [Text], stem: Str, name: Str) -> Bool {
-  not is_taken(library, earlier, name) and any number: Int {
-    number >= 1
-      and name == numbered(stem, number)
-      and every lower in 1..number { is_taken(library, earlier, numbered(stem, lower)) }
+spec fn is_free(library: Library, chosen: Names, earlier: [Text], thing: Thing, name: Str) -> Bool {
+  not is_taken(library, earlier, name) and not is_anothers(chosen, thing, name)
+}
+
+// Whether `name` is the first of stem, stem_2, stem_3 and so on that's free for this thing.
+spec fn is_first_free(
+  library: Library,
+  chosen: Names,
+  earlier: [Text],
+  thing: Thing,
+  name: Str,
+) -> Bool {
+  stem = stem_of(chosen, thing)
+  is_free(library, chosen, earlier, thing, name) and any number: Int {
+    number >= 1 and name == numbered(stem, number) and every lower in 1..number {
+      not is_free(library, chosen, earlier, thing, numbered(stem, lower))
+    }
   }
 }
 
@@ -111,8 +155,8 @@ pub fn expression(tray: Tray, names: [Text], call: Call) -> Text {
   "{function.name}({arguments.join(", ")})"
 }
 
-pub fn script(tray: Tray) -> Text {
-  names = variable_names(tray)
+pub fn script(tray: Tray, chosen: Names) -> Text {
+  names = variable_names(tray, chosen)
   var lines = List<Text>()
   for at, thing in tray.things {
     lines.push(match thing.call {
@@ -125,11 +169,26 @@ pub fn script(tray: Tray) -> Text {
 }
 
 // The tray and the suggestion are named apart, and a name has to mean the same thing in both.
-pub proof fn keeps_names(start: Tray, longer: Tray) {
+pub proof fn keeps_names(start: Tray, longer: Tray, chosen: Names) {
   require longer.continues(start)
-  claim variable_names(start).is_prefix_of(variable_names(longer))
+  claim variable_names(start, chosen).is_prefix_of(variable_names(longer, chosen))
 
-  names = variable_names(start)
-  more = variable_names(longer)
+  names = variable_names(start, chosen)
+  more = variable_names(longer, chosen)
   prove every end in 0..=names.size { names[..end] == more[..end] }
+}
+
+// A starting thing has the name that it was given, unless there's a clash to explain why not.
+pub proof fn uses_name_or_says_why(tray: Tray, chosen: Names, at: Int, name: Text) {
+  require tray.is_given(at) and chosen.by_type.get(tray.things[at].type_name) == name
+  require every earlier in 0..at { tray.things[earlier].type_name != tray.things[at].type_name }
+  claim (variable_names(tray, chosen)[at] == name) == (clash_of(tray.library, name) is none)
+}
+
+// A name that was given to one thing never turns up on another, or on the result of a call.
+pub proof fn never_misnames(tray: Tray, chosen: Names, at: Int, type_name: Text) {
+  require 0 <= at < tray.things.size
+  claim if chosen.by_type.get(type_name) == variable_names(tray, chosen)[at] {
+    tray.things[at] == Thing { type_name }
+  }
 }

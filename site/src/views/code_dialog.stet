@@ -19,7 +19,11 @@ pub view CodeButton() {
     <dialog.Dialog class="script" aria-label="As code" on.close={@is_open = false}>
       <h2>"The whole sequence"</h2>
       // It's no real language, but Python's colors suit it.
-      <code_view.Code text={script(session.sequence)} title="Calls, in order" language="python"/>
+      <code_view.Code
+        text={script(session.sequence, session.chosen_names)}
+        title="Calls, in order"
+        language="python"
+      />
       <footer><button on.click={@is_open = false}>"Close"</button></footer>
     </dialog.Dialog>
   }

@@ -41,7 +41,7 @@ view Arrival(goal: Str) {
   kind = session.tray.things[at].type_name
 
   <p class="outcome held">
-    <code>{variable_names(session.tray)[at]}</code>
+    <code>{variable_names(session.tray, session.chosen_names)[at]}</code>
     " is what you need"
     if kind != goal { ", since {kind} stands in for {goal}" }
     "."
@@ -49,7 +49,7 @@ view Arrival(goal: Str) {
 }
 
 view Steps(route: Tray) {
-  live names = variable_names(route)
+  live names = variable_names(route, session.chosen_names)
   live first = session.tray.things.size
   live unused = route.unused().map(at => @names[at])
 

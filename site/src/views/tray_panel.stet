@@ -7,7 +7,7 @@ import ./code_dialog { CodeButton }
 import ./thing_summary { ThingSummary }
 
 pub view TrayPanel() {
-  live names = variable_names(session.tray)
+  live names = variable_names(session.tray, session.chosen_names)
 
   <section class="tray" aria-label="Your tray" tabindex="-1">
     <header><h2>"Your tray"</h2><CodeButton/></header>
