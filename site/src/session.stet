@@ -132,7 +132,7 @@ fn save(next: Workspace, take history: undo.History<Workspace>) -> ignorable Boo
   is_saved
 }
 
-fn keep_tray(next: Tray) { commit(Workspace { ..@current, trail: trail_of(next) }) }
+fn keep_tray(next: Tray) { commit(@current.with_trail(trail_of(next))) }
 
 pub fn step_back() {
   if not @can_undo { return }

@@ -38,12 +38,19 @@ pub fn Workspace.revised(self, source: Str) -> Workspace {
     result.avoided.has(signature) == (@avoided.has(signature) and known.knows(signature))
   }
 
+  claim every type_name: Text {
+    result.names.by_type.get(type_name)
+      == if kept.have.has(type_name) { @names.by_type.get(type_name) } else { none }
+  }
+
   listing = read_listing(source)
   library = Frozen.of(listing.library)
   ids = library.ids()
+  trail = trail_of(@trail.replay(library))
   var next = Workspace {
     source,
-    trail: trail_of(@trail.replay(library)),
+    trail,
+    names: @names.only(trail.have),
     goal: if @goal is some(name) and library.types.has(name) { name } else { none },
     avoided: @avoided.filter(signature => ids.has(signature) or library.generics.has(signature)),
   }
@@ -89,12 +96,33 @@ fn Plan.revised(self, library: Frozen<Library>) -> Plan? {
 }
 
 pub fn Workspace.ask(edit self, question: Question) {
-  claim @plan is none and @source == old @source
+  claim @plan is none and @source == old @source and @names.by_type.is_empty()
 
   @trail = Trail { have: question.have }
   @goal = question.goal
   @avoided = []
   @plan = none
+  @names = Names()
+}
+
+// The same workspace with another tray. A thing that has left it takes its name along.
+pub fn Workspace.with_trail(self, trail: Trail) -> Workspace {
+  claim identical(result, Workspace { ..self, trail, names: result.names })
+  claim every type_name: Text {
+    result.names.by_type.get(type_name)
+      == if trail.have.has(type_name) { @names.by_type.get(type_name) } else { none }
+  }
+
+  Workspace { ..self, trail, names: @names.only(trail.have) }
+}
+
+// Names the starting thing of this type, or fails with the reason why not.
+pub fn Workspace.name(edit self, type_name: Str, typed: Str) {
+  // The tray and the suggestion are worked out from the other fields alone.
+  claim identical(self, Workspace { ..old self, names: @names })
+  claim @planned_trail() == (old self).planned_trail()
+
+  @names.give(type_name, typed)
 }
 
 // Takes the first `count` steps of a suggested trail, and plans the rest.

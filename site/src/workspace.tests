@@ -93,3 +93,27 @@ test "an edit that leaves no tray and no goal starts at the first question, and 
   expect revised.trail.have == ["A"] and revised.goal == "B"
   expect revised.plan == begun.plan
 }
+
+// A workspace at its first question, whose A is `first` and whose B is `second`.
+fn named() -> Workspace {
+  var workspace = Workspace("f(A) -> C\ng(B) -> C\ntry A, B -> C")
+  workspace.name("A", "first")
+  workspace.name("B", "second")
+  workspace
+}
+
+test "a name outlasts an edit unless its thing doesn't, and then it's gone for good" {
+  before = named()
+  expect before.revised("{before.source}\nfirst() -> A").names == before.names
+  after = before.revised("g(B) -> C").revised(before.source)
+  expect after.with_trail(before.trail).names.by_type.values() == ["second"]
+  expect before.revised("try X -> X\ntype X").names == Names()
+}
+
+test "a name is forgotten when its thing is removed, and all are when a question is tried" {
+  var workspace = named()
+  again = workspace.with_trail(Trail { have: ["B"] }).with_trail(workspace.trail)
+  expect again.names.by_type.values() == ["second"]
+  workspace.ask(Question { line: 3, have: ["A", "B"], goal: "C" })
+  expect workspace == Workspace(workspace.source)
+}
