@@ -189,6 +189,13 @@ pub fn remove(at: Int) {
   }
 }
 
+// Fails if the name isn't accepted, and returns false if `save` refuses the change.
+pub fn rename(type_name: Str, typed: Str) -> Bool {
+  var next = copy @current
+  next.name(type_name, typed)
+  commit(next)
+}
+
 pub fn ask(question: Question) {
   var next = copy @current
   next.ask(question)

@@ -62,8 +62,8 @@ view NeedField() {
   </combobox.Combobox>
 }
 
-// With the old goal selected, typing replaces it.
-fn select_all() {
+// With a field's old text selected, typing replaces it.
+pub fn select_all() {
   if document.active_element?.as<HTMLInputElement>() is some(field) { field.select() }
 }
 

@@ -1,9 +1,10 @@
 // The things that someone has, and how each was made.
 import icons { Icon }
-import ../rules/script { variable_names }
-import ../rules/tray { Call }
+import ../rules/script { chosen_for, clash_of, variable_names }
+import ../rules/tray { Call, Thing }
 import ../session
 import ./code_dialog { CodeButton }
+import ./name_dialog { NameButton }
 import ./thing_summary { ThingSummary }
 
 pub view TrayPanel() {
@@ -24,24 +25,39 @@ pub view TrayPanel() {
             <ThingSummary tray={session.tray} names={@names} at={at}/>
             if thing.call is some(call) {
               <ArgumentChoices at={at} call={call} names={@names}/>
+            } else {
+              <ClashNote thing={thing} shown={@names[at]}/>
             }
           </div>
-          <button
-            class="ghost icon small"
-            aria-label="Remove {@names[at]}"
-            data-tip="Remove, with all that's made from it"
-            on.click={
-              // The second half of a double click lands on the thing that has moved up.
-              if event.click_count > 1 { return }
-              session.remove(at)
+          <div class="buttons">
+            if thing.call is none {
+              <NameButton key={thing.type_name} type_name={thing.type_name} shown={@names[at]}/>
             }
-          >
-            <Icon name={icons.x}/>
-          </button>
+            <button
+              class="ghost icon small"
+              aria-label="Remove {@names[at]}"
+              data-tip="Remove, with all that's made from it"
+              on.click={
+                // The second half of a double click lands on the thing that has moved up.
+                if event.click_count > 1 { return }
+                session.remove(at)
+              }
+            >
+              <Icon name={icons.x}/>
+            </button>
+          </div>
         </li>
       }
     </ul>
   </section>
+}
+
+// An edit can start or end a clash, so the reason shows for as long as there is one.
+view ClashNote(thing: Thing, shown: Str) {
+  name = chosen_for(session.chosen_names, thing) else return
+  clash = clash_of(session.library, name) else return
+
+  <small class="clash" role="status">"“{name}” {clash.words}, so this is {shown}."</small>
 }
 
 // Types can't tell which of two images was meant, so wherever there's a choice it's offered.
