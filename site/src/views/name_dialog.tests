@@ -1,4 +1,4 @@
-import test_tabs { BrowserTab, css, open_tab }
+import test_tabs { BrowserTab, css, open_blank_tab, open_tab }
 
 with test_tabs
 
@@ -153,4 +153,89 @@ test "the keyboard is enough, and the focus comes back" {
   expect tray(tab) == ["q"] and tab.is_focused("Rename q")
   tab.press("ctrl+z")
   expect tray(tab) == ["p"]
+}
+
+// This was saved before things had names, halfway through a suggestion. The tray has an Image
+// already, so a fresh answer would say that the goal is reached.
+fn open_old_work() -> BrowserTab {
+  trail = `{"have":["Caption"],"steps":[{"signature":"blank() -> Image","arguments":[]}]}`
+  tab = open_blank_tab()
+  tab.store(
+    :local,
+    "workspaces",
+    `{"imaging":{"source":"blank() -> Image\nImage.letter(Caption) -> Image","trail":`
+      + trail
+      + `,"goal":"Image","avoided":[],"plan":{"trail":`
+      + trail
+      + `,"goal":"Image","avoided":[],"steps":[{"signature":"Image.letter(Caption) -> Image",`
+      + `"arguments":[{"step":0},{"given":"Caption"}]}]}}}`,
+  )
+  tab.visit("/")
+  tab
+}
+
+test "old work opens with the page's own names, and naming doesn't set its suggestion aside" {
+  tab = open_old_work()
+  expect tray(tab) == ["caption", "image"] and suggested(tab) == ["image.letter(caption)"]
+  expect tab.count(css("[aria-label^=Rename]")) == 1
+  rename(tab, "caption", "image")
+  expect tray(tab) == ["image", "image_2"] and suggested(tab) == ["image_2.letter(image)"]
+  tab.click("Follow all")
+  expect followed(tab) == ["blank()", "image_2.letter(image)"]
+  expect tab.texts(css(".outcome")) == ["image_3 is what you need."]
+}
+
+test "my name is among the choices of argument, and in the goal that's reached" {
+  set_time_limit(120s)
+  tab = open_tab("/?type=Download")
+  for label in ["I have this", "I need this"] { tab.click(label) }
+
+  rename(tab, "download", "body")
+  expect tab.texts(css(".outcome")) == ["body is what you need."]
+  tab.click("Possible now")
+  for label in ["Follow open", "Follow sniff"] { tab.click(label) }
+
+  expect tab.texts(css(".tray option")) == ["body", "file"]
+  tab.type("source for format", "body")
+  rename(tab, "body", "reply")
+  expect followed(tab) == ["open(file_name)", "sniff(reply)"]
+}
+
+test "two tabs share names, and a draft never goes to a thing that has taken another's place" {
+  set_time_limit(120s)
+  first = open_tab("/")
+  second = open_tab("/")
+  first.click("Url, Caption → Poster")
+  first.click("Rename url")
+  first.type("Name", "link")
+  rename(second, "caption", "link")
+  first.press("enter")
+  expect first.texts(css(".refusal")) == ["You've already given that name to your Caption."]
+  second.click("Remove url")
+  expect first.count(css(".naming")) == 0 and tray(first) == ["link"]
+}
+
+test "naming doesn't erase work that this tab hasn't heard of, and keeps the draft" {
+  tab = open_tab("/")
+  tab.click("Rename file_name")
+  tab.type("Name", "path")
+  theirs = `{"imaging":{"source":"theirs(FileName)","trail":{"have":["FileName"]}}}`
+  tab.store(:local, "workspaces", theirs, is_heard: false)
+  tab.press("enter")
+  expect tab.stored(:local, "workspaces") == theirs and tab.value("Name") == "path"
+  tab.press("enter")
+  expect tray(tab) == ["path"] and tab.texts(css(".function b")) == ["theirs"]
+}
+
+test "the longest name fits a phone, and a double click leaves its dialog open" {
+  set_time_limit(120s)
+  tab = open_blank_tab()
+  tab.resize(360, 740)
+  tab.visit("/")
+  _ = tab.bounding_box(css(".side-panel"))
+  tab.double_click("Rename file_name")
+  expect not tab.overflows_horizontally(css("dialog"))
+  tab.type("Name", "W".repeat(40))
+  tab.double_click("Use this name")
+  expect tray(tab) == ["W".repeat(40)] and not tab.overflows_horizontally(css("html"))
 }
