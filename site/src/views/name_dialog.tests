@@ -227,6 +227,18 @@ test "naming doesn't erase work that this tab hasn't heard of, and keeps the dra
   expect tray(tab) == ["path"] and tab.texts(css(".function b")) == ["theirs"]
 }
 
+test "the longest name stays inside the tray as a choice of argument" {
+  set_time_limit(120s)
+  tab = open_blank_tab()
+  tab.resize(each(360, 1024), 740)
+  tab.visit("/?type=Download")
+  for label in ["I have this", "Possible now", "Follow open", "Follow sniff"] { tab.click(label) }
+
+  rename(tab, "download", "W".repeat(40))
+  (choice, button) = (tab.bounding_box(css(".tray select")), tab.bounding_box("Remove format"))
+  expect choice.x + choice.width <= button.x
+}
+
 test "the longest name fits a phone, and a double click leaves its dialog open" {
   set_time_limit(120s)
   tab = open_blank_tab()
