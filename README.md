@@ -193,6 +193,15 @@ rules, and all that the views draw. Unless a folder is given, the files are in s
    (expansion.stet, generic.stet). By rule 1, every argument then fits its filled-in type. Finding a
    line's variables, their places in a name, and the written types, is only tested. So are the
    built-in steps, which line wins a use, and that every use is found, which rule 3 relies on.
+10. **A starting thing has the name that you gave it, unless that's a reserved word or would hide a
+    function.** Those are just the cases in which there's a reason to show. Your name never turns up
+    on another thing or on a result, and all that rule 1 says of names still holds (script.stet). A
+    name is refused just when it has the wrong form or you've given it to another thing, and then
+    nothing changes (names.stet). Naming changes nothing that's saved but the names, so your tray
+    and a suggestion that you're following stay as they were. A name outlasts a removal or an edit
+    just when its thing does, and trying a question forgets them all (site/src/workspace.stet). That
+    what you type reaches those rules, which spaces are dropped, the wording of the reasons, and that
+    older work opens, is only tested.
 
 The rest is only tested: that a suggestion is short and uses every result that it adds, reading the
 notation, the map, how a name is spelled and which words it mustn't hide, undo, saving and the
@@ -215,6 +224,8 @@ the built-in steps are compared with trying every written type for every variabl
 - Any other edit forgets the suggestion, as does trying a question or following another suggestion.
   Then only Undo brings it back.
 - Passing a thing doesn't use it up, and the starting tray has at most one thing of each type.
+- Names are case-sensitive, so `Box` and `box` are two. One that's numbered may pass 40 characters.
+  A generic function with no use is never called, so no name counts as hiding it.
 - A letter is declared as `Unit` is, by a `type` line that's accepted and names it as the type or a
   parent. It may be in any alphabet. `A?` means `Optional<A>`, so that A is a variable too.
 - A variable is a whole type, so a line with `T::Item` or `T<Image>` is reported and skipped. So is
