@@ -55,7 +55,9 @@ pub view TrayPanel() {
 // An edit can start or end a clash, so the reason shows for as long as there is one.
 view ClashNote(thing: Thing, shown: Str) {
   name = chosen_for(session.chosen_names, thing) else return
+
   if name == shown { return }
+
   clash = clash_of(session.library, name) else return
 
   <small class="clash" role="status">"“{name}” {clash.words}, so this is {shown}."</small>
