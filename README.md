@@ -128,86 +128,94 @@ forgotten when its thing leaves your tray, and trying a question forgets them al
 
 ## The rules, and what's proved
 
-These are proved for every library and tray, and a use counts as a function. The proofs are about answers that are returned. A
-search can't run out of stack, or panic outside the eight functions that outlook.stet lists. That it
-doesn't panic in those, and that it ends, is only tested. So is all that session.stet passes to the
-rules, and all that the views draw. Unless a folder is given, the files are in site/src/rules.
+These are proved for every library and tray, and a use counts as a function. Unless a folder is
+given, the files are in site/src/rules. Three gaps apply to all the rules:
+
+- The proofs start from the library as the page has read it. Reading your listing, and finding every
+  use and generic parent in it, is only tested. So a way that takes a skipped line isn't found.
+- How your clicks and typing reach the rules (site/src/session.stet), and all that the page draws,
+  is only tested.
+- The proofs are about answers that are returned. A search can't run out of stack, or panic outside
+  the eight functions that outlook.stet lists. That it doesn't panic in those, and that it ends, is
+  only tested.
 
 1. **Every argument in a suggested sequence is in the starting tray or comes from an earlier call.**
    Each has its parameter's type or a subtype of it, and the same holds for the calls that you follow
    by hand. Following a suggested function, once you have its arguments, makes the call that's shown
-   (tray.stet). A suggestion adds only calls to your tray, and then has the goal
-   (outlook.stet). No two things get the same name, none gets one from the list of reserved words,
-   and a thing has the same name in the suggestion as in your tray (script.stet). That the list is
-   complete is only tested. So is that a call is written with its own arguments' names, by reading
-   generated code back.
+   (tray.stet). A suggestion adds only calls to your tray, and then has the goal (outlook.stet).
+   No two things get the same name, none gets one from the list of reserved words, and a thing has
+   the same name in the suggestion as in your tray (script.stet).
+   *Only tested:* that the list is complete, and that a call is written with its own arguments' names.
 2. **A subtype may stand in for its parent, never the reverse.** Two different types never stand in
    for each other (hierarchy.stet). A type stands in for its declared parents, and for others only
    by way of those (library.stet). An `extends` line with no variables lets the child and its
    subtypes stand in for the parents and their ancestors, and allows nothing else. It's refused just
-   when it would close a circle, and then adds no type or parent (notation/assembly.stet). Adding a
-   generic function, such as `await`, never lets a wrapper or any other type stand in for another
-   (library.stet). Picking the names out of a line, which types a generic line gives parents to, and
-   when that line is refused, is only tested.
+   when it would close a circle, and then adds no type or parent (site/src/notation/assembly.stet).
+   Adding a generic function, such as `await`, never lets one type stand in for another
+   (library.stet).
+   *Only tested:* which types a generic `type` line gives parents to, and when it's refused.
 3. **An unreachable goal is reported with inputs that are missing.** A goal is called out of reach
    just when no sequence of the functions that you allow reaches it (reach.stet, outlook.stet). One
-   to three sets of inputs are then named. None of those inputs can be made from your tray. Each set
-   is enough to reach the goal, and wouldn't be without any one of its types (gaps.stet). That the
-   sets differ, that they're root causes, and that the goal itself is named only when nothing else
-   would help, is only tested.
+   to three sets of inputs are then named. The functions that you allow can't make any of those
+   inputs from your tray, though one that you avoid might. Each set is enough to reach the goal, and
+   none of its inputs could be left out (gaps.stet).
+   *Only tested:* that the sets differ, that they're root causes, and that the goal itself is named
+   only when nothing else would help.
 4. **If the goal can be made from something that you started with, the suggestion makes it from the
-   first such thing.** Whenever any allowed sequence makes the goal from a starting thing, the
-   suggestion's last result is the goal, made from that thing or an earlier one (route.stet). That
-   goes for the rest of a suggestion that you're following (outlook.stet), and for the way with
-   missing inputs, unless the goal itself is what's missing (gaps.stet). The unused things are just
-   the starting things that the last result isn't made from, in order (tray.stet). The sentence that
-   names them is only tested.
+   first such thing** (route.stet). That goes for the rest of a suggestion that you're following
+   (outlook.stet), and for the way with missing inputs, unless the goal itself is what's missing
+   (gaps.stet). The things that count as unused are just the starting things that the last result
+   isn't made from, in order (tray.stet).
 5. **A goal that's in your tray is reached,** unless what's suggested is the rest of the calls that
-   you were following (outlook.stet). Following a call remembers the rest. They're offered again just
-   when the tray, the goal and what's avoided are as they were. They're forgotten when a question is
-   tried. They outlast an edit just when the listing still has their goal and starting things, and
-   each of them can still be made (site/src/workspace.stet, trail.stet). That they're the same calls
-   after an edit, that they're then suggested, and that they run to their end, is only tested.
+   you were following (outlook.stet). "Follow the next call" remembers the rest. Those calls are set
+   aside just when the tray, the goal or what's avoided differs from what it was. They're forgotten
+   when a question is tried. They outlast an edit just when the listing still has their goal and
+   starting things, and each of them can still be made (site/src/workspace.stet, trail.stet).
+   *Only tested:* that the page suggests the remembered calls and runs them to their end, and that
+   they're the same calls after an edit.
 6. **No further call to a function that you avoid is suggested.** That goes for a fresh suggestion,
    the rest of one that you're following, and the way with missing inputs (outlook.stet, gaps.stet).
-   What's avoided is just the functions whose signatures are saved, and every use of a generic
-   function whose signature is (avoidance.stet). That "Avoid" marks the right function, that a use
-   knows its generic function, and that this is listed once, is only tested.
+   Avoiding a generic function avoids every use of it, and nothing is avoided that isn't on your
+   list (avoidance.stet).
+   *Only tested:* that "Avoid" puts the right function on that list, that it's shown there once, and
+   which generic function a use belongs to.
 7. **A removal or an edit takes out of your tray just what it has to.** The starting things that the
    library knows stay, once each and in order. A call stays, in its order and with the arguments that
    it had, unless it's removed, its signature is gone, or its arguments are gone or no longer fit.
-   Nothing is added. With no removal or edit, a tray comes back from its record as it was, if its
-   starting things come first, are known and differ, and no signature is repeated (trail.stet).
+   Nothing is added. A tray that's recorded for saving and then rebuilt is unchanged (trail.stet).
    Choosing another argument changes only that argument (tray.stet). An edit keeps the goal and the
    avoided functions that the listing still has, and trying a question or following a suggestion
-   leaves the listing alone (site/src/workspace.stet). How a signature is spelled, that a listing's
-   repeats are skipped, and that an edit which keeps none of these starts at the first question, is
-   only tested.
+   leaves the listing alone (site/src/workspace.stet).
+   *Only tested:* how a signature is spelled, and that an edit which leaves no tray, goal or avoided
+   function starts at the first question. So is what rebuilding relies on: that no signature is
+   repeated, and that the starting things come first and are of different, known types.
 8. **A type's entry lists each function that makes it once, and each that accepts it once,** with
    those that it inherits, and no others. A function's heading is a type that it returns or takes, and
-   no heading is empty or repeated (lookup.stet). Their order, and which is chosen when several would
-   do, is only tested. A function is said to need just those of its types that your tray lacks
-   (tray.stet), and adding one to a library adds just the types that it mentions (library.stet).
+   no heading is empty or repeated (lookup.stet). A function is said to need just those of its types
+   that your tray lacks (tray.stet), and adding one to a library adds just the types that it mentions
+   (library.stet).
+   *Only tested:* the order of the headings, and which one a function goes under if several would do.
 9. **In each use of a listing's generic function, a variable stands for one type throughout** its
-   needs and its result. That type is among the written ones, and isn't `void` or `None`
-   (expansion.stet, generic.stet). By rule 1, every argument then fits its filled-in type. Finding a
-   line's variables, their places in a name, and the written types, is only tested. So are the
-   built-in steps, which line wins a use, and that every use is found, which rule 3 relies on.
+   needs and its result. Only part of that is proved: each use has just one type for each variable,
+   which is a written type and isn't `void` or `None`. The needs and the result are all filled in
+   from that same choice (expansion.stet, generic.stet).
+   *Only tested:* the filling in itself, which puts each type where its variable was. So is finding
+   a line's variables and the written types, which line wins a use, and the built-in steps.
 10. **A starting thing has the name that you gave it, unless that's a reserved word or would hide a
-    function.** Those are just the cases in which there's a reason to show. Your name never turns up
-    on another thing or on a result, and all that rule 1 says of names still holds (script.stet). A
+    function.** In just those cases, the page has a reason to give you. Your name never turns up on
+    another thing or on a result, and all that rule 1 says of names still holds (script.stet). A
     name is refused just when it has the wrong form or you've given it to another thing, and then
     nothing changes (names.stet). Naming changes nothing that's saved but the names, so your tray
     and a suggestion that you're following stay as they were. A name outlasts a removal or an edit
-    just when its thing does, and trying a question forgets them all (site/src/workspace.stet). That
-    what you type reaches those rules, which spaces are dropped, the wording of the reasons, and that
-    older work opens, is only tested.
+    just when its thing does, and trying a question forgets them all (site/src/workspace.stet).
+    *Only tested:* that the name you type is the one that's kept, which spaces are dropped, which
+    names would hide a function, the wording of the reasons, and that older work opens.
 
-The rest is only tested: that a suggestion is short and uses every result that it adds, reading the
-notation, the map, how a name is spelled and which words it mustn't hide, undo, saving and the
-notice of damaged work. The search and the missing inputs are also compared with calling every
-function, on generated libraries, and Undo in two tabs with plain stacks. Uses, generic parents and
-the built-in steps are compared with trying every written type for every variable.
+The rest is only tested: that a suggestion is short and uses every result that it adds, the map, how
+the page spells its own names, undo, saving and the notice of damaged work. The search and the
+missing inputs are also compared with calling every function, on generated libraries, and Undo in
+two tabs with plain stacks. Uses, generic parents and the built-in steps are compared with trying
+every written type for every variable. For rule 1, generated code is read back.
 
 ## Where the brief is silent
 
