@@ -67,3 +67,67 @@ These follow README.md, but could hurt a user. The likeliest come first.
    generic wrappers it took 36 s. An ordinary entry took under a second in the first two.
 8. **A few generic lines can freeze the editor.** Two that swap and rotate the nine variables of one
    type gave 362,880 types, and took 15 s. A builder with 12 variables took only 2 s.
+
+## 2027-01-08, at 27856d7
+
+This one looked where the review above didn't. No wrong suggestion, lost work or panic was found.
+There are three small bugs, all in finding or choosing a type. The code hasn't changed, so the
+findings above still stand.
+
+### What was tried
+
+All of it was in Chromium, on the site that `stet release` writes, served from a subfolder.
+
+- About 2,300 random steps on 78 generated libraries with generic functions, generic parents and
+  wrappers: following, avoiding, adding things, changing the goal, editing and reloads. After each,
+  the page was compared with a separate model of skipped lines, uses, reach, arguments and missing
+  inputs. They always agreed.
+- The keyboard in the index, the search, "I have", "and need" and the editor. Back and Forward, links
+  to types with odd names, every example's questions, Undo of a choice of argument, and "Copy code"
+  for 400 calls.
+- Files with CRLF, a byte order mark, UTF-16 or NULs, the same file twice, and a browser that refuses
+  all storage.
+- Screens from 320 to 1,400 pixels wide with long Java names, dark mode, an entry with 900 functions
+  under three headings, and typing in listings of 2,000 and 10,000 functions.
+
+### Bugs
+
+1. **Typing a type's exact name and pressing Enter can choose another type.**
+
+       String.length() -> Count
+       parse(text: string) -> Config
+
+   Type `string` under "I have" and press Enter, then ask for a Config. The answer should be
+   `parse(string)`, since that type was typed exactly. The page adds `String`, and says "Config is
+   out of reach" and "Missing string". Type `string` under "and need", and it says "You've reached
+   String". The same goes for `Number` beside `number`, and `Résumé` beside `Resume`. Both are in the
+   list of options, but the one that the listing mentions first is chosen, whichever was typed.
+2. **`/` does nothing after a click in the index.** In Imaging, click Color in the index, press `/`
+   and type `font`. That should search for "font": README.md says that `/` goes to the search, and
+   the field says "Search (press /)". The focus stays in the index, the field stays empty, and
+   Color's entry stays open. The key works after a click on a link, a button or the map.
+3. **A search can open at the bottom of its results.** Take a listing with 100 lines like
+   `Image.op1() -> Image` and 60 like `Font.do1() -> Font`, in a window of 1,366 by 768. Open Image,
+   scroll 3,000 pixels down its entry, and search for `font`. The results should open at their top,
+   as an entry does. Only the last nine functions show. The heading, the type Font and the first 51
+   functions are above, out of sight.
+
+### For the owner to decide
+
+1. **Four more kinds of line are accepted with no warning, and then give a misleading answer.**
+   - `List<Item>.first() -> Item` isn't generic, so a `List<Image>` gives no Image.
+   - `Image.load(cls, path: Path) -> Image` needs an Image and a `cls`. From a Path, the page says "No
+     function makes one without having one already."
+   - `now(void) -> Time` gives "Missing void", and `resize(Image, …) -> Thumb` gives "Missing …".
+   - A full-width comma is a letter, so `缩放(图像，尺寸) -> 缩略图` needs one type called `图像，尺寸`.
+2. **A reload can switch a tab to another library.** Open Bitmap in Imaging, choose Kitchen in a
+   second tab, and reload the first. It shows Kitchen, though its address still says `?type=Bitmap`.
+   Nothing is lost, but a bookmark of a type works only while its library is the last one chosen.
+3. **Typing in a large listing lags.** A line of 30 characters took 3 s with 2,000 functions, and
+   10 s with 10,000. With 24 generic functions and wrapped types as well, it took 5 s and 25 s.
+4. **Some common signatures are skipped, and the reason doesn't say what would work.**
+   `static async Font.load(Url) -> Promise<Font>` is skipped, though `async static` is accepted. So
+   are `static List<T>.of(T) -> List<T>`, which has to be `static List.of<T>(T) -> List<T>`, and any
+   line with Rust's `Result<(), Error>`.
+5. **The built page doesn't open from a file.** It says "Put it on a web server." Any static host
+   will do, but README.md doesn't mention it, and SPEC.md asks for no server.
