@@ -24,8 +24,8 @@ fn Term.filled(self, t: Term, u: Term) -> Term {
   Term { head: @head, inside: @inside.map(it => it.filled(t, u)) }
 }
 
-// A function's needs and then its result, or else a child and then its parent.
-data Rule { line: Int, name: Text?, terms: List<Term> }
+// A function's needs and then its result, or else a child and then its parent, as they're written.
+data Rule { line: Int, name: Text?, terms: List<Term>, is_async: Bool = false }
 
 fn Rule.inputs(self) -> [Term] { @terms[..@terms.size - 1] }
 fn Rule.output(self) -> Term { @terms[@terms.size - 1] }
@@ -38,6 +38,12 @@ fn Rule.filled(self, t: Term, u: Term) -> Rule {
   Rule { ..self, terms: @terms.map(it => it.filled(t, u)) }
 }
 
+// What a call really gives. It's asked of the line as it's written, before any variable is filled.
+fn Rule.called(self) -> Rule {
+  if not @is_async or @output().head is "Promise" | "Future" { return self }
+  Rule { ..self, terms: @inputs() + [Term { head: "Future", inside: [@output()] }] }
+}
+
 fn Rule.text(self, listed: Str = "") -> Text {
   inputs = @inputs().map(it => it.text()).join(", ")
   name = @name else return "type {inputs} extends {@output().text()}"
@@ -46,7 +52,8 @@ fn Rule.text(self, listed: Str = "") -> Text {
 
 fn Rule.source(self) -> Text {
   listed = Set.of(@variables().map(it => it.head)).keys().join(", ")
-  @text(listed: if listed.is_empty() { "" } else { "<{listed}>" })
+  text = @text(listed: if listed.is_empty() { "" } else { "<{listed}>" })
+  if @is_async { "async {text}" } else { text }
 }
 
 fn Rule.has_all(self, term: Term) -> Bool {
@@ -61,21 +68,22 @@ fn Rule.is_readable(self) -> Bool {
 
 // Every rule with its variables filled in, in the order that the ticket lets them win.
 fn written_out(rules: [Rule]) -> List<Rule> {
+  called = rules.map(it => it.called())
   written =
-    distinct(rules.flat_map(it => it.terms).flat_map(it => it.parts()).filter(it => it.is_plain()))
+    distinct(called.flat_map(it => it.terms).flat_map(it => it.parts()).filter(it => it.is_plain()))
   fillers = written.filter(it => it.head != "void")
   var known = Set.of(written.map(it => it.text()))
-  var found = Map.of(rules.filter(it => it.variables().is_empty()), it => (it.text(), it))
+  var found = Map.of(called.filter(it => it.variables().is_empty()), it => (it.text(), it))
   var steps = List<Rule>()
   loop {
     before = (found.size, steps.size)
     for rule in rules.filter(it => not it.variables().is_empty()) {
       for t in fillers {
         for u in fillers {
-          use = rule.filled(t, u)
+          use = rule.called().filled(t, u)
           anchors = rule.inputs().filter(it => rule.has_all(it))
           is_use = if anchors.is_empty() {
-            written.has(use.output())
+            written.has(rule.output().filled(t, u))
           } else {
             anchors.any(it => known.has(it.filled(t, u).text()))
           }
@@ -101,7 +109,7 @@ fn written_out(rules: [Rule]) -> List<Rule> {
 fn built_in_step(wrapper: Term) -> Rule? {
   [item] = wrapper.inside else return none
   name = match wrapper.head {
-    "Promise" => "await"
+    "Promise" | "Future" => "await"
     "Optional" => "unwrap"
     else => return none
   }
@@ -140,6 +148,7 @@ table Wrapper | head: Str {
   list        | "List"
   array       | "[]"
   promise     | "Promise"
+  future      | "Future"
   optional    | "Optional"
 }
 
@@ -165,14 +174,19 @@ fn term_of(shape: Shape, is_generic: Bool) -> Term {
   if is_generic { term } else { term.filled(Term { head: "Row" }, Term { head: "Key" }) }
 }
 
-type Line = parent(Shape, Shape) | one(Shape, Shape) | two(Shape, Shape, Shape)
+type Line =
+  | parent(Shape, Shape)
+  | one(Shape, Shape)
+  | two(Shape, Shape, Shape)
+  | async_one(Shape, Shape)
+
 type Lines = List<(Bool, Line)> where it.size <= 12
 
 fn rules_of(lines: [(Bool, Line)]) -> List<Rule> {
   var rules = List<Rule>()
   for at, (is_generic, line) in lines {
     shapes: List<Shape> = match line {
-      :parent(a, b) | :one(a, b) => [a, b]
+      :parent(a, b) | :one(a, b) | :async_one(a, b) => [a, b]
       :two(a, b, c) => [a, b, c]
     }
 
@@ -181,7 +195,7 @@ fn rules_of(lines: [(Bool, Line)]) -> List<Rule> {
 
     // On a `type` line, a capital that's in no brackets would be a type.
     if name is none and terms.any(it => it.is_variable()) { continue }
-    rules.push(Rule { line: rules.size + 1, name, terms })
+    rules.push(Rule { line: rules.size + 1, name, terms, is_async: line is :async_one(_, _) })
   }
 
   rules
@@ -208,7 +222,8 @@ fn agrees(rules: [Rule]) {
   expect library.functions.map(it => it.signature()).sorted()
     == all.filter(it => it.name is not none).map(it => it.text()).sorted()
 
-  types = distinct((all + accepted).flat_map(it => it.terms).filter(it => it.is_plain()))
+  mentioned = (all + accepted.map(it => it.called())).flat_map(it => it.terms)
+  types = distinct(mentioned.filter(it => it.is_plain()))
   expect library.types.keys().sorted() == types.map(it => it.text()).sorted()
   for term in types {
     expect Set.of(library.hierarchy.lineage(term.text())) == reached(links, term)

@@ -226,3 +226,42 @@ test "a quote that's never closed is reported, even if the comment has an apostr
   expect listing.problems.map(problem => problem.line) == [1]
   expect listing.library.functions.map(function => function.name) == ["g"]
 }
+
+// The lines of a listing that are skipped, and then each of its own functions and uses.
+fn outline(source: Str) -> List<Text> {
+  own = read_listing(source).library.functions.filter(function => not function.is_built_in)
+  problems(source) + own.map(function => function.signature())
+}
+
+test "async puts any result in a Future, and changes nothing else about any kind of line" {
+  line = each(
+    "f(A) -> _",
+    "Image.f(self, size?: Size): _",
+    "static Image.f() -> _",
+    "os.f(List<T>) -> _",
+    "f<T>(T) -> _",
+    "new Image(Size) -> _",
+  )
+  for made in ["Row", "B", "T", "T[]", "Row?", "Promise<Row>[]", "Promise<Row>?", "Futures<Row>"] {
+    source = "{line.replace("_", made)}\ntype List<Row>\ntype Row[]"
+    expected = outline(source).map(it => match it.cut_text(") -> ") {
+      (call, some(result)) => "{call}) -> Future<{result}>"
+      else => it
+    })
+
+    for words in ["async", "async def", "pub async fn", "export async function"] {
+      expect outline("{words} {source}") == expected
+    }
+  }
+}
+
+test "async leaves a Promise, a Future and no result as they are" {
+  made = each("Promise<Row>", "Promise<void>", "Promise", "Future[Row]", "None", "void", "Unit")
+  for line in ["f(Url) -> {made}", "f(Url)"] { expect outline("async {line}") == outline(line) }
+}
+
+expect outline("async f() -> Unit\ntype Unit") == ["f() -> Future<Unit>"]
+expect outline("def async(Url) -> Row") == ["async(Url) -> Row"]
+
+expect outline("async f<Future>(List<Future>) -> Row\ntype List<Key>")
+  == ["1: The variable Future can't be part of the name “Future<Row>”."]
