@@ -38,6 +38,9 @@ Each goes on one line. A type needs declaring only to give it parents or a note.
 `fn` and `function` are ignored, and `:` will do for `->`. A line that can't be read, or that would
 make a type its own ancestor, is reported and skipped.
 
+A function that's marked `async` gives a Future of its result, as in `Future<Response>`. A result
+that's already written as a Promise or a Future stays as it is, and so does no result.
+
 The name before a function's last dot is a module if it has a small first letter and no brackets,
 and is otherwise the receiver's type. A method may list `self` or `this`, but `Self` isn't a type,
 so write the name. Any kind of space is a plain one, and characters that can't be seen are ignored.
@@ -244,6 +247,9 @@ every written type for every variable. For rule 1, generated code is read back.
   each type that has none of its own.
 - The built-in steps go by the exact name, so `io::Result<File>` needs a line of its own. Only the
   first type in the brackets is their variable, so a `Result<Image, void>` can be unwrapped.
+- The Future that `async` adds counts as written, but a line's variables and uses go by its result
+  without it. So the B of `async f(A) -> B` is still a plain type. Promise and Future go by the exact
+  name here too, so an `asyncio.Future[Row]`, or a variable that stands for a Promise, is wrapped.
 - `None | Image` and `Image | null | undefined` count as other unions. A receiver written `Image?` is
   an `Optional<Image>`, and so is a parameter that's written `Optional<Image>`.
 - A function that you avoided stays avoided if an edit makes it a use, but the other uses don't join

@@ -5,8 +5,9 @@ import ./words {
   Unreadable, is_name, is_path, mask_quotes, read_parameter_type, read_type, split_list,
 }
 
-// Words that come along when a signature is pasted from real code, and that mean nothing here.
-const ignored_words: List<Text> = [
+// Words that come along when a signature is pasted from real code. Only `async` means anything
+// here.
+const leading_words: List<Text> = [
   "async", "def", "export", "fn", "func", "function", "pub", "public",
 ]
 
@@ -20,13 +21,14 @@ pub fn read_signature(line: Str, is_unit_declared: Bool = false) -> Function {
 
   close = closing_parenthesis(rest) else fail Unreadable { reason: "A “)” is missing." }
 
-  var function = read_head(head)
+  (name, is_async) = cut_leading_words(head)
+  var function = read_name(name)
   for item in split_list(rest[..close]) { add_parameter(edit function, item) }
   if read_result(rest[close + 1..]) is some(made) and (made != "Unit" or is_unit_declared) {
     function.returns = made
   }
 
-  function
+  if is_async { function.as_async() } else { function }
 }
 
 fn closing_parenthesis(text: Str) -> Int? {
@@ -40,12 +42,17 @@ fn closing_parenthesis(text: Str) -> Int? {
   none
 }
 
-// Reads what comes before the parameters.
-fn read_head(head: Str) -> Function {
-  var kept = head.words().list()
-  while kept.size > 1 and ignored_words.has(kept[0]) { _ = kept.remove(0) }
+// Returns the rest of what comes before the parameters, and whether one of the words was `async`.
+fn cut_leading_words(head: Str) -> (Text, Bool) {
+  var kept = head.words().list(), is_async = false
+  while kept.size > 1 and leading_words.has(kept[0]) {
+    if kept.remove(0) == "async" { is_async = true }
+  }
 
-  name = kept.join(" ")
+  (kept.join(" "), is_async)
+}
+
+fn read_name(name: Str) -> Function {
   if name.is_empty() {
     fail Unreadable { reason: "The function's name is missing." }
   }

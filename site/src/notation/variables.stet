@@ -18,9 +18,12 @@ fn is_capital(name: Str) -> Bool { name.char_count() == 1 and name.chars.all(uni
 
 // Returns no variables for a plain function.
 pub fn function_variables(function: Function, declared: Set<Text>) -> List<Text> {
-  types = function.types()
-  found = variables_in(types, listed_variables(function.listed), declared)
+  written = function.as_written()
+  found = variables_in(written.types(), listed_variables(function.listed), declared)
   if found.is_empty() { return [] }
+  if function.is_future_implied and found.has("Future") and function.returns is some(made) {
+    fail part_of_name("Future", made)
+  }
 
   needed = function.needs.flat_map(need => parts_of(need.type_name))
   if found.first_where(name => not needed.has(name)) is some(free) {
@@ -28,7 +31,7 @@ pub fn function_variables(function: Function, declared: Set<Text>) -> List<Text>
   }
 
   variables = Set.of(needed).keys().filter(name => found.has(name))
-  if not function.main_types().any(name => holds_all(name, variables)) {
+  if not written.main_types().any(name => holds_all(name, variables)) {
     fail Unreadable {
       reason: "No type that it needs or returns has {found.join(" and ")} inside its brackets.",
     }
@@ -71,9 +74,13 @@ fn variables_in(types: [Text], listed: [Text], declared: Set<Text>) -> List<Text
   for part in types + inside {
     first = words_in(part)[0].cut('.').0.cut(':').0
     if found.has(first) and part != first and not part.ends_with("[]") {
-      fail Unreadable { reason: "The variable {first} can't be part of the name “{part}”." }
+      fail part_of_name(first, part)
     }
   }
 
   found.into_list()
+}
+
+fn part_of_name(variable: Str, name: Str) -> Unreadable {
+  Unreadable { reason: "The variable {variable} can't be part of the name “{name}”." }
 }

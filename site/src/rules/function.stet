@@ -1,4 +1,5 @@
 // A function, as its signature describes it.
+import ./pattern { contents, words_in }
 
 // `name` is empty if the signature gave only a type.
 pub data Parameter { name: Text = "", type_name: Text }
@@ -13,6 +14,8 @@ pub data Function {
   // Optional parameters are shown in the reference, but a call leaves them out.
   options: List<Parameter> = [],
   returns: Text? = none,
+  // Whether the result is in a Future only because the line says `async`.
+  is_future_implied: Bool = false,
   note: Text = "",
   // For a use, the signature of its generic function.
   origin: Text? = none,
@@ -22,6 +25,19 @@ pub data Function {
 // The name with its receiver's type, as in "Image.resize".
 pub fn Function.title(self) -> Text {
   if @is_method { "{@needs[0].type_name}.{@name}" } else { @name }
+}
+
+// The function once it's marked `async`.
+pub fn Function.as_async(self) -> Function {
+  made = @returns else return self
+  if words_in(made)[0] is "Promise" | "Future" and not made.ends_with("[]") { return self }
+  Function { ..self, returns: "Future<{made}>", is_future_implied: true }
+}
+
+// The function with its result as its line has it, which is what decides its variables and uses.
+pub fn Function.as_written(self) -> Function {
+  if not @is_future_implied { return self }
+  Function { ..self, returns: @returns.map(made => contents(made)[0]), is_future_implied: false }
 }
 
 // The needs that are written between the parentheses.
