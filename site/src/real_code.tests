@@ -43,3 +43,40 @@ test "so is one that's generic, or whose result may be None" {
     "last(list_image)", "await(future_image)", "show(image)",
   ]
 }
+
+const strings = """
+  os.getcwd() -> Path
+  read(Path) -> str
+  static datetime.now() -> datetime
+  socket.recv(self) -> Packet
+  try Path -> bytes
+  try Path -> Packet
+  try Path -> datetime
+  """
+
+fn missing(tab: BrowserTab) -> List<Text> { tab.texts(css(".gap .missing, .gap .wanted")) }
+
+test "a method of str needs a string, whether or not it lists self, and wherever it stands" {
+  set_time_limit(120s)
+  line = each("str.encode() -> bytes", "str.encode(self) -> bytes")
+  tab = pasted(each("{line}\n{strings}", "{strings}\n{line}"))
+  expect suggested(tab) == ["read(path)", "str.encode()"] and tab.count(css(".unused")) == 0
+}
+
+test "a module and a static function need no receiver, and a method that lists self does" {
+  set_time_limit(120s)
+  tab = pasted("str.encode() -> bytes\n{strings}")
+  expect tab.texts(css(".entry")) == ["bytes", "datetime", "Packet", "Path", "socket", "str"]
+  tab.click("Path → Packet")
+  expect missing(tab) == ["Missing socket", "for socket.recv"]
+  tab.click("Remove path")
+  expect tab.texts(css(".possible .signature"))
+    == ["os.getcwd() → Path", "datetime.now() → datetime"]
+}
+
+test "a function that returns the type before its dot has to say static" {
+  set_time_limit(120s)
+  tab = pasted("str.encode() -> bytes\n{strings.replace("static ", "")}")
+  tab.click("Path → datetime")
+  expect tab.is_visible("datetime is out of reach")
+}
