@@ -265,3 +265,83 @@ expect outline("def async(Url) -> Row") == ["async(Url) -> Row"]
 
 expect outline("async f<Future>(List<Future>) -> Row\ntype List<Key>")
   == ["1: The variable Future can't be part of the name “Future<Row>”."]
+
+// Any of these could be a module or a type.
+table Small | spelled: Str {
+  plain     | "path"
+  dotted    | "os.path"
+  module    | "os"
+  foreign   | "файл"
+}
+
+type Form = bare | generic | static | with_self | with_typed_this
+
+// The ways that a line can have a name, of which only the first six write it.
+table Writing | line: Str                     | is_written: Bool {
+  need        | "g#(_)"                       | true
+  option      | "g#(a?: _)"                   | true
+  result      | "g#() -> _"                   | true
+  inside      | "g#(List<T>) -> Map<T, _[]>"  | true
+  declared    | "type _"                      | true
+  parent      | "type Child extends _"        | true
+  head        | "g#() -> _[Row]"              | false
+  variable    | "g#[path](list[path]) -> Row" | false
+  unreadable  | "g#(_) -> ?"                  | false
+  circle      | "type _ extends _"            | false
+  question    | "try _ -> _"                  | false
+  comment     | "g#()  # _"                   | false
+}
+
+type Entry = call(Small, Form) | other(Small, Writing)
+type Entries = List<Entry> where it.size <= 8
+
+test "a small name is the receiver just when it's a written type, or its line lists self" (
+  entries: Entries,
+) {
+  var lines: List<Text> = ["type Box<Row>"]
+  for at, entry in entries {
+    lines.push(match entry {
+      :call(name, :bare) => "{name.spelled}.f{at}(Box<Row>)"
+      :call(name, :generic) => "{name.spelled}.f{at}(Box<T>)"
+      :call(name, :static) => "static {name.spelled}.f{at}(Box<Row>)"
+      :call(name, :with_self) => "{name.spelled}.f{at}(&self, Box<Row>)"
+      :call(name, :with_typed_this) => "{name.spelled}.f{at}(this: {name.spelled}, Box<Row>)"
+      :other(name, writing) => writing.line.replace_first("#", "{at}").replace("_", name.spelled)
+    })
+  }
+
+  written = entries.filter_map(entry => match entry {
+    :call(name, :with_self | :with_typed_this) => some(name)
+    :other(name, writing) if writing.is_written => some(name)
+    else => none
+  })
+
+  library = read_listing(lines.join("\n")).library
+  for at, entry in entries {
+    :call(name, form) = entry else continue
+    is_method = form != :static and written.has(name)
+    expect library.functions.filter(it => it.title() == "{name.spelled}.f{at}") is [function]
+      and function.is_method == is_method
+      and function.needs.map(need => need.type_name).join(", ")
+        == if is_method { "{name.spelled}, Box<Row>" } else { "Box<Row>" }
+    expect written.has(name) or not library.types.has(name.spelled)
+  }
+}
+
+test "a line that's skipped as a circle or a repeat doesn't make a module a type" {
+  skipped = each("type os extends os", "os.name(like?: os) -> Text")
+  expect read_listing("os.name() -> Text\n{skipped}").library.functions is [function]
+    and function.needs.is_empty()
+}
+
+test "a variable with a small letter isn't the written type of that name" {
+  library = read_listing("item.first[item](list[item]) -> item\ntype list[Row]\ntype item").library
+  expect library.functions is [function] and function.needs.size == 1
+}
+
+expect problems("os.show(self: Image)\nself.show(self)\nself.hide()") == [
+  "1: The receiver can't be both os and Image.",
+  "2: Write the type's own name in place of “self”.",
+]
+
+expect read_listing("static str.show(self)").library.functions.is_empty()
