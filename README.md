@@ -41,9 +41,13 @@ make a type its own ancestor, is reported and skipped.
 A function that's marked `async` gives a Future of its result, as in `Future<Response>`. A result
 that's already written as a Promise or a Future stays as it is, and so does no result.
 
-The name before a function's last dot is a module if it has a small first letter and no brackets,
-and is otherwise the receiver's type. A method may list `self` or `this`, but `Self` isn't a type,
-so write the name. Any kind of space is a plain one, and characters that can't be seen are ignored.
+The name before a function's last dot is the receiver's type, unless the line says `static`. One with
+a small first letter and no brackets is that only if it's a written type (see below), anywhere in the
+listing, or if the line lists `self` or `this`. Otherwise it's a module. **The limit is that a module
+can't be told from a type of the same name,** so `datetime.now() -> datetime` has to say `static`.
+
+Any method may list `self` or `this`, but `Self` isn't a type, so write the name. Any kind of space
+is a plain one, and characters that can't be seen are ignored.
 
 A parameter with a default, as in `sep: Text = ")"`, is optional. Inside its single or double quotes,
 brackets, `#` and `//` are plain text. So is a backslash, which doesn't escape a quote. A line with a
@@ -241,6 +245,9 @@ every written type for every variable. For rule 1, generated code is read back.
   parent. It may be in any alphabet. `A?` means `Optional<A>`, so that A is a variable too.
 - A variable is a whole type, so a line with `T::Item` or `T<Image>` is reported and skipped. So is
   one with a variable that only an optional parameter has.
+- The whole name before the dot has to be written for it to be a receiver, so neither `path` makes a
+  type of `os.path`, nor `list[Row]` of `list`. A line such as `os.show(self: Image)` gives its
+  receiver two types, and is reported and skipped.
 - A use brings in the types of its parameters and its result, but not those inside their brackets.
   A generic line's types that have no variable are in the index even if it has no use.
 - A generic parent that would make a circle is reported even if no type matches it. Its note goes to

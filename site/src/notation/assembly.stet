@@ -12,8 +12,10 @@ import ./words { Unreadable }
 // `refused` has the reason for each line that would make a type its own ancestor.
 pub data Assembly { library: Library, refused: Map<Size, Text> }
 
-pub fn assemble(statements: Statements, is_unit_declared: Bool) -> Assembly {
-  expansion = Expansion(statements, written_types(statements), is_unit_declared)
+pub fn assemble(lines: Statements, is_unit_declared: Bool) -> Assembly {
+  written = written_types(lines)
+  statements = with_receivers(lines, written)
+  expansion = Expansion(statements, written, is_unit_declared)
   var uses = Map<Size, List<Function>>()
   for _, use in expansion.uses { uses.get_or_insert(use.line, []).push(use.function) }
 
@@ -44,15 +46,37 @@ pub fn assemble(statements: Statements, is_unit_declared: Bool) -> Assembly {
   }
 
   if refused.is_empty()
-      or (expansion.instances.is_empty() and library.functions.all(it => it.origin is none)) {
+      or (expansion.instances.is_empty()
+        and library.functions.all(it => it.origin is none)
+        and statements == lines) {
     return Assembly { library, refused }
   }
 
-  // A refused line writes no type, so it mustn't lead to a use or a parent.
-  var again = assemble(statements.filter((line, _) => not refused.has(line)), is_unit_declared)
+  // A refused line writes no type, so it mustn't lead to a use, a parent or a receiver.
+  var again = assemble(lines.filter((line, _) => not refused.has(line)), is_unit_declared)
   for line, reason in refused { again.refused[line] = reason }
 
   again
+}
+
+// Spelling can't tell the type in str.encode from the module in os.getcwd, but the whole listing
+// can.
+fn with_receivers(take statements: Statements, written: Set<Text>) -> Statements {
+  for _, edit statement in statements {
+    match edit statement {
+      :function(function) => settle_module(edit function, [], written)
+      :generic(generic) => settle_module(edit generic.function, generic.variables, written)
+      :declaration(_) => {}
+    }
+  }
+
+  statements
+}
+
+fn settle_module(edit function: Function, variables: [Text], written: Set<Text>) {
+  if function.module is some(name) and written.has(name) and not variables.has(name) {
+    function = function.as_method()
+  }
 }
 
 // What the generic `type` lines would link if their variables were types. That shows a circle among

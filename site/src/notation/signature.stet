@@ -85,23 +85,28 @@ fn cut_listed(name: Str) -> (Str, Str) {
 
 fn function_named(name: Str) -> Function {
   if name.strip_prefix("static ") is some(path) and is_path(path) { return Function { name: path } }
-  if method_named(name) is some(method) { return method }
+  before_dot = owner_in(name)
+  if before_dot is some(owner) and not looks_like_module(owner) {
+    needs: List<Parameter> = [Parameter { type_name: read_type(owner) }]
+    return Function { name: name[owner.size + 1..], is_method: true, needs }
+  }
+
   if not is_path(name) {
     fail Unreadable { reason: "“{name}” isn't a function's name." }
   }
 
-  Function { name }
+  Function { name, module: before_dot.map(it => Text(it)) }
 }
 
-fn method_named(path: Str) -> Function? {
+// The os.path of os.path.join.
+fn owner_in(path: Str) -> Str? {
   (owner, some(name)) = path.cut_last('.') else return none
-  if not is_name(name) or is_module(owner) { return none }
-  Function { name, is_method: true, needs: [Parameter { type_name: read_type(owner) }] }
+  if is_name(name) { owner } else { none }
 }
 
-// A small first letter tells a module, as in os.open, from a type, as in fs::File.read. An alphabet
-// with no capitals can't show which is meant, so there a module's function has to say "static".
-fn is_module(owner: Str) -> Bool {
+// A small first letter suggests a module, as in os.open, and not a type, as in fs::File.read. An
+// alphabet with no capitals can't show that, so there a module's function has to say "static".
+fn looks_like_module(owner: Str) -> Bool {
   if owner.ends_with(">") or owner.ends_with("]") or owner.ends_with("?") { return false }
   (_, last_part) = unicode.split_suffix_where(owner, letter => letter is not '.' | ':')
   for letter in last_part.chars {
@@ -113,6 +118,7 @@ fn is_module(owner: Str) -> Bool {
 
 fn add_parameter(edit function: Function, text: Str) {
   if words_for_receiver.has(text) {
+    expect_receiver(edit function)
     if function.is_method { return }
     fail Unreadable { reason: "Say whose method this is, as in Image.{function.name}(…)." }
   }
@@ -125,6 +131,7 @@ fn add_parameter(edit function: Function, text: Str) {
   }
 
   parameter = Parameter { name, type_name: read_parameter_type(type_text) }
+  if words_for_receiver.has(name) { expect_receiver(edit function) }
   if function.is_method and words_for_receiver.has(name) {
     owner = function.needs[0].type_name
     if parameter.type_name == owner or read_type(type_text) == owner { return }
@@ -139,6 +146,13 @@ fn add_parameter(edit function: Function, text: Str) {
     // A call leaves the optional ones out, which would move this one to the wrong position.
     fail Unreadable { reason: "Put the optional parameters last." }
   }
+}
+
+// A line that lists its receiver has a type before its dot, however that's spelled.
+fn expect_receiver(edit function: Function) {
+  module = function.module else return
+  _ = read_type(module)  // Self is no type here either.
+  function = function.as_method()
 }
 
 // Cuts "size: Size" in two. A bare type has no label, even if it's written fs::File.

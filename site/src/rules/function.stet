@@ -8,6 +8,9 @@ pub data Function {
   name: Text,
   // The variables that follow the name, with their brackets, as in "<K, V>".
   listed: Text = "",
+  // The module that the name begins with, unless the line says `static`. It may yet prove to be
+  // the receiver's type.
+  module: Text? = none,
   // A method's receiver is the first of its needs.
   is_method: Bool = false,
   needs: List<Parameter> = [],
@@ -25,6 +28,18 @@ pub data Function {
 // The name with its receiver's type, as in "Image.resize".
 pub fn Function.title(self) -> Text {
   if @is_method { "{@needs[0].type_name}.{@name}" } else { @name }
+}
+
+// The function with its module, if it has one, as its receiver's type.
+pub fn Function.as_method(self) -> Function {
+  type_name = @module else return self
+  Function {
+    ..self,
+    name: @name[type_name.size + 1..],
+    module: none,
+    is_method: true,
+    needs: [Parameter { type_name }] + @needs,
+  }
 }
 
 // The function once it's marked `async`.
