@@ -80,3 +80,24 @@ test "a function that returns the type before its dot has to say static" {
   tab.click("Path → datetime")
   expect tab.is_visible("datetime is out of reach")
 }
+
+const showing = """
+  load(Path) -> Image | None
+  show(image: Optional[Image]) -> Window
+  try Path -> Window
+  try Image -> Window
+  """
+
+test "a parameter that's written Optional[Image] takes an Image" {
+  set_time_limit(120s)
+  tab = pasted(showing)
+  expect suggested(tab) == ["load(path)", "unwrap(optional_image)", "show(image)"]
+  tab.click("Image → Window")
+  expect suggested(tab) == ["show(image)"]
+}
+
+test "one that's written Optional<Image> takes the wrapper" {
+  set_time_limit(120s)
+  tab = pasted(showing.replace("[Image]", "<Image>"))
+  expect suggested(tab) == ["load(path)", "show(optional_image)"]
+}
