@@ -146,3 +146,36 @@ test "any other union is refused, wherever it stands" {
 }
 
 expect read_signature("f() -> A{"?".repeat(5000)}") fails Unreadable { .. }
+
+fn function_on(line: Str) -> Function? {
+  read_signature(line) catch Unreadable(_) { return none }
+}
+
+test "Optional in square brackets means just what | None does, as any parameter's whole type" {
+  item = each("Image", "T", "fs::File", "Image[]", "dict[str, Image]", "Optional[Image]", "A | B")
+  for place in ["f(_)", "f(A, b: _) -> B", "f(a: _ = None)", "f(a?: _)", "A.f(_)", "new A(_)"] {
+    union = function_on(place.replace("_", "{item} | None"))
+    for spelling in ["Optional[{item}]", "Optional [ {item} ]"] {
+      expect function_on(place.replace("_", spelling)) == union
+    }
+  }
+}
+
+test "anywhere else it's a type of its own, as is all that only looks like it" {
+  for line in [
+    "f() -> Optional[Image]",
+    "Optional[Image].f()",
+    "f(list[Optional[Image]])",
+    "f(Optional[Image][])",
+    "f(Optional[Image, Text])",
+    "f(Option[Image])",
+    "f(typing.Optional[Image])",
+    "f(Optional[])",
+  ] {
+    expect reading(line) == line
+  }
+
+  expect reading("Optional[Image].f(self: Optional[Image])") == "Optional[Image].f()"
+  expect reading("Image.f(self: Optional[Image])")
+    == "The receiver can't be both Image and Optional[Image]."
+}
