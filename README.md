@@ -89,7 +89,8 @@ open every such wrapper that's written or brought in, though never to `void` or 
 give is brought in. So `Query<T>.all() -> Promise<List<T>>` leads on to a `List<User>`.
 
 `Image?`, `Image | None`, `Image | null` and `Image | undefined` mean `Optional<Image>`, or Image as a
-parameter's whole type. A line with any other union is skipped.
+parameter's whole type. A line with any other union is skipped. As a parameter's whole type,
+`Optional[Image]` in square brackets means Image too. Anywhere else it's a type of its own.
 
 A type's entry and "Possible now" list uses, and a search shows each generic function once, as it's
 written. Avoiding a use avoids all the uses of its function, now and after edits. Renaming a variable

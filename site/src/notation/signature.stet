@@ -2,7 +2,8 @@
 import unicode
 import ../rules/function { Function, Parameter }
 import ./words {
-  Unreadable, is_name, is_path, mask_quotes, read_parameter_type, read_type, split_list,
+  Unreadable, is_name, is_path, mask_quotes, read_parameter_type, read_type, read_type_without_none,
+  split_list,
 }
 
 // Words that come along when a signature is pasted from real code. Only `async` means anything
@@ -130,14 +131,15 @@ fn add_parameter(edit function: Function, text: Str) {
     fail Unreadable { reason: "“{label}” isn't a parameter's name." }
   }
 
-  parameter = Parameter { name, type_name: read_parameter_type(type_text) }
   if words_for_receiver.has(name) { expect_receiver(edit function) }
   if function.is_method and words_for_receiver.has(name) {
     owner = function.needs[0].type_name
-    if parameter.type_name == owner or read_type(type_text) == owner { return }
-    fail Unreadable { reason: "The receiver can't be both {owner} and {parameter.type_name}." }
+    given = read_type_without_none(type_text)
+    if given == owner or read_type(type_text) == owner { return }
+    fail Unreadable { reason: "The receiver can't be both {owner} and {given}." }
   }
 
+  parameter = Parameter { name, type_name: read_parameter_type(type_text) }
   if default is not none or label.ends_with("?") {
     function.options.push(parameter)
   } else if function.options.is_empty() {

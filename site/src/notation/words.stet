@@ -1,4 +1,5 @@
 // The smallest pieces of the notation: names, types, and lists of them.
+import ../rules/pattern { contents }
 
 // Why a line can't be read, in words for whoever wrote it.
 pub data Unreadable { reason: Text }
@@ -73,8 +74,19 @@ pub fn read_type(text: Str) -> Text {
 
 pub fn read_types(text: Str) -> List<Text> { split_list(text).map(item => read_type(item)) }
 
-// Whoever has an Image can pass it for an `Image?`, so that's all that such a parameter needs.
+// Whoever has an Image can pass it for Python's Optional[Image], though not for Java's
+// Optional<Image>.
 pub fn read_parameter_type(text: Str) -> Text {
+  whole = read_type(text)
+  if whole.starts_with("Optional[") and not whole.ends_with("[]") and contents(whole) is [item] {
+    return item
+  }
+
+  read_type_without_none(text)
+}
+
+// Reads `Image?` or `Image | None` as Image, since that's all that a call needs.
+pub fn read_type_without_none(text: Str) -> Text {
   whole = read_type(text)
   if optional_item(text.trim()) is some(item) { read_type(item) } else { whole }
 }
