@@ -101,3 +101,40 @@ test "one that's written Optional<Image> takes the wrapper" {
   tab = pasted(showing.replace("[Image]", "<Image>"))
   expect suggested(tab) == ["load(path)", "show(optional_image)"]
 }
+
+const resizing = """
+  fn resize(image: Image, size: Size) -> Thumbnail
+  fn render(doc: Doc, size: Option<Size>) -> Page
+  try Image -> Thumbnail
+  try Doc -> Page
+  """
+
+test "a Size is what's missing, and its wrapper only where a function takes that" {
+  set_time_limit(120s)
+  wrapper = each("Option<Size>", "Promise<Size?>")
+  tab = pasted(resizing.replace("Option<Size>", wrapper))
+  expect missing(tab) == ["Missing Size", "for resize"]
+  tab.click("Supply Size")
+  expect suggested(tab) == ["resize(image, size)"]
+  tab.click("Doc → Page")
+  expect missing(tab) == ["Missing {wrapper.replace("Size?", "Optional<Size>")}", "for render"]
+}
+
+test "what makes the wrapper has its input named, until that function is avoided" {
+  set_time_limit(120s)
+  tab = pasted("{resizing}\nfn measure(screen: Screen) -> Option<Size>")
+  expect missing(tab) == ["Missing Screen", "for measure"]
+  for label in ["Supply Screen", "Avoid measure"] { tab.click(label) }
+
+  expect missing(tab) == ["Missing Size", "for resize"]
+}
+
+test "a wrapper that's taken on the way is missing for that function, and gives the Size too" {
+  set_time_limit(120s)
+  tab = pasted("""
+    fit(Size, Option<Size>) -> Frame
+    draw(Image, Frame) -> Thumbnail
+    try Image -> Thumbnail
+    """)
+  expect missing(tab) == ["Missing Option<Size>", "for fit"]
+}
