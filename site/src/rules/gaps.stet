@@ -6,7 +6,7 @@ import ./function { Function }
 import ./library { Library }
 import ./reach { Reach, stays_within }
 import ./route { route_to, uses_first }
-import ./tray { Tray }
+import ./tray { Thing, Tray }
 
 const max_gaps = 3
 
@@ -25,6 +25,7 @@ pub fn Gap.wanted_by(self, name: Str) -> Text? {
 pub fn find_gaps(reach: Reach, goal: Str) -> List<Gap> {
   claim result.is_empty() == reach.has(goal) and result.size <= 3
   claim every gap in result { is_real(gap, reach, goal) and is_lean(gap, reach, goal) }
+  claim every gap in result { is_wanted(gap, goal) }
 
   if reach.has(goal) { return [] }
 
@@ -61,6 +62,19 @@ pub spec fn is_real(gap: Gap, reach: Reach, goal: Str) -> Bool {
 // None of the inputs could be left out.
 pub spec fn is_lean(gap: Gap, reach: Reach, goal: Str) -> Bool {
   every input in gap.missing { is_needed(reach, goal, gap.missing, input) }
+}
+
+// No input is there only to be awaited or unwrapped. Each is the goal, or is itself passed to one
+// of the listing's own functions.
+pub spec fn is_wanted(gap: Gap, goal: Str) -> Bool {
+  route = gap.route
+  every input in gap.missing {
+    input == goal or any thing in route.things {
+      thing.call is some(call)
+        and not route.library.functions[call.function].is_built_in
+        and any at in call.arguments { route.things[at] == Thing { type_name: input } }
+    }
+  }
 }
 
 spec fn is_needed(reach: Reach, goal: Str, inputs: [Text], input: Str) -> Bool {

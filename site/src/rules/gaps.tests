@@ -1,4 +1,5 @@
-import ./helpers { Letter, Line, Picks, calls, filled_tray, generated_tray, tray_of }
+import ./helpers { Letter, Line, Picks, calls, filled_tray, generated_tray, source_of, tray_of }
+import ./lookup { ids_where }
 
 fn missing(source: Str, have: [Text], avoided: [Int] = []) -> List<Text> {
   reach = Reach(tray_of(source, have), avoided: Set.of(avoided))
@@ -160,4 +161,112 @@ test "what I've made isn't missing, and nor is what an allowed call would make f
     == ["Key"]
   expect find_gaps(Reach(start, avoided: Set.of([1])), "Goal").map(gap => gap.missing.join(" + "))
     == ["Key + Pin"]
+}
+
+table Wrapping | form: Str {
+  bare         | "_"
+  also_bare    | "_"
+  option       | "Option<_>"
+  promise      | "Promise<_>"
+  both         | "Promise<Option<_>>"
+}
+
+type Item = row | key | url | doc
+
+data Wrapped { wrapping: Wrapping, item: Item }
+
+fn Wrapped.text(self) -> Text { @wrapping.form.replace("_", @item.name) }
+
+type WrappedLine = link(Wrapped, Wrapped) | one(Wrapped, Wrapped) | two(Wrapped, Wrapped, Wrapped)
+type WrappedLines = List<WrappedLine> where 2 <= it.size <= 8
+
+fn wrapped_source(lines: [WrappedLine]) -> Text {
+  written = lines.map(line => match line {
+    :link(child, parent) => "type {child.text()} extends {parent.text()}"
+    :one(need, made) => "one({need.text()}) -> {made.text()}"
+    :two(first, second, made) => "two({first.text()}, {second.text()}) -> {made.text()}"
+  })
+
+  written.join("\n")
+}
+
+// Whether the listing's own function takes the input itself, in a call that the goal is made from.
+fn is_taken_on_the_way(route: Tray, input: Str) -> Bool {
+  source = route.things.find(Thing { type_name: input }) else return false
+  for at, thing in route.things {
+    call = thing.call else continue
+    is_own = route.library.functions[call.function].name is "one" | "two"
+    if is_own and call.arguments.has(source) and route.uses(at) { return true }
+  }
+
+  false
+}
+
+test "with wrappers too, each set is enough, and has nothing that's needless or only opened" (
+  lines: WrappedLines,
+  have: Wrapped?,
+  shunned: u8,
+) {
+  start = tray_of(wrapped_source(lines), [have].filter_map(it => it?.text()))
+  library = start.library
+  avoided = Set.of([Int(shunned) % 16])
+  own = Set.of(ids_where(library, function => not function.is_built_in))
+  reach = Reach(start, avoided: avoided)
+  for goal in library.types.keys() {
+    gaps = find_gaps(reach, goal)
+    expect gaps.is_empty() == would_reach(start, avoided, [], goal)
+
+    // The goal itself is named only when all that would help has the goal inside it.
+    others = library.types.keys().filter(name => not would_reach(start, own, [name], goal))
+    for gap in gaps {
+      inputs = gap.missing
+      expect gaps.count(other => other.missing == inputs) == 1
+      expect would_reach(start, avoided, inputs, goal)
+      if inputs == [goal] {
+        expect not would_reach(start, avoided, others, goal)
+        continue
+      }
+
+      for input in inputs {
+        expect not would_reach(start, avoided, inputs.filter(name => name != input), goal)
+        expect is_taken_on_the_way(gap.route, input)
+      }
+    }
+  }
+}
+
+test "a function that has nothing to do with the goal hides no input, whatever wrapper it takes" (
+  lines: FewLines,
+  inside: Letter,
+  wrapping: Wrapping,
+) {
+  source = "{source_of(lines)}\nother({inside.name})"
+  before = Reach(tray_of(source, []))
+  after = Reach(tray_of("{source}\nrender({wrapping.form.replace("_", inside.name)}) -> Page", []))
+  for goal in before.start.library.types.keys() {
+    expect find_gaps(after, goal).map(gap => gap.missing)
+      == find_gaps(before, goal).map(gap => gap.missing)
+  }
+}
+
+test "a function that gives back what it takes doesn't hide that input, even by way of a wrapper" {
+  line =
+    each("async grow(Size) -> Size", "Option<Size>.expect(Text) -> Size", "grow(Size) -> Size?")
+  expect missing("f(Size) -> Goal\ng(Key, Pin) -> Goal\n{line}", []) == ["Size", "Key + Pin"]
+}
+
+test "a wrapper isn't named for a function that the way would leave out" {
+  source = "first(Option<Goal>) -> Draft\nsecond(Draft) -> Goal"
+  expect missing(source, []) == ["Draft"]
+  expect missing(source.replace(">)", ">, Name)"), ["Name"]) == ["Option<Goal>"]
+}
+
+test "a goal that only a wrapper would give is itself what's missing" {
+  expect missing("f({each("Option<Goal>", "Task")})\ntype Task extends Promise<Goal>", [])
+    == ["Goal"]
+}
+
+test "an input that's made in a circle is named, though a wrapper would give it" {
+  expect missing("f(Egg) -> Hen?\ng(Hen) -> Egg\nh(Egg) -> Goal\nk(Option<Egg>)", [])
+    == ["Egg", "Hen"]
 }

@@ -1,5 +1,5 @@
 // The page's answer to "how do I get there from here?"
-import ./gaps { Gap, find_gaps, is_lean, is_real }
+import ./gaps { Gap, find_gaps, is_lean, is_real, is_wanted }
 import ./reach { Reach, misses_nothing }
 import ./route { is_faithful, route_to, uses_first }
 import ./tray { Call, Tray }
@@ -23,6 +23,8 @@ pub fn outlook_for(reach: Reach, goal: Str, promised: [Call]) -> Outlook {
     not gaps.is_empty()
       and every gap in gaps { is_real(gap, reach, goal) and is_lean(gap, reach, goal) }
   }
+
+  claim if result is :blocked(gaps) { every gap in gaps { is_wanted(gap, goal) } }
 
   // The goal is saved, so a panic would return at every visit. No answer runs out of stack, and
   // only these functions have checks that aren't proved to pass.
