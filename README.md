@@ -166,7 +166,8 @@ given, the files are in site/src/rules. Three gaps apply to all the rules:
    just when no sequence of the functions that you allow reaches it (reach.stet, outlook.stet). One
    to three sets of inputs are then named. The functions that you allow can't make any of those
    inputs from your tray, though one that you avoid might. Each set is enough to reach the goal, and
-   none of its inputs could be left out (gaps.stet).
+   none of its inputs could be left out. None is there only to be awaited or unwrapped: each is the
+   goal, or is passed to one of the listing's own functions in the way that's drawn (gaps.stet).
    *Only tested:* that the sets differ, that they're root causes, and that the goal itself is named
    only when nothing else would help.
 4. **If the goal can be made from something that you started with, the suggestion makes it from the
@@ -280,6 +281,10 @@ every written type for every variable. For rule 1, generated code is read back.
 - The missing inputs are root causes where there are any: the `Credentials` that nothing makes, and
   not the `Session` that they'd make. An avoided function makes nothing. Types that can only be made
   from each other have no root, so then any type from there to the goal may be named.
+- `await` and `unwrap` make nothing by themselves. A function that makes a wrapper makes what's in it,
+  unless it needs that already, bare or wrapped. A goal that could only come from opening a missing
+  wrapper is itself what's missing. An input is said to be for the first of the listing's own
+  functions that takes it.
 - Tabs share their work. One that has missed another's change catches up instead of saving over it,
   and the editor asks before it replaces a listing that has changed since it opened.
 - Each library has its own Undo and Redo, of up to 200 steps. They last until you reload, or another

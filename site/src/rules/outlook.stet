@@ -24,7 +24,9 @@ pub fn outlook_for(reach: Reach, goal: Str, promised: [Call]) -> Outlook {
       and every gap in gaps { is_real(gap, reach, goal) and is_lean(gap, reach, goal) }
   }
 
-  claim if result is :blocked(gaps) { every gap in gaps { is_wanted(gap, goal) } }
+  claim if result is :blocked(gaps) {
+    every gap in gaps { is_wanted(gap, goal) }
+  }
 
   // The goal is saved, so a panic would return at every visit. No answer runs out of stack, and
   // only these functions have checks that aren't proved to pass.
