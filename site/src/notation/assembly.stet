@@ -75,7 +75,7 @@ fn with_receivers(take statements: Statements, written: Set<Text>) -> Statements
 
 fn settle_module(edit function: Function, variables: [Text], written: Set<Text>) {
   if function.module is some(name) and written.has(name) and not variables.has(name) {
-    function = function.as_method()
+    function.make_method()
   }
 }
 

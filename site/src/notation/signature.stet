@@ -154,7 +154,7 @@ fn add_parameter(edit function: Function, text: Str) {
 fn expect_receiver(edit function: Function) {
   module = function.module else return
   _ = read_type(module)  // Self is no type here either.
-  function = function.as_method()
+  function.make_method()
 }
 
 // Cuts "size: Size" in two. A bare type has no label, even if it's written fs::File.

@@ -30,16 +30,12 @@ pub fn Function.title(self) -> Text {
   if @is_method { "{@needs[0].type_name}.{@name}" } else { @name }
 }
 
-// The function with its module, if it has one, as its receiver's type.
-pub fn Function.as_method(self) -> Function {
-  type_name = @module else return self
-  Function {
-    ..self,
-    name: @name[type_name.size + 1..],
-    module: none,
-    is_method: true,
-    needs: [Parameter { type_name }] + @needs,
-  }
+// Takes its module, if it has one, for its receiver's type.
+pub fn Function.make_method(edit self) {
+  type_name = @module.take() else return
+  @name = Text(@name[type_name.size + 1..])
+  @needs.insert(0, Parameter { type_name })
+  @is_method = true
 }
 
 // The function once it's marked `async`.
