@@ -138,3 +138,36 @@ test "a wrapper that's taken on the way is missing for that function, and gives 
     """)
   expect missing(tab) == ["Missing Option<Size>", "for fit"]
 }
+
+const lookalikes = """
+  String.length() -> Count
+  parse(text: string) -> Config
+  write(Résumé) -> Resume
+  """
+
+fn pick(tab: BrowserTab, field: Str, typed: Str) {
+  tab.type(field, typed)
+  tab.press("enter")
+}
+
+test "Enter adds the type that was typed exactly, and otherwise the first that matches" {
+  set_time_limit(120s)
+  tab = pasted(lookalikes)
+  pick(tab, "I have", "string")
+  pick(tab, "I need", "Config")
+  expect suggested(tab) == ["parse(string)"]
+  for typed in ["String", "str"] {
+    tab.click(css(".tray [aria-label='Remove string']"))
+    pick(tab, "I have", typed)
+    expect tab.texts(css(".tray .variable")) == ["string: String"]
+  }
+}
+
+test "Enter chooses the goal that was typed exactly, whatever its accents" {
+  set_time_limit(120s)
+  tab = pasted(lookalikes)
+  for typed in ["Resume", "Résumé"] {
+    pick(tab, "I need", typed)
+    expect tab.value("I need") == typed and tab.is_visible("{typed} is out of reach")
+  }
+}
