@@ -130,6 +130,15 @@ pub fn search_types(library: Library, query: Str) -> List<Text> {
   })
 }
 
+// The types to choose from in a field, where Enter takes the first.
+pub fn type_options(library: Library, typed: Str) -> List<Text> {
+  claim if library.types.has(typed.trim()) { result.first() == typed.trim() }
+  claim result.filter(name => name != typed.trim())
+    == search_types(library, typed).filter(name => name != typed.trim())
+
+  search_types(library, typed)
+}
+
 // A search finds a generic function once, and not each of its uses.
 pub fn search_functions(library: Library, query: Str) -> List<Int> {
   ids_where(library, function => function.origin is none and is_found(function, query))

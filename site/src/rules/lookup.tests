@@ -37,3 +37,14 @@ test "each ancestor comes before its own parents" (lines: List<Line>, letter: Le
     expect not names[..at].any(earlier => library.fits(name, earlier))
   }
 }
+
+test "a type that's typed exactly is offered once and first, and the others keep their order" {
+  library = tray_of("f(String, Substring, STRING, string, Strings, stríng)", []).library
+  for name in library.types.keys() {
+    others = search_types(library, name).filter(other => other != name)
+    for typed in [name, " {name} "] { expect type_options(library, typed) == [name] + others }
+  }
+
+  expect type_options(library, "str")
+    == ["String", "STRING", "string", "stríng", "Strings", "Substring"]
+}

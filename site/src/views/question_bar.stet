@@ -1,7 +1,7 @@
 // Where someone says what they have and what they need.
 import browser
 import widgets/combobox { Option }
-import ../rules/lookup { search_types }
+import ../rules/lookup { type_options }
 import ../session
 
 const max_options = 100
@@ -81,7 +81,7 @@ view HaveField() {
 }
 
 fn matching(typed: Str) -> List<Text> {
-  var names = search_types(session.library, typed)
+  var names = type_options(session.library, typed)
   names.truncate(max_options)
   names
 }
