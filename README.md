@@ -14,7 +14,8 @@ keeps your work there. Three made-up libraries come with it.
 - **Name** a starting thing with the pencil beside it, so that the code fits your own program.
 - **If there's no way,** you get up to three sets of missing inputs, any one of which would do.
 
-`/` goes to the search, and Ctrl+Z or ⌘Z undoes. In the editor, Tab indents and Escape leaves the
+Under "I have" and "and need", an option that's exactly what you typed comes first, and Enter chooses
+it. `/` goes to the search, and Ctrl+Z or ⌘Z undoes. In the editor, Tab indents and Escape leaves the
 field.
 
 It's written in Stet, whose pages are experimental, and it has only been tried in Chromium.
@@ -219,6 +220,9 @@ given, the files are in site/src/rules. Three gaps apply to all the rules:
     just when its thing does, and trying a question forgets them all (site/src/workspace.stet).
     *Only tested:* that the name you type is the one that's kept, which spaces are dropped, which
     names would hide a function, the wording of the reasons, and that older work opens.
+11. **A type that you've typed exactly, but for spaces around it, is first among a field's options,**
+    and the others are in the order of a search (lookup.stet).
+    *Only tested:* that order, and that Enter chooses the first option.
 
 The rest is only tested: that a suggestion is short and uses every result that it adds, the map, how
 the page spells its own names, undo, saving and the notice of damaged work. The search and the
@@ -241,6 +245,7 @@ every written type for every variable. For rule 1, generated code is read back.
 - Any other edit forgets the suggestion, as does trying a question or following another suggestion.
   Then only Undo brings it back.
 - Passing a thing doesn't use it up, and the starting tray has at most one thing of each type.
+- A type that you already have isn't an option under "I have", even if you type it exactly.
 - Names are case-sensitive, so `Box` and `box` are two. One that's numbered may pass 40 characters.
   A generic function with no use is never called, so no name counts as hiding it.
 - A letter is declared as `Unit` is, by a `type` line that's accepted and names it as the type or a

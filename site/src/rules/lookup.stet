@@ -136,7 +136,9 @@ pub fn type_options(library: Library, typed: Str) -> List<Text> {
   claim result.filter(name => name != typed.trim())
     == search_types(library, typed).filter(name => name != typed.trim())
 
-  search_types(library, typed)
+  exact: Text = typed.trim()
+  others = search_types(library, typed).filter(name => name != exact)
+  if library.types.has(exact) { [exact] + others } else { others }
 }
 
 // A search finds a generic function once, and not each of its uses.
