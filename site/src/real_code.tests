@@ -1,5 +1,8 @@
 // What the page answers for lines that are pasted from real Python, Rust and TypeScript.
-import test_tabs { BrowserTab, css, open_tab }
+import json
+import test_tabs { BrowserTab, css, open_blank_tab, open_tab }
+import ./rules/trail { Step, Trail }
+import ./workspace { Workspace }
 
 with test_tabs
 
@@ -170,4 +173,70 @@ test "Enter chooses the goal that was typed exactly, whatever its accents" {
     pick(tab, "I need", typed)
     expect tab.value("I need") == typed and tab.is_visible("{typed} is out of reach")
   }
+}
+
+const old_listing = """
+  async def fetch(url: Url) -> Response
+  str.encode() -> bytes
+  show(image: Optional[Image]) -> Window
+  blank() -> Image
+  read(Url) -> str
+  Image.letter(str) -> Image
+  """
+
+// Opens work from when the first three lines were read differently.
+fn old_work(trail: Trail, rest: [Step] = [], named: [(Text, Text)] = []) -> BrowserTab {
+  var work = Workspace { source: old_listing, goal: "Image" }
+  work.advance(Trail { have: trail.have, steps: trail.steps + rest }, trail.steps.size)
+  for (type_name, name) in named { work.name(type_name, name) }
+
+  tab = open_blank_tab()
+  tab.store(:local, "workspaces", `{"imaging":` + json.encode(work) + "}")
+  tab.visit("/")
+  tab
+}
+
+const old_fetch = Step { signature: "fetch(Url) -> Response", arguments: [:given("Url")] }
+const blank = Step { signature: "blank() -> Image", arguments: [] }
+
+test "old work opens with its listing whole, and without just the calls that have changed" {
+  set_time_limit(120s)
+  steps: List<Step> = [
+    old_fetch,
+    Step { signature: "str.encode() -> bytes", arguments: [] },
+    blank,
+    Step { signature: "show(Optional[Image]) -> Window", arguments: [:given("Optional[Image]")] },
+  ]
+
+  tab = old_work(Trail { have: ["Url", "Optional[Image]"], steps }, named: [("Url", "link")])
+  expect tab.texts(css(".tray .variable")) == ["link: Url", "image: Image"]
+  expect tab.is_visible("You've reached Image")
+  tab.click("Edit signatures")
+  expect tab.value("Signatures") == old_listing
+}
+
+test "a thing that old work loses takes its name along" {
+  set_time_limit(120s)
+  trail = Trail { have: ["Url", "Optional[Image]"], steps: [blank] }
+  tab = old_work(trail, named: [("Optional[Image]", "image")])
+  expect tab.texts(css(".tray .variable")) == ["url: Url", "image: Image"]
+  tab.click("Rename url")
+  tab.type("Name", "image")
+  tab.click("Use this name")
+  expect tab.texts(css(".tray .variable")) == ["image: Url", "image_2: Image"]
+}
+
+test "a suggestion in old work outlasts a lost call that it doesn't use, and being set aside" {
+  set_time_limit(120s)
+  rest: List<Step> = [
+    Step { signature: "read(Url) -> str", arguments: [:given("Url")] },
+    Step { signature: "Image.letter(str) -> Image", arguments: [:step(1), :step(2)] },
+  ]
+
+  tab = old_work(Trail { have: ["Url"], steps: [old_fetch, blank] }, rest: rest)
+  expect suggested(tab) == ["read(url)", "image.letter(str)"]
+  pick(tab, "I have", "Window")
+  expect tab.is_visible("You've reached Image")
+  tab.click("Remove window")
+  expect suggested(tab) == ["read(url)", "image.letter(str)"]
 }
