@@ -269,6 +269,9 @@ every written type for every variable. For rule 1, generated code is read back.
 - A function that you avoided stays avoided if an edit makes it a use, but the other uses don't join
   it. `await` and `unwrap` stay avoided through any edit. Work that was saved when `T` was just a name
   opens without the things, the goal and the avoided functions that had a variable.
+- Work that was saved when a line was read differently opens with its listing whole, and loses what an
+  edit of that line would take out. So a function that you avoided is allowed again if it now gives a
+  Future, or takes an Image for an `Optional[Image]`.
 - The editor counts a generic function once, and leaves the built-in ones out. "Possible now" counts
   uses.
 - The number of uses has no limit. A few lines that reorder or replace the variables of a type that

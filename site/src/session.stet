@@ -52,7 +52,8 @@ pub fn dismiss_unread() {
 live last_shelf = storage.slot<Text>("shelf", "")
 pub var shelf = Shelf.from_name(@last_shelf.value) else Shelf.imaging
 
-live current = @saved.value.get(@shelf.name) else Workspace(@shelf.original())
+live stored = @saved.value.get(@shelf.name) else Workspace(@shelf.original())
+live current = @stored.reopened(@tray)
 
 // A shelf's Undo and Redo, and the workspace that this tab last saved there.
 data Past { history: undo.History<Workspace>, latest: Workspace }
@@ -62,10 +63,10 @@ pub live can_undo = @pasts.get(@shelf) is some(past) and past.history.can_undo()
 pub live can_redo = @pasts.get(@shelf) is some(past) and past.history.can_redo()
 
 // The source has a live value of its own, so that it's only read again when it has changed.
-pub live source = @current.source
+pub live source = @stored.source
 pub live listing = read_listing(@source)
 pub live library = Frozen.of(@listing.library)
-pub live tray = @current.trail.replay(@library)
+pub live tray = @stored.trail.replay(@library)
 pub live chosen_names = @current.names
 
 pub live goal: Text? = if @current.goal is some(name) and @library.types.has(name) {

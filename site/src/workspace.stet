@@ -4,6 +4,7 @@ import ./notation/listing { Question, read_listing }
 import ./rules/library { Library }
 import ./rules/names { Names }
 import ./rules/trail { Step, Trail, trail_of }
+import ./rules/tray { Tray }
 
 // The `steps` that are left of a suggestion that's being followed, and the choices that it's good
 // for. It's kept in the workspace so that a reload or Undo doesn't cut the suggestion short.
@@ -44,23 +45,41 @@ pub fn Workspace.revised(self, source: Str) -> Workspace {
   }
 
   listing = read_listing(source)
-  library = Frozen.of(listing.library)
-  ids = library.ids()
-  trail = trail_of(@trail.replay(library))
-  var next = Workspace {
-    source,
-    trail,
-    names: @names.only(trail.have),
-    goal: if @goal is some(name) and library.types.has(name) { name } else { none },
-    avoided: @avoided.filter(signature => ids.has(signature) or library.generics.has(signature)),
-  }
-
+  fitted = @fitted(Frozen.of(listing.library))
+  var next = Workspace { ..fitted, source, plan: none }
   if next == Workspace { source } and listing.questions.first() is some(question) {
     next.ask(question)
   }
 
-  next.plan = if source == @source { @plan } else { @plan?.revised(library) }
+  next.plan = if source == @source { @plan } else { fitted.plan }
   next
+}
+
+// Work may have been saved when one of its lines was read differently. If that has cost the tray
+// anything, the rest follows as it would after an edit.
+pub fn Workspace.reopened(self, tray: Tray) -> Workspace {
+  claim result.source == @source
+
+  is_whole = tray.things.size == Set.of(@trail.have).size + @trail.steps.size
+  if is_whole { self } else { @fitted(tray.library) }
+}
+
+// Takes out whatever makes no sense with this library.
+fn Workspace.fitted(self, library: Frozen<Library>) -> Workspace {
+  claim every signature: Text {
+    result.avoided.has(signature) == (@avoided.has(signature) and library.knows(signature))
+  }
+
+  ids = library.ids()
+  trail = trail_of(@trail.replay(library))
+  Workspace {
+    source: @source,
+    trail,
+    names: @names.only(trail.have),
+    goal: if @goal is some(name) and library.types.has(name) { name } else { none },
+    avoided: @avoided.filter(signature => ids.has(signature) or library.generics.has(signature)),
+    plan: @plan?.revised(library),
+  }
 }
 
 fn Plan.whole(self) -> Trail { Trail { have: @trail.have, steps: @trail.steps + @steps } }

@@ -2,7 +2,6 @@ import ./rules/helpers { Letter, Line, filled_tray, source_of }
 import ./rules/library { Library }
 import ./rules/reach { Reach }
 import ./rules/route { route_to }
-import ./rules/tray { Tray }
 
 type Lines = List<Line> where it.size <= 14
 
