@@ -15,7 +15,9 @@ keeps your work there. Three made-up libraries come with it.
 - **If there's no way,** you get up to three sets of missing inputs, any one of which would do.
 
 Under "I have" and "and need", an option that's exactly what you typed comes first, and Enter chooses
-it. `/` goes to the search, and Ctrl+Z or ⌘Z undoes. In the editor, Tab indents and Escape leaves the
+it.
+
+`/` goes to the search, and Ctrl+Z or ⌘Z undoes. In the editor, Tab indents and Escape leaves the
 field.
 
 It's written in Stet, whose pages are experimental, and it has only been tried in Chromium.
@@ -91,7 +93,8 @@ give is brought in. So `Query<T>.all() -> Promise<List<T>>` leads on to a `List<
 
 `Image?`, `Image | None`, `Image | null` and `Image | undefined` mean `Optional<Image>`, or Image as a
 parameter's whole type. A line with any other union is skipped. As a parameter's whole type,
-`Optional[Image]` in square brackets means Image too. Anywhere else it's a type of its own.
+`Optional[Image]` in square brackets means Image too, but `Optional<Image>` needs the wrapper.
+Anywhere else, `Optional[Image]` is a type of its own.
 
 A type's entry and "Possible now" list uses, and a search shows each generic function once, as it's
 written. Avoiding a use avoids all the uses of its function, now and after edits. Renaming a variable
@@ -252,9 +255,9 @@ every written type for every variable. For rule 1, generated code is read back.
   parent. It may be in any alphabet. `A?` means `Optional<A>`, so that A is a variable too.
 - A variable is a whole type, so a line with `T::Item` or `T<Image>` is reported and skipped. So is
   one with a variable that only an optional parameter has.
-- The whole name before the dot has to be written for it to be a receiver, so neither `path` makes a
-  type of `os.path`, nor `list[Row]` of `list`. A line such as `os.show(self: Image)` gives its
-  receiver two types, and is reported and skipped.
+- The whole name before the dot has to be written for it to be a receiver, so `os.path.join` stays a
+  module's function beside a type `path`, as does `list.of` beside `list[Row]`. A line such as
+  `os.show(self: Image)` gives its receiver two types, and is reported and skipped.
 - A use brings in the types of its parameters and its result, but not those inside their brackets.
   A generic line's types that have no variable are in the index even if it has no use.
 - A generic parent that would make a circle is reported even if no type matches it. Its note goes to
@@ -289,9 +292,9 @@ every written type for every variable. For rule 1, generated code is read back.
 - The missing inputs are root causes where there are any: the `Credentials` that nothing makes, and
   not the `Session` that they'd make. An avoided function makes nothing. Types that can only be made
   from each other have no root, so then any type from there to the goal may be named.
-- `await` and `unwrap` make nothing by themselves. A function that makes a wrapper makes what's in it,
-  unless it needs that already, bare or wrapped. A goal that could only come from opening a missing
-  wrapper is itself what's missing. An input is said to be for the first of the listing's own
+- In finding a root, `await` and `unwrap` make nothing. A function that makes a wrapper makes what's
+  in it, unless it needs that already, bare or wrapped. A goal that could only come from opening a
+  missing wrapper is itself what's missing. An input is said to be for the first of the listing's own
   functions that takes it.
 - Tabs share their work. One that has missed another's change catches up instead of saving over it,
   and the editor asks before it replaces a listing that has changed since it opened.
