@@ -46,11 +46,13 @@ pub fn Workspace.revised(self, source: Str) -> Workspace {
 
   listing = read_listing(source)
   fitted = @fitted(Frozen.of(listing.library))
+  spec still_avoided = fitted.avoided
   var next = Workspace { ..fitted, source, plan: none }
   if next == Workspace { source } and listing.questions.first() is some(question) {
     next.ask(question)
   }
 
+  prove next.avoided == still_avoided
   next.plan = if source == @source { @plan } else { fitted.plan }
   next
 }
