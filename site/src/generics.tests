@@ -1,29 +1,15 @@
 // Generic types as the page shows them.
-import test_tabs { BrowserTab, css, open_blank_tab, open_tab }
+import test_tabs { BrowserTab, css }
+import ./page_helpers {
+  avoided, open_saved, pasted, pick, revise, suggested, tray_calls, tray_things,
+}
 
 with test_tabs
-
-fn pasted(source: Str) -> BrowserTab {
-  tab = open_tab("/")
-  tab.click("Paste your own")
-  tab.type("Signatures", source)
-  tab.click("Use these signatures")
-  tab
-}
-
-fn revise(tab: BrowserTab, source: Str) {
-  tab.click("Edit signatures")
-  tab.type("Signatures", source)
-  tab.click("Use these signatures")
-}
 
 fn aim_at(tab: BrowserTab, name: Str) {
   tab.click(css(".entry", text: name))
   tab.click("I need this")
 }
-
-fn suggested(tab: BrowserTab) -> List<Text> { tab.texts(css(".suggestion .call")) }
-fn avoided(tab: BrowserTab) -> List<Text> { tab.texts(css(".avoided code")) }
 
 const python = """
   Folder.list() -> list[FileName]
@@ -134,7 +120,7 @@ test "renaming a variable keeps the tray and the suggestion, as does writing a u
   renamed = iterators.replace("T", "U")
   revise(tab, renamed)
   for _ in 0..2 {
-    expect tab.texts(css(".tray .call")) == to_image[..2] and suggested(tab) == to_image[2..]
+    expect tray_calls(tab) == to_image[..2] and suggested(tab) == to_image[2..]
     tab.reload()
   }
 
@@ -146,9 +132,9 @@ test "renaming a variable keeps the tray and the suggestion, as does writing a u
   expect tab.texts(css(".problems li")) == ["Line 6: This repeats line 2."]
   tab.click("Use these signatures")
   tab.click(css(".entry", text: "List<FileName>"))
-  expect tab.texts(css(".users b")) == ["iter"] and tab.texts(css(".tray .call")) == to_image[..2]
+  expect tab.texts(css(".users b")) == ["iter"] and tray_calls(tab) == to_image[..2]
   revise(tab, renamed.lines().filter(line => not line.contains("iter")).join("\n"))
-  expect tab.texts(css(".tray .call")) == ["folder.list()"]
+  expect tray_calls(tab) == ["folder.list()"]
 }
 
 test "a Stack is a List of the same type, and a List of Bitmaps isn't one of Images" {
@@ -234,17 +220,13 @@ test "a search shows a generic function as it's written, even in a listing with 
 }
 
 test "work that was saved when T was just a name opens without it" {
-  tab = open_blank_tab()
-  tab.store(
-    :local,
-    "workspaces",
+  tab = open_saved(
     `{"imaging":{"source":"List<T>.first() -> T\nf(Db) -> List<Row>","trail":{"have":`
       + `["Db","List<T>"],"steps":[{"signature":"List<T>.first() -> T","arguments":[{"given":`
       + `"List<T>"}]},{"signature":"f(Db) -> List<Row>","arguments":[{"given":"Db"}]}]},`
-      + `"goal":"T","avoided":[]}}`,
+      + `"goal":"T","avoided":[]}}`
   )
-  tab.visit("/")
-  expect tab.texts(css(".tray .variable")) == ["db: Db", "list_row: List<Row>"]
+  expect tray_things(tab) == ["db: Db", "list_row: List<Row>"]
   expect tab.is_visible("No goal yet")
 }
 

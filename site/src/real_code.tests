@@ -1,20 +1,11 @@
 // What the page answers for lines that are pasted from real Python, Rust and TypeScript.
 import json
-import test_tabs { BrowserTab, css, open_blank_tab, open_tab }
+import test_tabs { BrowserTab, css }
+import ./page_helpers { missing, open_saved, pasted, pick, suggested, tray_things }
 import ./rules/trail { Step, Trail }
 import ./workspace { Workspace }
 
 with test_tabs
-
-fn pasted(source: Str) -> BrowserTab {
-  tab = open_tab("/")
-  tab.click("Paste your own")
-  tab.type("Signatures", source)
-  tab.click("Use these signatures")
-  tab
-}
-
-fn suggested(tab: BrowserTab) -> List<Text> { tab.texts(css(".suggestion .call")) }
 
 test "an async function is awaited once, unless it has no result" {
   set_time_limit(120s)
@@ -56,8 +47,6 @@ const strings = """
   try Path -> Packet
   try Path -> datetime
   """
-
-fn missing(tab: BrowserTab) -> List<Text> { tab.texts(css(".gap .missing, .gap .wanted")) }
 
 test "a method of str needs a string, whether or not it lists self, and wherever it stands" {
   set_time_limit(120s)
@@ -148,11 +137,6 @@ const lookalikes = """
   write(Résumé) -> Resume
   """
 
-fn pick(tab: BrowserTab, field: Str, typed: Str) {
-  tab.type(field, typed)
-  tab.press("enter")
-}
-
 test "Enter adds the type that was typed exactly, and otherwise the first that matches" {
   set_time_limit(120s)
   tab = pasted(lookalikes)
@@ -162,7 +146,7 @@ test "Enter adds the type that was typed exactly, and otherwise the first that m
   for typed in ["String", "str"] {
     tab.click(css(".tray [aria-label='Remove string']"))
     pick(tab, "I have", typed)
-    expect tab.texts(css(".tray .variable")) == ["string: String"]
+    expect tray_things(tab) == ["string: String"]
   }
 }
 
@@ -190,10 +174,7 @@ fn old_work(trail: Trail, rest: [Step] = [], named: [(Text, Text)] = []) -> Brow
   work.advance(Trail { have: trail.have, steps: trail.steps + rest }, trail.steps.size)
   for (type_name, name) in named { work.name(type_name, name) }
 
-  tab = open_blank_tab()
-  tab.store(:local, "workspaces", `{"imaging":` + json.encode(work) + "}")
-  tab.visit("/")
-  tab
+  open_saved(`{"imaging":` + json.encode(work) + "}")
 }
 
 const old_fetch = Step { signature: "fetch(Url) -> Response", arguments: [:given("Url")] }
@@ -209,7 +190,7 @@ test "old work opens with its listing whole, and without just the calls that hav
   ]
 
   tab = old_work(Trail { have: ["Url", "Optional[Image]"], steps }, named: [("Url", "link")])
-  expect tab.texts(css(".tray .variable")) == ["link: Url", "image: Image"]
+  expect tray_things(tab) == ["link: Url", "image: Image"]
   expect tab.is_visible("You've reached Image")
   tab.click("Edit signatures")
   expect tab.value("Signatures") == old_listing
@@ -219,11 +200,11 @@ test "a thing that old work loses takes its name along" {
   set_time_limit(120s)
   trail = Trail { have: ["Url", "Optional[Image]"], steps: [blank] }
   tab = old_work(trail, named: [("Optional[Image]", "image")])
-  expect tab.texts(css(".tray .variable")) == ["url: Url", "image: Image"]
+  expect tray_things(tab) == ["url: Url", "image: Image"]
   tab.click("Rename url")
   tab.type("Name", "image")
   tab.click("Use this name")
-  expect tab.texts(css(".tray .variable")) == ["image: Url", "image_2: Image"]
+  expect tray_things(tab) == ["image: Url", "image_2: Image"]
 }
 
 test "a suggestion in old work outlasts a lost call that it doesn't use, and being set aside" {

@@ -1,5 +1,6 @@
 import random
-import test_tabs { BrowserTab, css, open_blank_tab, open_tab }
+import test_tabs { BrowserTab, css, open_tab }
+import ./page_helpers { open_saved, pasted, revise, tray_calls }
 
 with test_tabs
 
@@ -8,7 +9,7 @@ test "the tray, the goal and what's avoided outlast a reload" {
   tab.click("Avoid Size.preview")
   tab.click("Follow the next call")
   tab.reload()
-  expect tab.texts(css(".tray .call")) == ["open(file_name)"]
+  expect tray_calls(tab) == ["open(file_name)"]
   expect tab.is_visible("5 calls to Thumbnail") and tab.is_visible("Allow Size.preview")
 }
 
@@ -29,23 +30,16 @@ test "two tabs build on each other's work, and neither can undo the other's" {
   second = open_tab("/")
   first.click("Follow the next call")
   second.click("Follow the next call")
-  expect first.texts(css(".tray .call")) == ["open(file_name)", "sniff(file)"]
+  expect tray_calls(first) == ["open(file_name)", "sniff(file)"]
   expect first.is_disabled("Undo")
   second.type("Library", "Kitchen")
   expect first.is_visible("4 calls to Thumbnail")
 }
 
-fn calls(tab: BrowserTab) -> List<Text> { tab.texts(css(".tray .call")) }
-
 test "a listing that was replaced can be brought back after a look at another library" {
   set_time_limit(120s)
-  tab = open_tab("/")
-  for (button, source) in [("Paste your own", "f() -> A"), ("Edit signatures", "g() -> B")] {
-    tab.click(button)
-    tab.type("Signatures", source)
-    tab.click("Use these signatures")
-  }
-
+  tab = pasted("f() -> A")
+  revise(tab, "g() -> B")
   tab.type("Library", "Imaging")
   tab.click("Follow the next call")
   tab.type("Library", "Your own")
@@ -53,9 +47,9 @@ test "a listing that was replaced can be brought back after a look at another li
   tab.click("Undo")
   expect tab.texts(css(".signature")) == ["f() → A"]
   tab.type("Library", "Imaging")
-  expect calls(tab) == ["open(file_name)"]
+  expect tray_calls(tab) == ["open(file_name)"]
   tab.click("Undo")
-  expect calls(tab).is_empty()
+  expect tray_calls(tab).is_empty()
   tab.type("Library", "Your own")
   tab.click("Redo")
   expect tab.texts(css(".signature")) == ["g() → B"]
@@ -69,11 +63,11 @@ test "another tab's work ends Undo and Redo for just the library that it changed
   first.type("Library", "Kitchen")
   first.click("Follow the next call")
   second.click("Follow the next call")
-  expect calls(first).size == 1 and not first.is_disabled("Undo")
+  expect tray_calls(first).size == 1 and not first.is_disabled("Undo")
   first.click("Undo")
-  expect calls(first).is_empty()
+  expect tray_calls(first).is_empty()
   first.type("Library", "Imaging")
-  expect calls(first) == ["open(file_name)", "sniff(file)"]
+  expect tray_calls(first) == ["open(file_name)", "sniff(file)"]
   expect first.is_disabled("Undo") and first.is_disabled("Redo")
 }
 
@@ -128,7 +122,7 @@ test "whatever two tabs do, each library has its own Undo and Redo in each tab" 
     for index, shown in tabs {
       expected = stacks.get((index, shelves[index])) else Stacks {}
       expect shown.value("Library") == titles[shelves[index]].lower_ascii()
-      expect calls(shown).size == counts[shelves[index]]
+      expect tray_calls(shown).size == counts[shelves[index]]
       expect shown.is_disabled("Undo") == expected.back.is_empty()
       expect shown.is_disabled("Redo") == expected.forward.is_empty()
     }
@@ -194,9 +188,9 @@ test "unheard work ends Undo for just its own library, whichever one the next ch
 
   expect not tab.is_disabled("Undo")
   tab.click("Undo")
-  expect calls(tab).is_empty() and not tab.is_disabled("Redo")
+  expect tray_calls(tab).is_empty() and not tab.is_disabled("Redo")
   tab.type("Library", "Imaging")
-  expect tab.value("I need") == "File" and calls(tab) == ["open(file_name)"]
+  expect tab.value("I need") == "File" and tray_calls(tab) == ["open(file_name)"]
   expect tab.is_disabled("Undo") and tab.is_disabled("Redo")
 }
 
@@ -209,28 +203,17 @@ test "the page goes on working when nothing more can be saved" {
 }
 
 test "a workspace that was saved without a plan still opens" {
-  tab = open_tab("/")
   step = `{"signature":"f(A) -> B","arguments":[{"given":"A"}]}`
-  tab.store(
-    :local,
-    "workspaces",
+  tab = open_saved(
     `{"imaging":{"source":"f(A) -> B\ng(B) -> C","trail":{"have":["A"],"steps":[`
       + step
-      + `]},"goal":"C","avoided":[]}}`,
+      + `]},"goal":"C","avoided":[]}}`
   )
-  tab.reload()
   expect tab.texts(css(".call")) == ["f(a)", "g(b)"] and tab.is_visible("1 call to C")
 }
 
 const apology = "Your saved work couldn't be read."
 const cut_short = `{"own":{"source":"f() -> A"},"imaging":{"sour`
-
-fn open_on(text: Str) -> BrowserTab {
-  tab = open_blank_tab()
-  tab.store(:local, "workspaces", text)
-  tab.visit("/")
-  tab
-}
 
 fn rescued(tab: BrowserTab) -> Text? {
   if not tab.is_visible(apology) { return none }
@@ -241,7 +224,7 @@ fn rescued(tab: BrowserTab) -> Text? {
 
 test "saved work that's damaged is reported, and can be copied even after a change" {
   expect not open_tab("/", browser: "new").is_visible(apology)
-  tab = open_on(cut_short)
+  tab = open_saved(cut_short)
   expect tab.is_visible("6 calls to Thumbnail") and tab.is_visible(apology)
   tab.click("Follow the next call")
   expect tab.is_visible("5 calls to Thumbnail") and rescued(tab) == cut_short
@@ -250,15 +233,15 @@ test "saved work that's damaged is reported, and can be copied even after a chan
 test "whatever the damage, the old text is offered until that's dismissed, and isn't erased" {
   set_time_limit(240s)
   text = each("", " né\r\n", "[]", `{"own":{"source":7}}`, `{"own":{"source":"f()"},"kitchen":{}}`)
-  tab = open_on(text)
+  tab = open_saved(text)
   if each(false, true) { tab.click("Follow the next call") }
-  followed = calls(tab)
+  followed = tray_calls(tab)
   tab.reload()
   expect rescued(tab) == text
   tab.click("Dismiss")
   expect not tab.is_visible(apology)
   tab.reload()
-  expect not tab.is_visible(apology) and calls(tab) == followed
+  expect not tab.is_visible(apology) and tray_calls(tab) == followed
   expect tab.stored(:local, "workspaces.old") == text
 
   // The same damage is news again.
@@ -267,7 +250,7 @@ test "whatever the damage, the old text is offered until that's dismissed, and i
 }
 
 test "damage is reported in an empty library, and when nothing more can be saved" {
-  tab = open_on(cut_short)
+  tab = open_saved(cut_short)
   tab.set_storage_full(true)
   tab.click("Follow the next call")
   tab.type("Library", "Your own")
@@ -283,7 +266,7 @@ test "damage that a tab didn't hear of is reported at its next change" {
 }
 
 test "dismissing the damage doesn't erase what another tab has saved since" {
-  tab = open_on(cut_short)
+  tab = open_saved(cut_short)
   theirs = `{"imaging":{"source":"theirs() -> A"}}`
   tab.store(:local, "workspaces", theirs, is_heard: false)
   tab.click("Dismiss")
@@ -294,12 +277,6 @@ test "dismissing the damage doesn't erase what another tab has saved since" {
 test "the page opens on a goal that's thousands of calls away" {
   set_time_limit(240s)
   chain = List.filled_by(4000, n => "f(T{n}) -> T{n + 1}").join(`\n`)
-  tab = open_blank_tab()
-  tab.store(
-    :local,
-    "workspaces",
-    `{"imaging":{"source":"` + chain + `","trail":{"have":["T0"]},"goal":"T4000"}}`,
-  )
-  tab.visit("/")
+  tab = open_saved(`{"imaging":{"source":"` + chain + `","trail":{"have":["T0"]},"goal":"T4000"}}`)
   expect tab.texts(css(".suggestion h2")) == ["4,000 calls to T4000"]
 }

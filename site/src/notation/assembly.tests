@@ -1,8 +1,5 @@
+import ./helpers { problems }
 import ./listing { read_listing }
-
-fn problems(source: Str) -> List<Text> {
-  read_listing(source).problems.map(problem => "{problem.line}: {problem.reason}")
-}
 
 test "a generic parent is given to every such type, and brings in its own parents and uses" {
   library = read_listing("""

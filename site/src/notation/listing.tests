@@ -1,8 +1,5 @@
 import ../rules/library { TypeInfo }
-
-fn problems(source: Str) -> List<Text> {
-  read_listing(source).problems.map(problem => "{problem.line}: {problem.reason}")
-}
+import ./helpers { problems }
 
 test "types, functions, notes and questions are read" {
   listing = read_listing("""

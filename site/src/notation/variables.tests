@@ -1,3 +1,4 @@
+import ./helpers { problems }
 import ./listing { read_listing }
 
 // How the first line is read: its variables, or why it's skipped.
@@ -66,7 +67,7 @@ test "a line that's skipped declares no letter" {
 }
 
 test "lines that differ only in their variables' names are repeats" {
-  listing = read_listing("""
+  source = """
     Map<K, V>.get(K) -> V
     Map<V, K>.get(V) -> K
     Map<Key, V>.get<V, Key>(key: Key) -> V
@@ -74,8 +75,8 @@ test "lines that differ only in their variables' names are repeats" {
     Map<Key, V>.get(Key) -> V
     new Box<T>(T)
     new Box<U>(U)
-    """)
-  expect listing.problems.map(problem => "{problem.line}: {problem.reason}")
+    """
+  expect problems(source)
     == ["2: This repeats line 1.", "3: This repeats line 1.", "7: This repeats line 6."]
 }
 

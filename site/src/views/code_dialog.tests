@@ -1,4 +1,5 @@
 import test_tabs { open_tab }
+import ../page_helpers { pasted }
 
 test "the code has the calls that were followed, and then those that are suggested" with test_tabs {
   tab = open_tab("/")
@@ -23,18 +24,13 @@ test "there's no code for a way that has an input missing" with test_tabs {
 }
 
 test "no variable in the code is a reserved word" with test_tabs {
-  tab = open_tab("/")
-  tab.click("Paste your own")
-  tab.type(
-    "Signatures",
-    """
-      for_name(Name) -> Class
-      Class.method() -> Function
-      Function.wrap() -> Lambda
-      try Name -> Lambda
-      """,
-  )
-  for label in ["Use these signatures", "As code", "Copy code"] { tab.click(label) }
+  tab = pasted("""
+    for_name(Name) -> Class
+    Class.method() -> Function
+    Function.wrap() -> Lambda
+    try Name -> Lambda
+    """)
+  for label in ["As code", "Copy code"] { tab.click(label) }
 
   expect tab.copied() == """
     # Given name: Name

@@ -1,11 +1,12 @@
 import test_tabs { BrowserTab, css, open_tab }
+import ../page_helpers { pasted, revise, suggested }
 
 with test_tabs
 
 const pets =
   "type Cat extends Animal\nadopt(Shelter) -> Cat\nAnimal.feed() -> Friend\ntry Shelter -> Friend"
 
-fn paste(tab: BrowserTab, source: Str) {
+fn draft_own(tab: BrowserTab, source: Str) {
   tab.click("Paste your own")
   tab.type("Signatures", source)
 }
@@ -16,11 +17,11 @@ test "every sample in the guide can be read" {
 
 test "pasted signatures are used and kept, and the example is left as it was" {
   tab = open_tab("/")
-  paste(tab, pets)
+  draft_own(tab, pets)
   expect tab.texts(css(".tally")) == ["2 functions and 4 types."]
   tab.click("Use these signatures")
   tab.reload()
-  expect tab.texts(css(".suggestion .call")) == ["adopt(shelter)", "cat.feed()"]
+  expect suggested(tab) == ["adopt(shelter)", "cat.feed()"]
   tab.type("Library", "Imaging")
   expect tab.is_visible("6 calls to Thumbnail")
   tab.click("Paste your own")
@@ -29,7 +30,7 @@ test "pasted signatures are used and kept, and the example is left as it was" {
 
 test "a bad line is explained, and the rest can still be used" {
   tab = open_tab("/")
-  paste(tab, "{pets}\ngroom(Cat -> Cat")
+  draft_own(tab, "{pets}\ngroom(Cat -> Cat")
   expect tab.texts(css(".problems li")) == ["Line 5: A “)” is missing."]
   tab.click("Line 5")
   expect tab.is_focused("Signatures")
@@ -38,13 +39,9 @@ test "a bad line is explained, and the rest can still be used" {
 }
 
 test "an edit takes out of the tray just what it makes impossible, and can be undone" {
-  tab = open_tab("/")
-  paste(tab, pets)
-  tab.click("Use these signatures")
+  tab = pasted(pets)
   tab.click("Follow all")
-  tab.click("Edit signatures")
-  tab.type("Signatures", pets.replace("Cat extends Animal", "Animal extends Cat"))
-  tab.click("Use these signatures")
+  revise(tab, pets.replace("Cat extends Animal", "Animal extends Cat"))
   expect tab.is_visible("The change took 1 thing out of your tray.")
   expect tab.texts(css(".tray .call, .gap .missing")) == ["adopt(shelter)", "Missing Animal"]
   tab.click("Undo")
@@ -53,7 +50,7 @@ test "an edit takes out of the tray just what it makes impossible, and can be un
 
 test "a draft isn't thrown away without asking" {
   tab = open_tab("/")
-  paste(tab, pets)
+  draft_own(tab, pets)
   tab.click("Cancel")
   tab.click("Keep editing")
   expect tab.value("Signatures") == pets
@@ -93,8 +90,8 @@ test "a listing that another tab has saved meanwhile isn't replaced without aski
   set_time_limit(120s)
   first = open_tab("/")
   second = open_tab("/")
-  paste(first, "f() -> A")
-  paste(second, pets)
+  draft_own(first, "f() -> A")
+  draft_own(second, pets)
   second.click("Use these signatures")
   first.click("Use these signatures")
   expect second.is_visible("2 calls to Friend")
@@ -107,9 +104,7 @@ test "a listing that another tab has saved meanwhile isn't replaced without aski
 
 test "an example that was emptied can be restored" {
   tab = open_tab("/?type=File")
-  tab.click("Edit signatures")
-  tab.type("Signatures", "")
-  tab.click("Use these signatures")
+  revise(tab, "")
   tab.click("Paste signatures")
   tab.click("Restore the example")
   tab.click("Use these signatures")
@@ -118,7 +113,7 @@ test "an example that was emptied can be restored" {
 
 test "a file is added to the draft, unless it isn't text" {
   tab = open_tab("/")
-  paste(tab, "f() -> A")
+  draft_own(tab, "f() -> A")
   tab.add_file("pets.txt", "text/plain", pets.bytes)
   tab.add_file("cat.jpg", "image/jpeg", [0xff, 0xd8, 0xff])
   tab.type(css("input[type=file]"), "pets.txt")
@@ -129,7 +124,7 @@ test "a file is added to the draft, unless it isn't text" {
 
 test "Escape leaves the field, and then Tab leads to the buttons, or Escape cancels" {
   tab = open_tab("/")
-  paste(tab, pets)
+  draft_own(tab, pets)
   for key in ["escape", "tab", "tab", "tab"] { tab.press(key) }
 
   expect tab.texts(css("button:focus")) == ["Use these signatures"]

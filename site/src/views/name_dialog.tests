@@ -1,4 +1,7 @@
 import test_tabs { BrowserTab, css, open_blank_tab, open_tab }
+import ../page_helpers {
+  open_saved, pasted, pick, rename, revise, suggested, tray_calls, tray_names,
+}
 
 with test_tabs
 
@@ -10,18 +13,9 @@ const listing = """
   try FileName, Size, Key -> Thumbnail
   """
 
-fn rename(tab: BrowserTab, shown: Str, typed: Str) {
-  tab.click("Rename {shown}")
-  tab.type("Name", typed)
-  tab.click("Use this name")
-}
-
 // The listing above, with its three starting things named.
 fn named() -> BrowserTab {
-  tab = open_tab("/")
-  tab.click("Paste your own")
-  tab.type("Signatures", listing)
-  tab.click("Use these signatures")
+  tab = pasted(listing)
   for (shown, typed) in [("file_name", "path"), ("size", "box"), ("key", "token")] {
     rename(tab, shown, typed)
   }
@@ -29,25 +23,13 @@ fn named() -> BrowserTab {
   tab
 }
 
-fn revise(tab: BrowserTab, source: Str) {
-  tab.click("Edit signatures")
-  tab.type("Signatures", source)
-  tab.click("Use these signatures")
-}
-
-fn tray(tab: BrowserTab) -> List<Text> {
-  tab.texts(css(".tray .variable")).map(line => Text(line.cut(':').0))
-}
-
-fn followed(tab: BrowserTab) -> List<Text> { tab.texts(css(".tray .call")) }
-fn suggested(tab: BrowserTab) -> List<Text> { tab.texts(css(".suggestion .call")) }
 fn clashes(tab: BrowserTab) -> List<Text> { tab.texts(css(".clash")) }
 
 test "my names are in the tray, the suggestion and the code, after a reload and in one library" {
   set_time_limit(180s)
   tab = named()
   for _ in 0..2 {
-    expect tray(tab) == ["path", "box", "token"] and tab.is_visible("Doesn't use token.")
+    expect tray_names(tab) == ["path", "box", "token"] and tab.is_visible("Doesn't use token.")
     expect suggested(tab) == ["open(path)", "decode(file)", "image.shrink(box)"]
     for label in ["As code", "Copy code", "Close"] { tab.click(label) }
 
@@ -63,7 +45,7 @@ test "my names are in the tray, the suggestion and the code, after a reload and 
   }
 
   tab.type("Library", "Imaging")
-  expect tray(tab) == ["file_name"]
+  expect tray_names(tab) == ["file_name"]
 }
 
 test "naming is one step of Undo, and changes no call" {
@@ -72,11 +54,11 @@ test "naming is one step of Undo, and changes no call" {
   tab.click("Follow the next call")
   rename(tab, "path", "srcPath")
   rest: List<Text> = ["decode(file)", "image.shrink(box)"]
-  expect followed(tab) == ["open(srcPath)"] and suggested(tab) == rest
+  expect tray_calls(tab) == ["open(srcPath)"] and suggested(tab) == rest
   tab.click("Undo")
-  expect followed(tab) == ["open(path)"] and suggested(tab) == rest
+  expect tray_calls(tab) == ["open(path)"] and suggested(tab) == rest
   tab.click("Redo")
-  expect followed(tab) == ["open(srcPath)"] and suggested(tab) == rest
+  expect tray_calls(tab) == ["open(srcPath)"] and suggested(tab) == rest
 }
 
 test "a name is refused with a reason, is trimmed, or is taken back by a blank" {
@@ -91,29 +73,28 @@ test "a name is refused with a reason, is trimmed, or is taken back by a blank" 
     rename(tab, "path", typed)
     expect tab.texts(css(".refusal")) == [Text(reason)] and tab.is_focused("Name")
     tab.click("Cancel")
-    expect tray(tab) == ["path", "box", "token"]
+    expect tray_names(tab) == ["path", "box", "token"]
   }
 
   rename(tab, "path", " _src2 ")
-  expect tray(tab)[0] == "_src2"
+  expect tray_names(tab)[0] == "_src2"
   rename(tab, "_src2", "")
-  expect tray(tab) == ["file_name", "box", "token"]
+  expect tray_names(tab) == ["file_name", "box", "token"]
 }
 
 test "a name outlasts an edit, but not its thing's removal or a question" {
   set_time_limit(180s)
   tab = named()
   revise(tab, "{listing}\nImage.flip() -> Image")
-  expect tray(tab) == ["path", "box", "token"]
+  expect tray_names(tab) == ["path", "box", "token"]
   tab.click(each("Remove box", "Remove: Size"))
-  tab.type("I have", "Size")
-  tab.press("enter")
+  pick(tab, "I have", "Size")
   tab.press("escape")
-  expect tray(tab) == ["path", "token", "size"]
+  expect tray_names(tab) == ["path", "token", "size"]
   tab.click("FileName, Size, Key → Thumbnail")
-  expect tray(tab) == ["file_name", "size", "key"]
+  expect tray_names(tab) == ["file_name", "size", "key"]
   tab.click("Undo")
-  expect tray(tab) == ["path", "token", "size"]
+  expect tray_names(tab) == ["path", "token", "size"]
 }
 
 test "the tray says why a name has a number, for as long as it has" {
@@ -122,7 +103,7 @@ test "the tray says why a name has a number, for as long as it has" {
   rename(tab, "token", "class")
   revise(tab, "{listing}\npath.join(FileName) -> Folder")
   tab.reload()
-  expect tray(tab) == ["path_2", "box", "class_2"] and suggested(tab)[0] == "open(path_2)"
+  expect tray_names(tab) == ["path_2", "box", "class_2"] and suggested(tab)[0] == "open(path_2)"
   expect clashes(tab) == [
     "“path” would hide a function of this library, so this is path_2.",
     "“class” is a reserved word, so this is class_2.",
@@ -132,7 +113,7 @@ test "the tray says why a name has a number, for as long as it has" {
   expect tab.value("Name") == "class"
   tab.type("Name", "file")
   tab.press("enter")
-  expect tray(tab) == ["path", "box", "file"] and clashes(tab).is_empty()
+  expect tray_names(tab) == ["path", "box", "file"] and clashes(tab).is_empty()
   expect suggested(tab) == ["open(path)", "decode(file_2)", "image.shrink(box)"]
 }
 
@@ -145,43 +126,38 @@ test "the keyboard is enough, and the focus comes back" {
     tab.press("enter")
     tab.press(letter)
     tab.press("enter")
-    expect tray(tab) == [Text(letter)] and tab.is_focused("Rename {letter}")
+    expect tray_names(tab) == [Text(letter)] and tab.is_focused("Rename {letter}")
   }
 
   for key in ["enter", "r", "escape"] { tab.press(key) }
 
-  expect tray(tab) == ["q"] and tab.is_focused("Rename q")
+  expect tray_names(tab) == ["q"] and tab.is_focused("Rename q")
   tab.press("ctrl+z")
-  expect tray(tab) == ["p"]
+  expect tray_names(tab) == ["p"]
 }
 
 // This was saved before things had names, halfway through a suggestion. The tray has an Image
 // already, so a fresh answer would say that the goal is reached.
 fn open_old_work() -> BrowserTab {
   trail = `{"have":["Caption"],"steps":[{"signature":"blank() -> Image","arguments":[]}]}`
-  tab = open_blank_tab()
-  tab.store(
-    :local,
-    "workspaces",
+  open_saved(
     `{"imaging":{"source":"blank() -> Image\nImage.letter(Caption) -> Image","trail":`
       + trail
       + `,"goal":"Image","avoided":[],"plan":{"trail":`
       + trail
       + `,"goal":"Image","avoided":[],"steps":[{"signature":"Image.letter(Caption) -> Image",`
-      + `"arguments":[{"step":0},{"given":"Caption"}]}]}}}`,
+      + `"arguments":[{"step":0},{"given":"Caption"}]}]}}}`
   )
-  tab.visit("/")
-  tab
 }
 
 test "old work opens with the page's own names, and naming doesn't set its suggestion aside" {
   tab = open_old_work()
-  expect tray(tab) == ["caption", "image"] and suggested(tab) == ["image.letter(caption)"]
+  expect tray_names(tab) == ["caption", "image"] and suggested(tab) == ["image.letter(caption)"]
   expect tab.count(css("[aria-label^=Rename]")) == 1
   rename(tab, "caption", "image")
-  expect tray(tab) == ["image", "image_2"] and suggested(tab) == ["image_2.letter(image)"]
+  expect tray_names(tab) == ["image", "image_2"] and suggested(tab) == ["image_2.letter(image)"]
   tab.click("Follow all")
-  expect followed(tab) == ["blank()", "image_2.letter(image)"]
+  expect tray_calls(tab) == ["blank()", "image_2.letter(image)"]
   expect tab.texts(css(".outcome")) == ["image_3 is what you need."]
 }
 
@@ -198,7 +174,7 @@ test "my name is among the choices of argument, and in the goal that's reached" 
   expect tab.texts(css(".tray option")) == ["body", "file"]
   tab.type("source for format", "body")
   rename(tab, "body", "reply")
-  expect followed(tab) == ["open(file_name)", "sniff(reply)"]
+  expect tray_calls(tab) == ["open(file_name)", "sniff(reply)"]
 }
 
 test "two tabs share names, and a draft never goes to a thing that has taken another's place" {
@@ -212,7 +188,7 @@ test "two tabs share names, and a draft never goes to a thing that has taken ano
   first.press("enter")
   expect first.texts(css(".refusal")) == ["You've already given that name to your Caption."]
   second.click("Remove url")
-  expect first.count(css(".naming")) == 0 and tray(first) == ["link"]
+  expect first.count(css(".naming")) == 0 and tray_names(first) == ["link"]
 }
 
 test "naming doesn't erase work that this tab hasn't heard of, and keeps the draft" {
@@ -224,7 +200,7 @@ test "naming doesn't erase work that this tab hasn't heard of, and keeps the dra
   tab.press("enter")
   expect tab.stored(:local, "workspaces") == theirs and tab.value("Name") == "path"
   tab.press("enter")
-  expect tray(tab) == ["path"] and tab.texts(css(".function b")) == ["theirs"]
+  expect tray_names(tab) == ["path"] and tab.texts(css(".function b")) == ["theirs"]
 }
 
 test "the longest name stays inside the tray as a choice of argument" {
@@ -249,5 +225,5 @@ test "the longest name fits a phone, and a double click leaves its dialog open" 
   expect not tab.overflows_horizontally(css("dialog"))
   tab.type("Name", "W".repeat(40))
   tab.double_click("Use this name")
-  expect tray(tab) == ["W".repeat(40)] and not tab.overflows_horizontally(css("html"))
+  expect tray_names(tab) == ["W".repeat(40)] and not tab.overflows_horizontally(css("html"))
 }

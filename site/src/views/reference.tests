@@ -1,4 +1,5 @@
 import test_tabs { css, open_tab }
+import ../page_helpers { tray_calls }
 
 with test_tabs
 
@@ -58,5 +59,5 @@ test "a double click follows one function" {
   tab = open_tab("/?type=Font")
   tab.click("Follow Font.system")
   tab.double_click(css(".users .follow"))
-  expect tab.texts(css(".tray .call")) == ["Font.system()", "font.bold()"]
+  expect tray_calls(tab) == ["Font.system()", "font.bold()"]
 }

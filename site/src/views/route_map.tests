@@ -1,4 +1,5 @@
 import test_tabs { css, open_tab }
+import ../page_helpers { pick }
 
 with test_tabs
 
@@ -21,8 +22,7 @@ test "for an unreachable goal it shows where each missing input would go, and su
   expect tab.texts(css(".stop.unreachable .label")) == ["ApiKey"]
 
   // This goal has only one way, so the second can't stay chosen.
-  tab.type("I need", "Poster")
-  tab.press("enter")
+  pick(tab, "I need", "Poster")
   expect tab.texts(css(".stop.unreachable .label")) == ["Caption"]
 }
 

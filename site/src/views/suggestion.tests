@@ -1,4 +1,7 @@
 import test_tabs { BrowserTab, css, open_tab }
+import ../page_helpers {
+  follow_by_hand, pasted, pick, revise, suggested, tray_calls, tray_things, unused,
+}
 
 with test_tabs
 
@@ -6,8 +9,6 @@ const to_thumbnail: List<Text> = [
   "open(file_name)", "sniff(file)", "format.decoder()", "decoder.decode(file)", "Size.preview()",
   "bitmap.thumbnail(size)",
 ]
-
-fn suggested(tab: BrowserTab) -> List<Text> { tab.texts(css(".suggestion .call")) }
 
 test "the page opens on a way from a file name to a thumbnail, which can be followed" {
   tab = open_tab("/")
@@ -23,7 +24,7 @@ test "the page opens on a way from a file name to a thumbnail, which can be foll
   expect tab.texts(css(".suggestion .marker")) == ["1", "2", "3", "4", "5"]
 
   tab.click("Follow all")
-  expect tab.texts(css(".tray .call")) == to_thumbnail
+  expect tray_calls(tab) == to_thumbnail
   expect tab.is_visible("You've reached Thumbnail") and suggested(tab).is_empty()
 }
 
@@ -63,8 +64,7 @@ test "a subtype meets the goal, and a parent doesn't" {
 
 test "a goal is chosen by typing, kept if that's abandoned, and dropped if it's erased" {
   tab = open_tab("/")
-  tab.type("I need", "file")
-  tab.press("enter")
+  pick(tab, "I need", "file")
   expect tab.is_visible("1 call to File")
   tab.type("I need", "Pos")
   tab.focus("Search")
@@ -83,7 +83,7 @@ test "following one call at a time makes the very calls that were first shown" {
   expect shown == to_thumbnail + ["bitmap.find_face()", "thumbnail.round(face)"]
   for _ in shown { tab.click("Follow the next call") }
 
-  expect tab.texts(css(".tray .call")) == shown
+  expect tray_calls(tab) == shown
 }
 
 test "a function can be avoided halfway along, and asking afresh allows it again" {
@@ -128,16 +128,8 @@ test "the link is to the file, both before and after a missing input is supplied
   expect suggested(tab) == to_thumbnail[..4] + ["sign_in(credentials)", "session.upload(bitmap)"]
 }
 
-fn open_with(source: Str) -> BrowserTab {
-  tab = open_tab("/")
-  tab.click("Paste your own")
-  tab.paste("Signatures", source)
-  tab.click("Use these signatures")
-  tab
-}
-
 test "a set of two inputs is supplied whole, and what's followed and avoided stays" {
-  tab = open_with("""
+  tab = pasted("""
     open(Name) -> File
     quick(File) -> Link
     send(File, Key, Pin) -> Link
@@ -145,12 +137,12 @@ test "a set of two inputs is supplied whole, and what's followed and avoided sta
     """)
   for label in ["Follow the next call", "Avoid quick", "Supply Key and Pin"] { tab.click(label) }
 
-  expect tab.texts(css(".tray .call")) == ["open(name)"]
+  expect tray_calls(tab) == ["open(name)"]
   expect suggested(tab) == ["send(file, key, pin)"]
 }
 
 fn thumbnail_from(have: Str) -> BrowserTab {
-  open_with("""
+  pasted("""
     type Bitmap extends Image
     open(FileName) -> File
     decode(File) -> Bitmap
@@ -171,13 +163,6 @@ const from_file: List<Text> = [
 
 const from_blank: List<Text> = ["blank()", "preview()", "shrink(image, size)"]
 
-fn unused(tab: BrowserTab) -> List<Text> { tab.texts(css(".suggestion .unused")) }
-
-fn follow_by_hand(tab: BrowserTab, name: Str) {
-  tab.click(css("button", text: "Possible now"))
-  tab.click("Follow {name}")
-}
-
 test "the starting things that aren't used are named, in their order" {
   tab = thumbnail_from("Key, FileName, Bitmap")
   expect suggested(tab) == from_file[..3] + ["shrink(bitmap_2, size)"]
@@ -195,8 +180,7 @@ test "the order of what I have decides which thing is used" {
   expect suggested(tab) == ["blank()", "shrink(image, size)"]
   expect unused(tab) == ["Doesn't use file_name."]
   tab.click("Remove size")
-  tab.type("I have", "Size")
-  tab.press("enter")
+  pick(tab, "I have", "Size")
   expect suggested(tab) == ["open(file_name)", "decode(file)", "shrink(bitmap, size)"]
   expect unused(tab).is_empty()
 }
@@ -220,7 +204,7 @@ test "what I've made from my file is used, and not a newer blank" {
 const lettering = "blank() -> Image\nImage.letter(Caption) -> Image\ntry Caption -> Image"
 
 test "a suggestion that's followed a call at a time runs to its end" {
-  tab = open_with(lettering)
+  tab = pasted(lettering)
   expect suggested(tab) == ["blank()", "image.letter(caption)"]
   tab.click("Follow the next call")
   expect suggested(tab) == ["image.letter(caption)"] and tab.is_visible("1 call to Image")
@@ -230,7 +214,7 @@ test "a suggestion that's followed a call at a time runs to its end" {
 }
 
 test "Undo and a reload don't cut a suggestion short" {
-  tab = open_with(lettering)
+  tab = pasted(lettering)
   tab.click("Follow the next call")
   tab.click("Follow the next call")
   tab.click("Undo")
@@ -240,7 +224,7 @@ test "Undo and a reload don't cut a suggestion short" {
 }
 
 test "a goal in the tray is reached if no suggestion is being followed" {
-  tab = open_with(lettering)
+  tab = pasted(lettering)
   tab.click("Follow the next call")
   tab.click("Avoid Image.letter")
   expect tab.texts(css(".outcome")) == ["image is what you need."]
@@ -253,7 +237,7 @@ test "a goal in the tray is reached if no suggestion is being followed" {
 }
 
 test "a suggestion goes on if its next call is made by hand" {
-  tab = open_with("{lettering.replace("(Caption)", "(Caption, Font)")}\nsystem() -> Font")
+  tab = pasted("{lettering.replace("(Caption)", "(Caption, Font)")}\nsystem() -> Font")
   tab.click("Follow the next call")
   follow_by_hand(tab, "system")
   expect suggested(tab) == ["image.letter(caption, font)"]
@@ -263,7 +247,7 @@ test "a function that's marked as on the way is followed with my file, and not a
   tab = thumbnail_from("FileName")
   for name in ["open", "decode", "blank", "preview", "shrink"] { follow_by_hand(tab, name) }
 
-  expect tab.texts(css(".tray .call")).last() == "shrink(bitmap, size)"
+  expect tray_calls(tab).last() == "shrink(bitmap, size)"
 }
 
 test "the next call is made by hand as it's shown, even if something newer would fit" {
@@ -273,19 +257,14 @@ test "the next call is made by hand as it's shown, even if something newer would
 
   tab.type("Search", "find_face")
   tab.click("Follow Bitmap.find_face")
-  expect tab.texts(css(".tray .call")).last() == "bitmap.find_face()"
+  expect tray_calls(tab).last() == "bitmap.find_face()"
   expect suggested(tab) == ["thumbnail.round(face)"]
 }
 
 fn halfway_through(source: Str) -> BrowserTab {
-  tab = open_with(source)
+  tab = pasted(source)
   tab.click("Follow the next call")
   tab
-}
-
-fn pick(tab: BrowserTab, field: Str, name: Str) {
-  tab.type(field, name)
-  tab.press("enter")
 }
 
 test "a suggestion is set aside for another goal, and returns with its own, even after a reload" {
@@ -316,7 +295,7 @@ test "a suggestion is set aside while the tray differs, and returns when it's as
 }
 
 test "it returns when the same functions are avoided again, in whatever order" {
-  tab = open_with("print(Caption) -> Image\nstamp(Caption) -> Image\n{lettering}")
+  tab = pasted("print(Caption) -> Image\nstamp(Caption) -> Image\n{lettering}")
   for label in ["Avoid print", "Avoid stamp", "Follow the next call", "Allow print"] {
     tab.click(label)
   }
@@ -332,7 +311,7 @@ test "it's forgotten if an edit takes one of its calls, even if that's put back"
   set_time_limit(120s)
   tab = halfway_through(lettering)
   for source in [lettering.replace("letter", "stamp"), lettering] {
-    edit_to(tab, source)
+    revise(tab, source)
     expect tab.texts(css(".outcome")) == ["image is what you need."]
   }
 
@@ -341,32 +320,26 @@ test "it's forgotten if an edit takes one of its calls, even if that's put back"
   expect suggested(tab) == ["image.letter(caption)"]
 }
 
-fn edit_to(tab: BrowserTab, source: Str) {
-  tab.click("Edit signatures")
-  tab.type("Signatures", source)
-  tab.click("Use these signatures")
-}
-
 test "it outlasts a comment, a move and the loss of an avoided function, but not of its own" {
   set_time_limit(120s)
   (printing, letter) = ("print(Caption) -> Image\n", "Image.letter(Caption) -> Image\n")
   source = "type Caption\n{printing}{lettering}"
-  tab = open_with(source)
+  tab = pasted(source)
   for label in ["Avoid print", "Follow the next call"] { tab.click(label) }
 
-  expect tab.texts(css(".tray .call")) == ["blank()"]
+  expect tray_calls(tab) == ["blank()"]
   commented = source.replace("blank() -> Image", "blank() -> Image  # Empty.")
   moved = letter + commented.replace(letter, "")
   shortened = moved.replace(printing, "")
   for edited in [commented, moved, shortened] {
-    edit_to(tab, edited)
+    revise(tab, edited)
     expect suggested(tab) == ["image.letter(caption)"]
     tab.reload()
     expect suggested(tab) == ["image.letter(caption)"]
   }
 
   for edited in [shortened.replace(letter, ""), shortened] {
-    edit_to(tab, edited)
+    revise(tab, edited)
     expect tab.is_visible("You've reached Image")
   }
 
@@ -378,7 +351,7 @@ test "it outlasts a comment, a move and the loss of an avoided function, but not
 test "it outlasts an edit while it's set aside" {
   tab = halfway_through(lettering)
   pick(tab, "I need", "Caption")
-  edit_to(tab, "{lettering}\ntype Key")
+  revise(tab, "{lettering}\ntype Key")
   pick(tab, "I need", "Image")
   expect suggested(tab) == ["image.letter(caption)"]
 }
@@ -388,8 +361,8 @@ const posters =
 
 fn halfway_with_a_new_scan() -> BrowserTab {
   tab = halfway_through(posters)
-  expect tab.texts(css(".tray .call")) == ["blank()"]
-  edit_to(tab, "{posters}\nscan(Photo) -> Image")
+  expect tray_calls(tab) == ["blank()"]
+  revise(tab, "{posters}\nscan(Photo) -> Image")
   tab
 }
 
@@ -401,7 +374,7 @@ test "an edit that gives an earlier thing a way to the goal is answered afresh" 
 test "Follow then calls the function that's pressed, though the old suggestion had it next" {
   tab = halfway_with_a_new_scan()
   follow_by_hand(tab, "Image.letter")
-  expect tab.texts(css(".tray .call")) == ["blank()", "image.letter(caption)"]
+  expect tray_calls(tab) == ["blank()", "image.letter(caption)"]
 }
 
 test "it's forgotten once another suggestion is followed" {
@@ -416,13 +389,13 @@ test "it's forgotten once another suggestion is followed" {
 test "Unit can be made just while a line declares it" {
   set_time_limit(120s)
   units = "unit_named(Name) -> Unit\nmeasure(Unit) -> Quantity\ntry Name -> Quantity"
-  tab = open_with(units)
+  tab = pasted(units)
   expect tab.is_visible("Quantity is out of reach")
   expect tab.texts(css(".gap .missing")) == ["Missing Unit"]
-  edit_to(tab, "{units}\n{each("type Unit", "type Meter extends Unit")}")
+  revise(tab, "{units}\n{each("type Unit", "type Meter extends Unit")}")
   expect suggested(tab) == ["unit_named(name)", "measure(unit)"]
   tab.click("Follow all")
-  expect tab.texts(css(".tray .call")).size == 2
-  edit_to(tab, units)
-  expect tab.texts(css(".tray .variable")) == ["name: Name"]
+  expect tray_calls(tab).size == 2
+  revise(tab, units)
+  expect tray_things(tab) == ["name: Name"]
 }
