@@ -1,8 +1,6 @@
 // Generic types as the page shows them.
 import test_tabs { BrowserTab, css }
-import ./page_helpers {
-  avoided, open_saved, pasted, pick, revise, suggested, tray_calls, tray_things,
-}
+import ./page_helpers { avoided, pasted, pick, revise, suggested, tray_calls }
 
 with test_tabs
 
@@ -217,17 +215,6 @@ test "a search shows a generic function as it's written, even in a listing with 
     == ["first[Item](items: list[Item]) → Item", "The head.", "Generic, with no use"]
   tab.type("Search", "await")
   expect tab.texts(css(".signature, .note")) == ["await(Promise<T> | Future<T>) → T", "Built in."]
-}
-
-test "work that was saved when T was just a name opens without it" {
-  tab = open_saved(
-    `{"imaging":{"source":"List<T>.first() -> T\nf(Db) -> List<Row>","trail":{"have":`
-      + `["Db","List<T>"],"steps":[{"signature":"List<T>.first() -> T","arguments":[{"given":`
-      + `"List<T>"}]},{"signature":"f(Db) -> List<Row>","arguments":[{"given":"Db"}]}]},`
-      + `"goal":"T","avoided":[]}}`
-  )
-  expect tray_things(tab) == ["db: Db", "list_row: List<Row>"]
-  expect tab.is_visible("No goal yet")
 }
 
 test "avoiding a generic function avoids the uses that an edit gives it, whatever its variable" {

@@ -1,5 +1,5 @@
-// A slow model of generic types, from the ticket's words. It tries every written type for every
-// variable, and shares no code with the real thing.
+// A slow model of the rules under "Generic types" in README.md. It tries every written type for
+// every variable, and shares no code with the real thing.
 import ./notation/listing { read_listing }
 import ./rules/reach { Reach }
 import ./rules/tray { Tray }
@@ -66,7 +66,7 @@ fn Rule.is_readable(self) -> Bool {
   @variables().all(it => needed.has(it)) and @terms.any(it => @has_all(it))
 }
 
-// Every rule with its variables filled in, in the order that the ticket lets them win.
+// Every rule with its variables filled in, and then the built-in steps that none of those repeats.
 fn written_out(rules: [Rule]) -> List<Rule> {
   called = rules.map(it => it.called())
   written =

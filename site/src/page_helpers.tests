@@ -1,6 +1,12 @@
 // What the page's tests do to it, and read back from it.
 import test_tabs { BrowserTab, css, open_blank_tab, open_tab }
 
+// What the page suggests when it first opens.
+pub const to_thumbnail: List<Text> = [
+  "open(file_name)", "sniff(file)", "format.decoder()", "decoder.decode(file)", "Size.preview()",
+  "bitmap.thumbnail(size)",
+]
+
 // Opens the page with a listing of one's own.
 pub fn pasted(source: Str) -> BrowserTab {
   tab = open_tab("/")

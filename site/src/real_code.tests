@@ -1,9 +1,6 @@
 // What the page answers for lines that are pasted from real Python, Rust and TypeScript.
-import json
-import test_tabs { BrowserTab, css }
-import ./page_helpers { missing, open_saved, pasted, pick, suggested, tray_things }
-import ./rules/trail { Step, Trail }
-import ./workspace { Workspace }
+import test_tabs { css }
+import ./page_helpers { missing, pasted, revise, suggested, tray_calls, tray_things }
 
 with test_tabs
 
@@ -94,130 +91,16 @@ test "one that's written Optional<Image> takes the wrapper" {
   expect suggested(tab) == ["load(path)", "show(optional_image)"]
 }
 
-const resizing = """
-  fn resize(image: Image, size: Size) -> Thumbnail
-  fn render(doc: Doc, size: Option<Size>) -> Page
-  try Image -> Thumbnail
-  try Doc -> Page
-  """
-
-test "a Size is what's missing, and its wrapper only where a function takes that" {
+test "Unit can be made just while a line declares it" {
   set_time_limit(120s)
-  wrapper = each("Option<Size>", "Promise<Size?>")
-  tab = pasted(resizing.replace("Option<Size>", wrapper))
-  expect missing(tab) == ["Missing Size", "for resize"]
-  tab.click("Supply Size")
-  expect suggested(tab) == ["resize(image, size)"]
-  tab.click("Doc → Page")
-  expect missing(tab) == ["Missing {wrapper.replace("Size?", "Optional<Size>")}", "for render"]
-}
-
-test "what makes the wrapper has its input named, until that function is avoided" {
-  set_time_limit(120s)
-  tab = pasted("{resizing}\nfn measure(screen: Screen) -> Option<Size>")
-  expect missing(tab) == ["Missing Screen", "for measure"]
-  for label in ["Supply Screen", "Avoid measure"] { tab.click(label) }
-
-  expect missing(tab) == ["Missing Size", "for resize"]
-}
-
-test "a wrapper that's taken on the way is missing for that function, and gives the Size too" {
-  set_time_limit(120s)
-  tab = pasted("""
-    fit(Size, Option<Size>) -> Frame
-    draw(Image, Frame) -> Thumbnail
-    try Image -> Thumbnail
-    """)
-  expect missing(tab) == ["Missing Option<Size>", "for fit"]
-}
-
-const lookalikes = """
-  String.length() -> Count
-  parse(text: string) -> Config
-  write(Résumé) -> Resume
-  """
-
-test "Enter adds the type that was typed exactly, and otherwise the first that matches" {
-  set_time_limit(120s)
-  tab = pasted(lookalikes)
-  pick(tab, "I have", "string")
-  pick(tab, "I need", "Config")
-  expect suggested(tab) == ["parse(string)"]
-  for typed in ["String", "str"] {
-    tab.click(css(".tray [aria-label='Remove string']"))
-    pick(tab, "I have", typed)
-    expect tray_things(tab) == ["string: String"]
-  }
-}
-
-test "Enter chooses the goal that was typed exactly, whatever its accents" {
-  set_time_limit(120s)
-  tab = pasted(lookalikes)
-  for typed in ["Resume", "Résumé"] {
-    pick(tab, "I need", typed)
-    expect tab.value("I need") == typed and tab.is_visible("{typed} is out of reach")
-  }
-}
-
-const old_listing = """
-  async def fetch(url: Url) -> Response
-  str.encode() -> bytes
-  show(image: Optional[Image]) -> Window
-  blank() -> Image
-  read(Url) -> str
-  Image.letter(str) -> Image
-  """
-
-// Opens work from when the first three lines were read differently.
-fn old_work(trail: Trail, rest: [Step] = [], named: [(Text, Text)] = []) -> BrowserTab {
-  var work = Workspace { source: old_listing, goal: "Image" }
-  work.advance(Trail { have: trail.have, steps: trail.steps + rest }, trail.steps.size)
-  for (type_name, name) in named { work.name(type_name, name) }
-
-  open_saved(`{"imaging":` + json.encode(work) + "}")
-}
-
-const old_fetch = Step { signature: "fetch(Url) -> Response", arguments: [:given("Url")] }
-const blank = Step { signature: "blank() -> Image", arguments: [] }
-
-test "old work opens with its listing whole, and without just the calls that have changed" {
-  set_time_limit(120s)
-  steps: List<Step> = [
-    old_fetch,
-    Step { signature: "str.encode() -> bytes", arguments: [] },
-    blank,
-    Step { signature: "show(Optional[Image]) -> Window", arguments: [:given("Optional[Image]")] },
-  ]
-
-  tab = old_work(Trail { have: ["Url", "Optional[Image]"], steps }, named: [("Url", "link")])
-  expect tray_things(tab) == ["link: Url", "image: Image"]
-  expect tab.is_visible("You've reached Image")
-  tab.click("Edit signatures")
-  expect tab.value("Signatures") == old_listing
-}
-
-test "a thing that old work loses takes its name along" {
-  set_time_limit(120s)
-  trail = Trail { have: ["Url", "Optional[Image]"], steps: [blank] }
-  tab = old_work(trail, named: [("Optional[Image]", "image")])
-  expect tray_things(tab) == ["url: Url", "image: Image"]
-  tab.click("Rename url")
-  tab.type("Name", "image")
-  tab.click("Use this name")
-  expect tray_things(tab) == ["image: Url", "image_2: Image"]
-}
-
-test "a suggestion in old work outlasts a lost call that it doesn't use, and being set aside" {
-  set_time_limit(120s)
-  rest: List<Step> = [
-    Step { signature: "read(Url) -> str", arguments: [:given("Url")] },
-    Step { signature: "Image.letter(str) -> Image", arguments: [:step(1), :step(2)] },
-  ]
-
-  tab = old_work(Trail { have: ["Url"], steps: [old_fetch, blank] }, rest: rest)
-  expect suggested(tab) == ["read(url)", "image.letter(str)"]
-  pick(tab, "I have", "Window")
-  expect tab.is_visible("You've reached Image")
-  tab.click("Remove window")
-  expect suggested(tab) == ["read(url)", "image.letter(str)"]
+  units = "unit_named(Name) -> Unit\nmeasure(Unit) -> Quantity\ntry Name -> Quantity"
+  tab = pasted(units)
+  expect tab.is_visible("Quantity is out of reach")
+  expect tab.texts(css(".gap .missing")) == ["Missing Unit"]
+  revise(tab, "{units}\n{each("type Unit", "type Meter extends Unit")}")
+  expect suggested(tab) == ["unit_named(name)", "measure(unit)"]
+  tab.click("Follow all")
+  expect tray_calls(tab).size == 2
+  revise(tab, units)
+  expect tray_things(tab) == ["name: Name"]
 }

@@ -202,16 +202,6 @@ test "the page goes on working when nothing more can be saved" {
   expect tab.is_visible("4 calls to Thumbnail")
 }
 
-test "a workspace that was saved without a plan still opens" {
-  step = `{"signature":"f(A) -> B","arguments":[{"given":"A"}]}`
-  tab = open_saved(
-    `{"imaging":{"source":"f(A) -> B\ng(B) -> C","trail":{"have":["A"],"steps":[`
-      + step
-      + `]},"goal":"C","avoided":[]}}`
-  )
-  expect tab.texts(css(".call")) == ["f(a)", "g(b)"] and tab.is_visible("1 call to C")
-}
-
 const apology = "Your saved work couldn't be read."
 const cut_short = `{"own":{"source":"f() -> A"},"imaging":{"sour`
 

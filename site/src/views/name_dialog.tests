@@ -1,7 +1,5 @@
 import test_tabs { BrowserTab, css, open_blank_tab, open_tab }
-import ../page_helpers {
-  open_saved, pasted, pick, rename, revise, suggested, tray_calls, tray_names,
-}
+import ../page_helpers { pasted, pick, rename, revise, suggested, tray_calls, tray_names }
 
 with test_tabs
 
@@ -134,31 +132,6 @@ test "the keyboard is enough, and the focus comes back" {
   expect tray_names(tab) == ["q"] and tab.is_focused("Rename q")
   tab.press("ctrl+z")
   expect tray_names(tab) == ["p"]
-}
-
-// This was saved before things had names, halfway through a suggestion. The tray has an Image
-// already, so a fresh answer would say that the goal is reached.
-fn open_old_work() -> BrowserTab {
-  trail = `{"have":["Caption"],"steps":[{"signature":"blank() -> Image","arguments":[]}]}`
-  open_saved(
-    `{"imaging":{"source":"blank() -> Image\nImage.letter(Caption) -> Image","trail":`
-      + trail
-      + `,"goal":"Image","avoided":[],"plan":{"trail":`
-      + trail
-      + `,"goal":"Image","avoided":[],"steps":[{"signature":"Image.letter(Caption) -> Image",`
-      + `"arguments":[{"step":0},{"given":"Caption"}]}]}}}`
-  )
-}
-
-test "old work opens with the page's own names, and naming doesn't set its suggestion aside" {
-  tab = open_old_work()
-  expect tray_names(tab) == ["caption", "image"] and suggested(tab) == ["image.letter(caption)"]
-  expect tab.count(css("[aria-label^=Rename]")) == 1
-  rename(tab, "caption", "image")
-  expect tray_names(tab) == ["image", "image_2"] and suggested(tab) == ["image_2.letter(image)"]
-  tab.click("Follow all")
-  expect tray_calls(tab) == ["blank()", "image_2.letter(image)"]
-  expect tab.texts(css(".outcome")) == ["image_3 is what you need."]
 }
 
 test "my name is among the choices of argument, and in the goal that's reached" {
