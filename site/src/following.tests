@@ -1,7 +1,7 @@
 // A suggestion that's followed a call at a time: when it's kept to, set aside or forgotten.
 import test_tabs { BrowserTab, css, open_tab }
 import ./page_helpers {
-  follow_by_hand, pasted, pick, revise, suggested, to_thumbnail, tray_calls, unused,
+  follow_by_hand, pasted, pick, rename, revise, suggested, to_thumbnail, tray_calls, unused,
 }
 
 with test_tabs
@@ -194,4 +194,19 @@ test "it's forgotten once another suggestion is followed" {
   tab.click("Remove french")
   pick(tab, "I need", "Image")
   expect tab.texts(css(".outcome")) == ["image is what you need."]
+}
+
+test "it outlasts writing out the Future that async gave, and Undo brings it back once that goes" {
+  set_time_limit(120s)
+  others = "Response.json() -> Data\ntry Url -> Data"
+  tab = halfway_through("async def fetch(url: Url) -> Response\n{others}")
+  rename(tab, "url", "link")
+  revise(tab, "def fetch(url: Url) -> Future<Response>\n{others}")
+  rest: List<Text> = ["await(future_response)", "response.json()"]
+  expect tray_calls(tab) == ["fetch(link)"] and suggested(tab) == rest
+  revise(tab, "def fetch(url: Url) -> Response\n{others}")
+  expect tab.is_visible("The change took 1 thing out of your tray.")
+  expect suggested(tab) == ["fetch(link)", "response.json()"]
+  tab.click("Undo")
+  expect tray_calls(tab) == ["fetch(link)"] and suggested(tab) == rest
 }

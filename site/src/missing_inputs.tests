@@ -1,6 +1,6 @@
 // What the page says of a goal that's out of reach.
 import test_tabs { css, open_tab }
-import ./page_helpers { missing, pasted, suggested, tray_calls }
+import ./page_helpers { missing, pasted, pick, suggested, tray_calls }
 
 with test_tabs
 
@@ -63,4 +63,24 @@ test "a wrapper that's taken on the way is missing for that function, and gives 
     try Image -> Thumbnail
     """)
   expect missing(tab) == ["Missing Option<Size>", "for fit"]
+}
+
+test "the goal itself is missing once the step that opens its wrapper is avoided" {
+  set_time_limit(120s)
+  tab = pasted("async def str.load(self, size: Optional[Size]) -> Image | None")
+  pick(tab, "I have", "str")
+  pick(tab, "I need", "Image")
+  expect missing(tab) == ["Missing Size", "for str.load"]
+  tab.click("Supply Size")
+  expect suggested(tab)
+    == ["str.load(size)", "await(future_optional_image)", "unwrap(optional_image)"]
+  tab.click("Avoid await")
+  expect missing(tab) == ["Missing Image"]
+}
+
+test "just three sets are named, and one whose result has to be opened comes after the others" {
+  set_time_limit(120s)
+  tab = pasted("async a(Key) -> Door\nb(Pin) -> Door?\nc(Card) -> Door\nd(Face) -> Door")
+  pick(tab, "I need", "Door")
+  expect missing(tab) == ["Missing Card", "for c", "Missing Face", "for d", "Missing Key", "for a"]
 }

@@ -1,6 +1,6 @@
 // What the page answers for lines that are pasted from real Python, Rust and TypeScript.
 import test_tabs { css }
-import ./page_helpers { missing, pasted, revise, suggested, tray_calls, tray_things }
+import ./page_helpers { missing, pasted, pick, revise, suggested, tray_calls, tray_things, unused }
 
 with test_tabs
 
@@ -103,4 +103,32 @@ test "Unit can be made just while a line declares it" {
   expect tray_calls(tab).size == 2
   revise(tab, units)
   expect tray_things(tab) == ["name: Name"]
+}
+
+const unit_and_os = """
+  os.name() -> Text
+  async tick(Clock) -> Unit
+  try Clock -> Text
+  """
+
+test "lines that are skipped as circles make neither Unit a result nor os a receiver" {
+  set_time_limit(120s)
+  tab = pasted("type Unit extends Unit\ntype os extends os\n{unit_and_os}")
+  expect tab.texts(css(".entry")) == ["Clock", "Text"]
+  expect suggested(tab) == ["os.name()"] and unused(tab) == ["Doesn't use clock."]
+  expect tab.texts(css(".signature, .verdict"))
+    == ["tick(Clock)", "Possible, but returns nothing", "os.name() → Text"]
+  tab.click("Edit signatures")
+  expect tab.texts(css(".problems li")) == [
+    "Line 1: Extending Unit would make Unit its own ancestor.",
+    "Line 2: Extending os would make os its own ancestor.",
+  ]
+}
+
+test "lines that are accepted do both" {
+  set_time_limit(120s)
+  tab = pasted("type Unit\ntype os\n{unit_and_os}")
+  expect missing(tab) == ["Missing os", "for os.name"]
+  pick(tab, "I need", "Unit")
+  expect suggested(tab) == ["tick(clock)", "await(future_unit)"]
 }

@@ -38,6 +38,14 @@ test "a bad line is explained, and the rest can still be used" {
   expect tab.is_visible("1 line skipped") and tab.is_visible("2 calls to Friend")
 }
 
+test "every skipped line is counted, and the first 50 are explained" {
+  tab = open_tab("/")
+  draft_own(tab, "what?\n".repeat(52) + "f(A) -> B")
+  expect tab.texts(css(".tally")) == ["1 function and 2 types. 52 lines will be skipped."]
+  reason = "Write a function like open(FileName) -> File, or begin with “type”."
+  expect tab.texts(css(".problems li")) == List.filled_by(50, at => "Line {at + 1}: {reason}")
+}
+
 test "an edit takes out of the tray just what it makes impossible, and can be undone" {
   tab = pasted(pets)
   tab.click("Follow all")

@@ -115,6 +115,15 @@ test "the tray says why a name has a number, for as long as it has" {
   expect suggested(tab) == ["open(path)", "decode(file_2)", "image.shrink(box)"]
 }
 
+test "a name mustn't hide the class of a generic constructor" {
+  set_time_limit(120s)
+  tab = pasted("new Box<T>(T)\npack(Box<Image>) -> Parcel\ntry Image -> Parcel")
+  expect suggested(tab) == ["new Box<Image>(image)", "pack(box_image)"]
+  rename(tab, "image", "Box")
+  expect clashes(tab) == ["“Box” would hide a function of this library, so this is Box_2."]
+  expect suggested(tab) == ["new Box<Image>(Box_2)", "pack(box_image)"]
+}
+
 test "the keyboard is enough, and the focus comes back" {
   tab = open_tab("/")
   tab.focus("As code")
