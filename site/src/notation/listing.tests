@@ -318,7 +318,7 @@ test "a small name is the receiver just when it's a written type, or its line li
     :call(name, form) = entry else continue
     is_method = form != :static and written.has(name)
     expect library.functions.filter(it => it.title() == "{name.spelled}.f{at}") is [function]
-      and function.is_method == is_method
+      and function.is_method() == is_method
       and function.needs.map(need => need.type_name).join(", ")
         == if is_method { "{name.spelled}, Box<Row>" } else { "Box<Row>" }
     expect written.has(name) or not library.types.has(name.spelled)

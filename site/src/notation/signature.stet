@@ -58,8 +58,9 @@ fn read_name(name: Str) -> Function {
     fail Unreadable { reason: "The function's name is missing." }
   }
 
-  if name.strip_prefix("new ") is some(made) {
-    return Function { name: "new {read_type(made)}", returns: read_type(made) }
+  if name.strip_prefix("new ") is some(text) {
+    made = read_type(text)
+    return Function { name: made, kind: :constructor, returns: made }
   }
 
   (bare, listed) = cut_listed(name)
@@ -89,7 +90,7 @@ fn function_named(name: Str) -> Function {
   before_dot = owner_in(name)
   if before_dot is some(owner) and not looks_like_module(owner) {
     needs: List<Parameter> = [Parameter { type_name: read_type(owner) }]
-    return Function { name: name[owner.size + 1..], is_method: true, needs }
+    return Function { name: name[owner.size + 1..], kind: :method, needs }
   }
 
   if not is_path(name) {
@@ -120,8 +121,8 @@ fn looks_like_module(owner: Str) -> Bool {
 fn add_parameter(edit function: Function, text: Str) {
   if words_for_receiver.has(text) {
     expect_receiver(edit function)
-    if function.is_method { return }
-    fail Unreadable { reason: "Say whose method this is, as in Image.{function.name}(…)." }
+    if function.is_method() { return }
+    fail Unreadable { reason: "Say whose method this is, as in Image.{function.called()}(…)." }
   }
 
   (declaration, default) = text.cut('=')
@@ -132,7 +133,7 @@ fn add_parameter(edit function: Function, text: Str) {
   }
 
   if words_for_receiver.has(name) { expect_receiver(edit function) }
-  if function.is_method and words_for_receiver.has(name) {
+  if function.is_method() and words_for_receiver.has(name) {
     owner = function.needs[0].type_name
     given = read_type_without_none(type_text)
     if given == owner or read_type(type_text) == owner { return }

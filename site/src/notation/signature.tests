@@ -5,7 +5,7 @@ fn reading(line: Str) -> Text {
 test "a method's receiver is its first need" {
   expect read_signature("Image.resize(size: Size, Filter) -> Image") == Function {
     name: "resize",
-    is_method: true,
+    kind: :method,
     needs: [
       Parameter { type_name: "Image" },
       Parameter { name: "size", type_name: "Size" },
@@ -55,7 +55,7 @@ test "however a method is written, it needs its receiver once, and then its para
   owner = "{module}{name}"
   for receiver in ["", "self, ", "&mut self, ", "self: {owner}, ", "this: {owner}, "] {
     function = read_signature("{owner}.read({receiver}Size) -> Bytes")
-    expect function.is_method and function.name == "read"
+    expect function.is_method() and function.name == "read"
     expect function.needs.map(need => need.type_name) == [owner, "Size"]
   }
 }

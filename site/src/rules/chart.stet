@@ -82,7 +82,7 @@ fn assign_lanes(inputs: [List<Int>], columns: [Int]) -> List<Int> {
 fn place(tray: Tray, columns: [Int], lanes: [Int]) -> List<Spot> {
   labels = tray.things.map(thing => shortened(thing.type_name))
   makers = tray.things.map(
-    thing => thing.call.map(call => shortened(tray.library.functions[call.function].name))
+    thing => thing.call.map(call => shortened(tray.library.functions[call.function].called()))
   )
 
   var widths: List<Int> = List.filled(columns.size, 84)

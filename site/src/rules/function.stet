@@ -4,15 +4,17 @@ import ./pattern { contents, words_in }
 // `name` is empty if the signature gave only a type.
 pub data Parameter { name: Text = "", type_name: Text }
 
+// A method's receiver is the first of its needs. A constructor's name is the type after its `new`.
+pub type Kind = plain | method | constructor
+
 pub data Function {
   name: Text,
+  kind: Kind = :plain,
   // The variables that follow the name, with their brackets, as in "<K, V>".
   listed: Text = "",
   // The module that the name begins with, unless the line says `static`. It may yet prove to be
   // the receiver's type.
   module: Text? = none,
-  // A method's receiver is the first of its needs.
-  is_method: Bool = false,
   needs: List<Parameter> = [],
   // Optional parameters are shown in the reference, but a call leaves them out.
   options: List<Parameter> = [],
@@ -23,11 +25,18 @@ pub data Function {
   // For a use, the signature of its generic function.
   origin: Text? = none,
   is_built_in: Bool = false,
-} where not is_method or needs.size > 0
+} where kind != :method or needs.size > 0
+
+pub fn Function.is_method(self) -> Bool { @kind == :method }
+
+// The name as a call has it, as in "resize" or "new Canvas".
+pub fn Function.called(self) -> Text {
+  if @kind == :constructor { "new {@name}" } else { @name }
+}
 
 // The name with its receiver's type, as in "Image.resize".
 pub fn Function.title(self) -> Text {
-  if @is_method { "{@needs[0].type_name}.{@name}" } else { @name }
+  if @is_method() { "{@needs[0].type_name}.{@name}" } else { @called() }
 }
 
 // Takes its module, if it has one, for its receiver's type.
@@ -35,7 +44,7 @@ pub fn Function.make_method(edit self) {
   type_name = @module.take() else return
   @name = Text(@name[type_name.size + 1..])
   @needs.insert(0, Parameter { type_name })
-  @is_method = true
+  @kind = :method
 }
 
 // The function once it's marked `async`.
@@ -53,7 +62,7 @@ pub fn Function.as_written(self) -> Function {
 
 // The needs that are written between the parentheses.
 pub fn Function.listed_needs(self) -> [Parameter] {
-  if @is_method { @needs[1..] } else { @needs[..] }
+  if @is_method() { @needs[1..] } else { @needs[..] }
 }
 
 // The types that it needs, and its result.
@@ -66,7 +75,7 @@ pub fn Function.main_types(self) -> List<Text> {
 // Every type on its line, including the one in a constructor's name.
 pub fn Function.types(self) -> List<Text> {
   var names = @main_types() + @options.map(option => option.type_name)
-  if @name.strip_prefix("new ") is some(made) { names.push(made) }
+  if @kind == :constructor { names.push(@name) }
   names
 }
 
@@ -74,7 +83,7 @@ pub fn Function.types(self) -> List<Text> {
 pub fn Function.with_types(self, changed: fn(Str) -> Text) -> Function {
   Function {
     ..self,
-    name: if @name.strip_prefix("new ") is some(made) { "new {changed(made)}" } else { @name },
+    name: if @kind == :constructor { changed(@name) } else { @name },
     listed: "",
     needs: @needs.map(need => Parameter { ..need, type_name: changed(need.type_name) }),
     options: @options.map(option => Parameter { ..option, type_name: changed(option.type_name) }),

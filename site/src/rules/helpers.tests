@@ -9,7 +9,8 @@ pub fn tray_of(source: Str, have: [Text]) -> Tray {
 // Each call with its arguments' positions, such as "open(0)".
 pub fn calls(tray: Tray) -> List<Text> {
   tray.things.filter_map(thing => thing.call).map(call => {
-    "{tray.library.functions[call.function].name}({call.arguments.map(at => "{at}").join(", ")})"
+    function = tray.library.functions[call.function]
+    "{function.called()}({call.arguments.map(at => "{at}").join(", ")})"
   })
 }
 

@@ -7,7 +7,7 @@ fn pictures() -> Library {
   library.add_function(Function { name: "blank", returns: "Image" })
   library.add_function(Function {
     name: "shrink",
-    is_method: true,
+    kind: :method,
     needs: [image],
     returns: "Thumbnail",
   })

@@ -32,7 +32,7 @@ pub fn variable_names(tray: Tray, chosen: Names) -> List<Text> {
   }
 
   called = tray.library.functions
-    .filter(function => not function.is_method)
+    .filter(function => not function.is_method())
     .map(function => first_word(function.name))
   var taken = Set.of(reserved_words + called)
   var names = List<Text>()
@@ -86,7 +86,7 @@ pub fn clash_of(library: Library, name: Str) -> Clash? {
   claim (result == :hiding) == (hides(library, name) and not reserved_words.has(name))
 
   if reserved_words.has(Text(name)) { return :reserved }
-  if library.functions.any(it => not it.is_method and first_word(it.name) == name) {
+  if library.functions.any(it => not it.is_method() and first_word(it.name) == name) {
     return :hiding
   }
 
@@ -99,7 +99,9 @@ fn numbered(stem: Str, number: Int) -> Text {
 
 // A variable mustn't hide a function, or the module that one is in.
 spec fn hides(library: Library, name: Str) -> Bool {
-  any function in library.functions { not function.is_method and first_word(function.name) == name }
+  any function in library.functions {
+    not function.is_method() and first_word(function.name) == name
+  }
 }
 
 spec fn is_taken(library: Library, earlier: [Text], name: Str) -> Bool {
@@ -127,10 +129,7 @@ spec fn is_first_free(
 }
 
 // The name that a call begins by looking up, such as "json" in json.parse or new json.Parser.
-fn first_word(function_name: Str) -> Text {
-  path = function_name.strip_prefix("new ") else function_name
-  path.cut('.').0.cut(':').0.cut('<').0.cut('[').0
-}
+fn first_word(path: Str) -> Text { path.cut('.').0.cut(':').0.cut('<').0.cut('[').0 }
 
 fn snake_case(type_name: Str) -> Text {
   var spaced = ""
@@ -148,11 +147,11 @@ fn snake_case(type_name: Str) -> Text {
 pub fn expression(tray: Tray, names: [Text], call: Call) -> Text {
   function = tray.library.functions[call.function]
   arguments = call.arguments.map(at => names[at])
-  if function.is_method {
+  if function.is_method() {
     return "{arguments[0]}.{function.name}({arguments[1..].join(", ")})"
   }
 
-  "{function.name}({arguments.join(", ")})"
+  "{function.called()}({arguments.join(", ")})"
 }
 
 pub fn script(tray: Tray, chosen: Names) -> Text {

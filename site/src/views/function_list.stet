@@ -81,10 +81,10 @@ view Note(function: Function, is_suggested: Bool) {
 
 view Signature(function: Function, variables: [Text] = []) {
   <p class="signature">
-    if function.is_method {
+    if function.is_method() {
       <Type name={function.needs[0].type_name} variables={variables}/> "."
     }
-    <b>{function.name}</b>
+    <b>{function.called()}</b>
     "{function.listed}("
     for at, need in function.listed_needs() key at {
       if at > 0 { ", " }
