@@ -7,15 +7,16 @@ import ../rules/generic { Declaration, Statements }
 import ../rules/hierarchy { Hierarchy }
 import ../rules/library { Library }
 import ../rules/pattern { has_any, parts_of }
+import ../rules/scope { Scope }
 import ./words { Unreadable }
 
 // `refused` has the reason for each line that would make a type its own ancestor.
 pub data Assembly { library: Library, refused: Map<Size, Text> }
 
-pub fn assemble(lines: Statements, is_unit_declared: Bool) -> Assembly {
-  written = written_types(lines)
-  statements = with_receivers(lines, written)
-  expansion = Expansion(statements, written, is_unit_declared)
+pub fn assemble(lines: Statements, declared: Set<Text>) -> Assembly {
+  scope = Scope { declared: copy declared, written: written_types(lines) }
+  statements = with_receivers(lines, scope.written)
+  expansion = Expansion(statements, scope)
   var uses = Map<Size, List<Function>>()
   for _, use in expansion.uses { uses.get_or_insert(use.line, []).push(use.function) }
 
@@ -41,7 +42,7 @@ pub fn assemble(lines: Statements, is_unit_declared: Bool) -> Assembly {
   }
 
   for step in BuiltIn.all {
-    opened = step.uses(expansion.known, library.functions, is_unit_declared)
+    opened = step.uses(expansion.known, library.functions, scope)
     library.add_generic(step.generic(), opened)
   }
 
@@ -53,7 +54,7 @@ pub fn assemble(lines: Statements, is_unit_declared: Bool) -> Assembly {
   }
 
   // A refused line writes no type, so it mustn't lead to a use, a parent or a receiver.
-  var again = assemble(lines.filter((line, _) => not refused.has(line)), is_unit_declared)
+  var again = assemble(lines.filter((line, _) => not refused.has(line)), declared)
   for line, reason in refused { again.refused[line] = reason }
 
   again
@@ -86,7 +87,7 @@ type Sketch { links: Map<Size, List<Declaration>>, hierarchy: Hierarchy }
 fn Sketch.new(statements: Statements) -> Sketch {
   lines = statements.filter((_, it) => it is :declaration(_) and not it.variables().is_empty())
   types = Set.of(lines.values().flat_map(it => it.types()).flat_map(name => parts_of(name)))
-  Sketch { links: Expansion(lines, types, false).instances, hierarchy: Hierarchy() }
+  Sketch { links: Expansion(lines, Scope { written: types }).instances, hierarchy: Hierarchy() }
 }
 
 fn Sketch.add(edit self, line: Size) {

@@ -2,6 +2,7 @@
 import unicode
 import ../rules/generic { Declaration, Generic, Statements }
 import ../rules/library { Library }
+import ../rules/scope { Scope }
 import ./assembly { Assembly, assemble }
 import ./signature { read_signature }
 import ./variables { declaration_variables, declared_by, function_variables }
@@ -16,8 +17,7 @@ pub data Problem { key line: Size, width: Size, reason: Text }
 pub data Listing { library: Library, questions: List<Question> = [], problems: List<Problem> = [] }
 
 type Reader {
-  // Which of Unit and the capital letters are taken for types.
-  declared: Set<Text>,
+  scope: Scope,
   // What each line says, or why it's skipped.
   statements: Statements = Map(),
   questions: List<Question> = [],
@@ -32,12 +32,12 @@ pub fn read_listing(source: Str) -> Listing {
   parts = lines.map(text => cut_note(text))
   var declared = declared_names(parts.filter_map(part => part.0.strip_prefix("type ")))
   loop {
-    var reader = Reader { declared }
+    var reader = Reader { scope: Scope { declared } }
     for index, (code, note) in parts {
       reader.read_line(code, note, index + 1) catch e { reader.reasons[index + 1] = e.reason }
     }
 
-    Assembly { library, refused } = assemble(reader.statements, declared.has("Unit"))
+    Assembly { library, refused } = assemble(reader.statements, declared)
     for line, reason in refused { reader.reasons[line] = reason }
 
     // A line that was skipped declares nothing, which changes how the others read.
@@ -81,7 +81,7 @@ fn Reader.read_line(edit self, code: Str, note: Str, line: Size) {
 
   if code.strip_prefix("type ") is some(rest) {
     var declaration = read_declaration(rest, note)
-    declaration.variables = declaration_variables(declaration, @declared)
+    declaration.variables = declaration_variables(declaration, @scope.declared)
     @statements[line] = :declaration(declaration)
   } else if code.strip_prefix("try ") is some(rest) {
     @questions.push(read_question(rest, line))
@@ -131,9 +131,9 @@ fn read_declaration(text: Str, note: Str) -> Declaration {
 }
 
 fn Reader.read_function(edit self, text: Str, note: Str, line: Size) {
-  var function = read_signature(text, is_unit_declared: @declared.has("Unit"))
+  var function = read_signature(text, scope: @scope)
   function.note = note
-  variables = function_variables(function, @declared)
+  variables = function_variables(function, @scope.declared)
   signature = if variables.is_empty() {
     function.signature()
   } else {

@@ -1,6 +1,7 @@
 // Reads one function's signature, such as "Image.resize(size: Size) -> Image".
 import unicode
 import ../rules/function { Function, Parameter }
+import ../rules/scope { Scope, is_nothing }
 import ./words {
   Unreadable, is_name, is_path, mask_quotes, read_parameter_type, read_type, read_type_without_none,
   split_list,
@@ -12,10 +13,9 @@ const leading_words: List<Text> = [
   "async", "def", "export", "fn", "func", "function", "pub", "public",
 ]
 
-const words_for_nothing: List<Text> = ["void", "None", "()"]
 const words_for_receiver: List<Text> = ["self", "&self", "&mut self", "this"]
 
-pub fn read_signature(line: Str, is_unit_declared: Bool = false) -> Function {
+pub fn read_signature(line: Str, scope: Scope = Scope {}) -> Function {
   (head, some(rest)) = line.cut('(') else fail Unreadable {
     reason: "Write a function like open(FileName) -> File, or begin with “type”.",
   }
@@ -25,7 +25,7 @@ pub fn read_signature(line: Str, is_unit_declared: Bool = false) -> Function {
   (name, is_async) = cut_leading_words(head)
   var function = read_name(name)
   for item in split_list(rest[..close]) { add_parameter(edit function, item) }
-  if read_result(rest[close + 1..]) is some(made) and (made != "Unit" or is_unit_declared) {
+  if read_result(rest[close + 1..]) is some(made) and not scope.is_undeclared_unit(made) {
     function.returns = made
   }
 
@@ -170,5 +170,5 @@ fn read_result(tail: Str) -> Text? {
   if text.is_empty() { return none }
   made = (text.strip_prefix("->") else text.strip_prefix("→") else text.strip_prefix(":"))
     else fail Unreadable { reason: "Put “->” before the result, “{text}”." }
-  if words_for_nothing.has(made.trim()) { none } else { read_type(made) }
+  if is_nothing(made.trim()) { none } else { read_type(made) }
 }

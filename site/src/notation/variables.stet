@@ -3,6 +3,7 @@ import unicode
 import ../rules/function { Function }
 import ../rules/generic { Declaration }
 import ../rules/pattern { holds_all, is_wrapper, parts_of, words_in }
+import ../rules/scope { unit }
 import ./words { Unreadable, is_name, split_list }
 
 // The names that mean something else unless they're declared, and that this line declares.
@@ -10,7 +11,7 @@ pub fn declared_by(declaration: Declaration) -> List<Text> {
   // The line `type Box<T> extends T` doesn't make a type of its own variable.
   inside = parts_of(declaration.child)[1..]
   ([declaration.child] + declaration.parents).filter(
-    name => name == "Unit" or (is_capital(name) and not inside.has(name))
+    name => name == unit or (is_capital(name) and not inside.has(name))
   )
 }
 

@@ -2,6 +2,7 @@
 import ./function { Function, Parameter }
 import ./generic { Generic }
 import ./pattern { contents, is_wrapper, words_in }
+import ./scope { Scope, is_nothing }
 
 pub table BuiltIn | accepted: Str {
   await           | "Promise<T> | Future<T>"
@@ -18,36 +19,35 @@ pub fn BuiltIn.generic(self) -> Generic {
   }
 }
 
-table opener_of(wrapper: Str) -> BuiltIn? {
+table opener_named(wrapper: Str) -> BuiltIn? {
   "Promise" or "Future"              => :await
   "Optional" or "Option" or "Result" => :unwrap
   else                               => none
 }
 
+// The step that goes with this type, whatever is inside it. An array of wrappers is no wrapper.
+fn opener_of(name: Str) -> BuiltIn? {
+  if name.ends_with("[]") { none } else { opener_named(words_in(name)[0]) }
+}
+
+pub fn is_promise(name: Str) -> Bool { opener_of(name) == :await }
+
 // The step that opens this type, and what it gives. That needn't be a written type.
 pub fn opening(name: Str) -> (BuiltIn, Text)? {
-  if not is_wrapper(name) or name.ends_with("[]") { return none }
-  step = try opener_of(words_in(name)[0])
+  if not is_wrapper(name) { return none }
+  step = try opener_of(name)
   [item, ..] = contents(name) else return none
-  if item == "void" or item == "None" { none } else { (step, item) }
+  if is_nothing(item) { none } else { (step, item) }
 }
 
 // One use for each wrapper that's known, unless one of the listing's `functions` does the same.
-pub fn BuiltIn.uses(
-  self,
-  known: Set<Text>,
-  functions: [Function],
-  is_unit_declared: Bool,
-) -> List<Function> {
+pub fn BuiltIn.uses(self, known: Set<Text>, functions: [Function], scope: Scope) -> List<Function> {
   generic = @generic()
   var uses = Map<Text, Function>()
   for name in known {
     (step, item) = opening(name) else continue
     if step != self { continue }
-    uses[name] = Function {
-      ..generic.use([item], is_unit_declared),
-      needs: [Parameter { type_name: name }],
-    }
+    uses[name] = Function { ..generic.use([item], scope), needs: [Parameter { type_name: name }] }
   }
 
   var repeated = Set<Text>()

@@ -7,14 +7,13 @@ import ./built_ins { opening }
 import ./function { Function }
 import ./generic { Declaration, Statement, Statements }
 import ./pattern { Pattern, has_any, holds_all, parts_of, words_in }
+import ./scope { Scope }
 
 // The generic function on this line, with `types` for its variables.
 pub data Use { line: Size, types: List<Text>, function: Function }
 
 pub type Expansion {
-  // The types that a variable may stand for, but for void and None.
-  pub readonly written: Set<Text>,
-  // Those, and then the ones that have been brought in.
+  // The written types, and then the ones that have been brought in.
   pub readonly known: Set<Text>,
   // By signature. One that a plain function has is left out.
   pub readonly uses: Map<Text, Use> = Map(),
@@ -22,14 +21,10 @@ pub type Expansion {
   pub readonly instances: Map<Size, List<Declaration>> = Map(),
 }
 
-pub fn Expansion.new(
-  statements: Statements,
-  written: Set<Text>,
-  is_unit_declared: Bool,
-) -> Expansion {
-  claim every _, use in result.uses { is_filling(use, statements, written, is_unit_declared) }
+pub fn Expansion.new(statements: Statements, scope: Scope) -> Expansion {
+  claim every _, use in result.uses { is_filling(use, statements, scope) }
 
-  var found = Expansion { written, known: written }
+  var found = Expansion { known: scope.written }
   anchors = anchors_of(statements)
   if anchors.is_empty() { return found }
 
@@ -38,25 +33,21 @@ pub fn Expansion.new(
     Set.of(statements.filter_map((_, it) => if it is :function(f) { f.signature() } else { none }))
   var done = 0, settled = 0
   while done < found.known.size {
-    invariant identical(found.written, written)
-    invariant every _, use in found.uses { is_filling(use, statements, written, is_unit_declared) }
+    invariant every _, use in found.uses { is_filling(use, statements, scope) }
 
     name = copy found.known.key_at(done)
     if opening(name) is some((_, item)) { found.known.add(item) }
     for number in keys_of(name).flat_map(word => by_word.get(word) else []) {
-      invariant identical(found.written, written)
-      invariant every _, use in found.uses {
-        is_filling(use, statements, written, is_unit_declared)
-      }
+      invariant every _, use in found.uses { is_filling(use, statements, scope) }
 
       anchor = anchors[number]
-      if anchor.is_result and not found.written.has(name) { continue }
+      if anchor.is_result and not scope.written.has(name) { continue }
       types = anchor.pattern.types_for(name) else continue
-      if not types.all(it => found.may_fill(it)) { continue }
+      if not types.all(it => scope.may_fill(it)) { continue }
       line = anchor.line
       match statements[line] {
         :generic(generic) =>
-          found.add_use(Use { line, types, function: generic.use(types, is_unit_declared) }, plain)
+          found.add_use(Use { line, types, function: generic.use(types, scope) }, plain)
         :declaration(declaration) => found.add_instance(line, declaration.filled(types))
         :function(_) => panic("a plain function has no anchor")
       }
@@ -78,21 +69,13 @@ pub fn Expansion.new(
 
 // The use is its line's function with one type for each variable. Each of those types is written,
 // and none is void or None.
-spec fn is_filling(
-  use: Use,
-  statements: Statements,
-  written: Set<Text>,
-  is_unit_declared: Bool,
-) -> Bool {
+spec fn is_filling(use: Use, statements: Statements, scope: Scope) -> Bool {
   statements.get(use.line) is some(:generic(generic))
     and use.types.size == generic.variables.size
-    and (every name in use.types { written.has(name) and name != "void" and name != "None" })
-    and use.function == generic.use(use.types, is_unit_declared)
-}
-
-// Whether a variable may stand for this type.
-fn Expansion.may_fill(self, name: Str) -> Bool {
-  @written.has(name) and name != "void" and name != "None"
+    and (every name in use.types {
+      scope.written.has(name) and name != "void" and name != "None"
+    })
+    and use.function == generic.use(use.types, scope)
 }
 
 // A line without variables wins, and otherwise the earlier.

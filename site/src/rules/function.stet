@@ -1,5 +1,6 @@
 // A function, as its signature describes it.
-import ./pattern { contents, words_in }
+import ./built_ins { is_promise }
+import ./pattern { contents }
 
 // `name` is empty if the signature gave only a type.
 pub data Parameter { name: Text = "", type_name: Text }
@@ -50,7 +51,7 @@ pub fn Function.make_method(edit self) {
 // The function once it's marked `async`.
 pub fn Function.as_async(self) -> Function {
   made = @returns else return self
-  if words_in(made)[0] is "Promise" | "Future" and not made.ends_with("[]") { return self }
+  if is_promise(made) { return self }
   Function { ..self, returns: "Future<{made}>", is_future_implied: true }
 }
 

@@ -1,6 +1,7 @@
 // The lines of a listing that may have variables.
 import ./function { Function }
 import ./pattern { Pattern }
+import ./scope { Scope }
 
 // A function as it's written, and its variables in the order that its needs first have them.
 pub data Generic { function: Function, variables: List<Text> }
@@ -11,7 +12,7 @@ pub fn Generic.filled(self, types: [Text]) -> Function {
 }
 
 // A use is read as if it were written out, so an undeclared Unit is no result.
-pub fn Generic.use(self, types: [Text], is_unit_declared: Bool) -> Function {
+pub fn Generic.use(self, types: [Text], scope: Scope) -> Function {
   // A variable stands for the same type in every need, and in the result.
   claim result.needs.size == @function.needs.size and every slot, need in @function.needs {
     result.needs[slot].type_name == Pattern(need.type_name, @variables).filled(types)
@@ -22,7 +23,7 @@ pub fn Generic.use(self, types: [Text], is_unit_declared: Bool) -> Function {
   }
 
   var function = @filled(types)
-  if function.returns == "Unit" and not is_unit_declared { function.returns = none }
+  if function.returns is some(made) and scope.is_undeclared_unit(made) { function.returns = none }
   function
 }
 
