@@ -1,7 +1,7 @@
 // Puts a library together from the lines that could be read, as if each use were written out.
 import ../rules/built_ins { BuiltIn }
 import ../rules/circles { find_circle }
-import ../rules/expansion { Expansion, written_types }
+import ../rules/expansion { Expansion }
 import ../rules/function { Function }
 import ../rules/generic { Declaration, Statements }
 import ../rules/hierarchy { Hierarchy }
@@ -10,20 +10,23 @@ import ../rules/pattern { has_any, parts_of }
 import ../rules/scope { Scope }
 import ./words { Unreadable }
 
-// `refused` has the reason for each line that would make a type its own ancestor.
-pub data Assembly { library: Library, refused: Map<Size, Text> }
+pub data Assembly {
+  library: Library,
+  // The reason for each line that would make a type its own ancestor.
+  refused: Map<Size, Text>,
+  // Whether any type was given a use, a built-in step or a generic parent.
+  has_matches: Bool,
+}
 
-pub fn assemble(lines: Statements, declared: Set<Text>) -> Assembly {
-  scope = Scope { declared: copy declared, written: written_types(lines) }
-  statements = with_receivers(lines, scope.written)
+pub fn assemble(take statements: Statements, scope: Scope) -> Assembly {
   expansion = Expansion(statements, scope)
   var uses = Map<Size, List<Function>>()
   for _, use in expansion.uses { uses.get_or_insert(use.line, []).push(use.function) }
 
   var library = Library(), sketch = Sketch(statements), refused = Map<Size, Text>()
-  for line, statement in statements {
+  for line, statement in take statements {
     {
-      match statement {
+      match take statement {
         :function(function) => library.add_function(function)
         :generic(generic) => library.add_generic(generic, uses.get(line) else [])
         :declaration(it) if it.variables.is_empty() =>
@@ -46,38 +49,8 @@ pub fn assemble(lines: Statements, declared: Set<Text>) -> Assembly {
     library.add_generic(step.generic(), opened)
   }
 
-  if refused.is_empty()
-      or (expansion.instances.is_empty()
-        and library.functions.all(it => it.origin is none)
-        and statements == lines) {
-    return Assembly { library, refused }
-  }
-
-  // A refused line writes no type, so it mustn't lead to a use, a parent or a receiver.
-  var again = assemble(lines.filter((line, _) => not refused.has(line)), declared)
-  for line, reason in refused { again.refused[line] = reason }
-
-  again
-}
-
-// Spelling can't tell the type in str.encode from the module in os.getcwd, but the whole listing
-// can.
-fn with_receivers(take statements: Statements, written: Set<Text>) -> Statements {
-  for _, edit statement in statements {
-    match edit statement {
-      :function(function) => settle_module(edit function, [], written)
-      :generic(generic) => settle_module(edit generic.function, generic.variables, written)
-      :declaration(_) => {}
-    }
-  }
-
-  statements
-}
-
-fn settle_module(edit function: Function, variables: [Text], written: Set<Text>) {
-  if function.module is some(name) and written.has(name) and not variables.has(name) {
-    function.make_method()
-  }
+  has_uses = library.functions.any(function => function.origin is not none)
+  Assembly { library, refused, has_matches: has_uses or not expansion.instances.is_empty() }
 }
 
 // What the generic `type` lines would link if their variables were types. That shows a circle among

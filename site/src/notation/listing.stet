@@ -1,11 +1,13 @@
 // Reads a whole listing: a function, a type or a question on each line.
 import unicode
-import ../rules/generic { Declaration, Generic, Statements }
+import ../rules/expansion { written_types }
+import ../rules/generic { Declaration, Statement, Statements }
 import ../rules/library { Library }
 import ../rules/scope { Scope }
 import ./assembly { Assembly, assemble }
+import ./owner { Owner }
 import ./signature { read_signature }
-import ./variables { declaration_variables, declared_by, function_variables }
+import ./variables { declaration_variables, declared_by }
 import ./words { Unreadable, mask_quotes, read_type, read_types }
 
 // A starting tray and a goal that the listing's author thought worth trying.
@@ -18,32 +20,42 @@ pub data Listing { library: Library, questions: List<Question> = [], problems: L
 
 type Reader {
   scope: Scope,
-  // What each line says, or why it's skipped.
+  // What each line says by itself, or why it's skipped.
   statements: Statements = Map(),
   questions: List<Question> = [],
   reasons: Map<Size, Text> = Map(),
+  // The owners that are modules so far, and may yet turn out to be written types.
+  modules: Map<Size, Owner> = Map(),
   // The line on which each signature was first given.
   lines: Map<Text, Int> = Map(),
 }
 
 // One bad line in a long paste shouldn't lose the rest, so it's reported and skipped.
+//
+// A circle only shows once the library is put together, and by then its line has had a say in how
+// the others read. So this goes round until no skipped line has had one.
 pub fn read_listing(source: Str) -> Listing {
   lines = source.lines()
   parts = lines.map(text => cut_note(text))
-  var declared = declared_names(parts.filter_map(part => part.0.strip_prefix("type ")))
+  var reader = Reader(parts, declared_names(parts.filter_map(part => part.0.strip_prefix("type "))))
   loop {
-    var reader = Reader { scope: Scope { declared } }
-    for index, (code, note) in parts {
-      reader.read_line(code, note, index + 1) catch e { reader.reasons[index + 1] = e.reason }
+    scope = Scope {
+      declared: copy reader.scope.declared,
+      written: written_types(reader.statements),
     }
 
-    Assembly { library, refused } = assemble(reader.statements, declared)
-    for line, reason in refused { reader.reasons[line] = reason }
+    (statements, has_new_receivers) = reader.with_receivers(scope)
+    Assembly { library, refused, has_matches } = assemble(statements, scope)
+    reader.skip(refused)
 
-    // A line that was skipped declares nothing, which changes how the others read.
+    // A skipped line writes no type. Only receivers and matches go by what's written, so with
+    // neither, another round would give the same library.
+    if not refused.is_empty() and (has_new_receivers or has_matches) { continue }
+
+    // Nor does it declare a name, and without that name any line may read differently.
     confirmed = reader.confirmed_names()
-    if not confirmed.has_all(declared) {
-      declared.retain_all(confirmed)
+    if confirmed != scope.declared {
+      reader = Reader(parts, confirmed)
       continue
     }
 
@@ -53,6 +65,49 @@ pub fn read_listing(source: Str) -> Listing {
       .sorted_by(problem => problem.line)
     return Listing { library, questions: reader.questions, problems }
   }
+}
+
+// Reads each line's code and note, taking these names to be declared.
+fn Reader.new(parts: [(Text, Str)], take declared: Set<Text>) -> Reader {
+  var reader = Reader { scope: Scope { declared } }
+  for index, (code, note) in parts {
+    reader.read_line(code, note, index + 1) catch e { reader.reasons[index + 1] = e.reason }
+  }
+
+  reader
+}
+
+// The statements once the written types are known, and whether those gave any function a receiver.
+fn Reader.with_receivers(self, scope: Scope) -> (Statements, Bool) {
+  var statements = @statements, has_new_receivers = false
+  for line, owner in @modules {
+    is_receiver = match edit statements[line] {
+      :function(function) => owner.settle(edit function, scope.written, [])
+      :generic(generic) => owner.settle(edit generic.function, scope.written, generic.variables)
+      :declaration(_) => false
+    }
+
+    if is_receiver { has_new_receivers = true }
+  }
+
+  (statements, has_new_receivers)
+}
+
+fn Reader.skip(edit self, refused: Map<Size, Text>) {
+  if refused.is_empty() { return }
+  @statements.retain((line, _) => not refused.has(line))
+  for line, reason in refused { @reasons[line] = reason }
+}
+
+// Those of the names that were taken to be declared that a line still declares.
+fn Reader.confirmed_names(self) -> Set<Text> {
+  var names = Set<Text>()
+  for _, statement in @statements {
+    if statement is :declaration(it) { names.extend(declared_by(it)) }
+  }
+
+  names.retain_all(@scope.declared)
+  names
 }
 
 // A function may come before the line that declares its Unit or its A, so those are looked for
@@ -67,22 +122,13 @@ fn declared_names(declarations: [Str]) -> Set<Text> {
   names
 }
 
-fn Reader.confirmed_names(self) -> Set<Text> {
-  var names = Set<Text>()
-  for line, statement in @statements {
-    if statement is :declaration(it) and not @reasons.has(line) { names.extend(declared_by(it)) }
-  }
-
-  names
-}
-
 fn Reader.read_line(edit self, code: Str, note: Str, line: Size) {
   if code.is_empty() { return }
 
   if code.strip_prefix("type ") is some(rest) {
     var declaration = read_declaration(rest, note)
-    declaration.variables = declaration_variables(declaration, @scope.declared)
-    @statements[line] = :declaration(declaration)
+    declaration.variables = declaration_variables(declaration, @scope)
+    @add(:declaration(declaration), line)
   } else if code.strip_prefix("try ") is some(rest) {
     @questions.push(read_question(rest, line))
   } else {
@@ -131,25 +177,23 @@ fn read_declaration(text: Str, note: Str) -> Declaration {
 }
 
 fn Reader.read_function(edit self, text: Str, note: Str, line: Size) {
-  var function = read_signature(text, scope: @scope)
-  function.note = note
-  variables = function_variables(function, @scope.declared)
-  signature = if variables.is_empty() {
-    function.signature()
-  } else {
-    Generic { function, variables }.signature()
+  var draft = read_signature(text)
+  draft.function.note = note
+  owner = copy draft.owner
+  @add(draft.into_statement(@scope), line)
+  if owner is some(it) and not it.is_surely_type() { @modules[line] = it }
+}
+
+fn Reader.add(edit self, take statement: Statement, line: Size) {
+  if statement.signature() is some(signature) {
+    if @lines.get(signature) is some(first) {
+      fail Unreadable { reason: "This repeats line {first}." }
+    }
+
+    @lines[signature] = line
   }
 
-  if @lines.get(signature) is some(first) {
-    fail Unreadable { reason: "This repeats line {first}." }
-  }
-
-  @lines[signature] = line
-  @statements[line] = if variables.is_empty() {
-    :function(function)
-  } else {
-    :generic(Generic { function, variables })
-  }
+  @statements[line] = statement
 }
 
 fn read_question(text: Str, line: Size) -> Question {

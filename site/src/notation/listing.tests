@@ -209,7 +209,7 @@ test "a line reads the same whatever its defaults' quotes and its comment hold" 
   }
 
   note = jumble(comment)
-  var expected = read_signature("f(A{plain}) -> C")
+  var expected = read_signature("f(A{plain}) -> C").as_written(Scope {})
   expected.note = note.trim()
   for sign in ["#", "//"] {
     expect read_listing("f(A{filled}) -> C {sign}{note}").library.functions == [expected]

@@ -1,7 +1,8 @@
 // Reads one function's signature, such as "Image.resize(size: Size) -> Image".
-import unicode
 import ../rules/function { Function, Parameter }
-import ../rules/scope { Scope, is_nothing }
+import ../rules/scope { is_nothing }
+import ./draft { Draft }
+import ./owner { owner_in }
 import ./words {
   Unreadable, is_name, is_path, mask_quotes, read_parameter_type, read_type, read_type_without_none,
   split_list,
@@ -15,7 +16,7 @@ const leading_words: List<Text> = [
 
 const words_for_receiver: List<Text> = ["self", "&self", "&mut self", "this"]
 
-pub fn read_signature(line: Str, scope: Scope = Scope {}) -> Function {
+pub fn read_signature(line: Str) -> Draft {
   (head, some(rest)) = line.cut('(') else fail Unreadable {
     reason: "Write a function like open(FileName) -> File, or begin with “type”.",
   }
@@ -23,13 +24,11 @@ pub fn read_signature(line: Str, scope: Scope = Scope {}) -> Function {
   close = closing_parenthesis(rest) else fail Unreadable { reason: "A “)” is missing." }
 
   (name, is_async) = cut_leading_words(head)
-  var function = read_name(name)
-  for item in split_list(rest[..close]) { add_parameter(edit function, item) }
-  if read_result(rest[close + 1..]) is some(made) and not scope.is_undeclared_unit(made) {
-    function.returns = made
-  }
+  var draft = Draft { ..read_name(name), is_async }
+  for item in split_list(rest[..close]) { add_parameter(edit draft, item) }
 
-  if is_async { function.as_async() } else { function }
+  draft.function.returns = read_result(rest[close + 1..])
+  draft
 }
 
 fn closing_parenthesis(text: Str) -> Int? {
@@ -53,18 +52,21 @@ fn cut_leading_words(head: Str) -> (Text, Bool) {
   (kept.join(" "), is_async)
 }
 
-fn read_name(name: Str) -> Function {
-  if name.is_empty() {
+fn read_name(text: Str) -> Draft {
+  if text.is_empty() {
     fail Unreadable { reason: "The function's name is missing." }
   }
 
-  if name.strip_prefix("new ") is some(text) {
-    made = read_type(text)
-    return Function { name: made, kind: :constructor, returns: made }
+  if text.strip_prefix("new ") is some(made) {
+    return Draft { function: Function { name: read_type(made), kind: :constructor } }
   }
 
-  (bare, listed) = cut_listed(name)
-  Function { ..function_named(bare), listed }
+  (path, listed) = cut_listed(text)
+  if path.strip_prefix("static ") is some(name) and is_path(name) {
+    return Draft { function: Function { name, listed } }
+  }
+
+  Draft { function: Function { name: path, listed }, owner: owner_in(path) }
 }
 
 // Cuts "first<T>" in two.
@@ -85,44 +87,12 @@ fn cut_listed(name: Str) -> (Str, Str) {
   (name, "")
 }
 
-fn function_named(name: Str) -> Function {
-  if name.strip_prefix("static ") is some(path) and is_path(path) { return Function { name: path } }
-  before_dot = owner_in(name)
-  if before_dot is some(owner) and not looks_like_module(owner) {
-    needs: List<Parameter> = [Parameter { type_name: read_type(owner) }]
-    return Function { name: name[owner.size + 1..], kind: :method, needs }
-  }
-
-  if not is_path(name) {
-    fail Unreadable { reason: "“{name}” isn't a function's name." }
-  }
-
-  Function { name, module: before_dot.map(it => Text(it)) }
-}
-
-// The os.path of os.path.join.
-fn owner_in(path: Str) -> Str? {
-  (owner, some(name)) = path.cut_last('.') else return none
-  if is_name(name) { owner } else { none }
-}
-
-// A small first letter suggests a module, as in os.open, and not a type, as in fs::File.read. An
-// alphabet with no capitals can't show that, so there a module's function has to say "static".
-fn looks_like_module(owner: Str) -> Bool {
-  if owner.ends_with(">") or owner.ends_with("]") or owner.ends_with("?") { return false }
-  (_, last_part) = unicode.split_suffix_where(owner, letter => letter is not '.' | ':')
-  for letter in last_part.chars {
-    if letter is not '_' | '$' { return unicode.is_lower(letter) }
-  }
-
-  true
-}
-
-fn add_parameter(edit function: Function, text: Str) {
+fn add_parameter(edit draft: Draft, text: Str) {
   if words_for_receiver.has(text) {
-    expect_receiver(edit function)
-    if function.is_method() { return }
-    fail Unreadable { reason: "Say whose method this is, as in Image.{function.called()}(…)." }
+    if edit draft.owner is some(owner) { return owner.list_self() }
+    fail Unreadable {
+      reason: "Say whose method this is, as in Image.{draft.function.called()}(…).",
+    }
   }
 
   (declaration, default) = text.cut('=')
@@ -132,30 +102,22 @@ fn add_parameter(edit function: Function, text: Str) {
     fail Unreadable { reason: "“{label}” isn't a parameter's name." }
   }
 
-  if words_for_receiver.has(name) { expect_receiver(edit function) }
-  if function.is_method() and words_for_receiver.has(name) {
-    owner = function.needs[0].type_name
+  if words_for_receiver.has(name) and edit draft.owner is some(owner) {
+    owner.list_self()
     given = read_type_without_none(type_text)
-    if given == owner or read_type(type_text) == owner { return }
-    fail Unreadable { reason: "The receiver can't be both {owner} and {given}." }
+    if given == owner.name or read_type(type_text) == owner.name { return }
+    fail Unreadable { reason: "The receiver can't be both {owner.name} and {given}." }
   }
 
   parameter = Parameter { name, type_name: read_parameter_type(type_text) }
   if default is not none or label.ends_with("?") {
-    function.options.push(parameter)
-  } else if function.options.is_empty() {
-    function.needs.push(parameter)
+    draft.function.options.push(parameter)
+  } else if draft.function.options.is_empty() {
+    draft.function.needs.push(parameter)
   } else {
     // A call leaves the optional ones out, which would move this one to the wrong position.
     fail Unreadable { reason: "Put the optional parameters last." }
   }
-}
-
-// A line that lists its receiver has a type before its dot, however that's spelled.
-fn expect_receiver(edit function: Function) {
-  module = function.module else return
-  _ = read_type(module)  // Self is no type here either.
-  function.make_method()
 }
 
 // Cuts "size: Size" in two. A bare type has no label, even if it's written fs::File.

@@ -1,9 +1,14 @@
+import ../rules/scope { Scope }
+
+// The function that a line gives when it's all that the listing has.
+fn read_alone(line: Str) -> Function { read_signature(line).as_written(Scope {}) }
+
 fn reading(line: Str) -> Text {
-  read_signature(line).signature() catch e { e.reason }
+  read_alone(line).signature() catch e { e.reason }
 }
 
 test "a method's receiver is its first need" {
-  expect read_signature("Image.resize(size: Size, Filter) -> Image") == Function {
+  expect read_alone("Image.resize(size: Size, Filter) -> Image") == Function {
     name: "resize",
     kind: :method,
     needs: [
@@ -17,7 +22,7 @@ test "a method's receiver is its first need" {
 
 test "a parameter with a question mark or a default isn't needed" {
   function =
-    read_signature(`save(image: Image, quality?: Quality, sep: Text = ",", at: Point = (0, 0))`)
+    read_alone(`save(image: Image, quality?: Quality, sep: Text = ",", at: Point = (0, 0))`)
   expect function.needs.map(need => need.name) == ["image"]
   expect function.options.map(option => option.name) == ["quality", "sep", "at"]
 }
@@ -29,13 +34,13 @@ test "modules, static functions and constructors need no receiver" {
     "Path::home() -> Path",
     "new Path()",
   )
-  function = read_signature(line)
+  function = read_alone(line)
   expect function.needs.is_empty() and function.returns == "Path"
 }
 
 test "a method needs its receiver, even if that's in a module or another alphabet" {
   owner = each("fs::File", "Файл", "_Node")
-  expect read_signature("{owner}.read() -> Bytes").needs == [Parameter { type_name: owner }]
+  expect read_alone("{owner}.read() -> Bytes").needs == [Parameter { type_name: owner }]
 }
 
 test "a receiver that's given a type isn't a second argument" {
@@ -54,7 +59,7 @@ test "however a method is written, it needs its receiver once, and then its para
   name = each("File", "Éclair", "Файл", "文件", "_File", "$File", "list[Row]", "List<os.path>")
   owner = "{module}{name}"
   for receiver in ["", "self, ", "&mut self, ", "self: {owner}, ", "this: {owner}, "] {
-    function = read_signature("{owner}.read({receiver}Size) -> Bytes")
+    function = read_alone("{owner}.read({receiver}Size) -> Bytes")
     expect function.is_method() and function.name == "read"
     expect function.needs.map(need => need.type_name) == [owner, "Size"]
   }
@@ -64,7 +69,7 @@ test "however a module's function or a static one is written, it needs just its 
   module = each("", "io.", "io::", "Io::")
   for path in ["files", "файлы", "_files", "_", "$"].map(name => "{module}{name}")
       + ["File", "Файл", "文件"].map(name => "static {module}{name}") {
-    expect read_signature("{path}.read(Size)").needs == [Parameter { type_name: "Size" }]
+    expect read_alone("{path}.read(Size)").needs == [Parameter { type_name: "Size" }]
   }
 }
 
@@ -72,7 +77,7 @@ test "no word for the receiver's type is taken for a type, wherever it stands" {
   word = each("Self", "self", "this")
   written = each("_", "_[]", "List<_>", "Map<Key, _>", "_::Item").replace("_", word)
   line = each("Image.f() -> _", "Image.f(other: _)", "Image.f(other?: _)").replace("_", written)
-  expect read_signature(line) fails Unreadable { .. }
+  expect read_alone(line) fails Unreadable { .. }
 }
 
 test "the spellings of other languages are understood" {
@@ -108,7 +113,7 @@ test "each mistake is explained" {
 }
 
 test "a type that's nested absurdly deep is refused" {
-  expect read_signature("f({"A<".repeat(5000)}B{">".repeat(5000)})") fails Unreadable { .. }
+  expect read_alone("f({"A<".repeat(5000)}B{">".repeat(5000)})") fails Unreadable { .. }
 }
 
 test "each way to write an optional means Optional, except as a parameter's whole type" {
@@ -116,8 +121,7 @@ test "each way to write an optional means Optional, except as a parameter's whol
   expect reading("f() -> {maybe}") == "f() -> Optional<Image>"
   expect reading("f({maybe}, b: {maybe})") == "f(Image, Image)"
   expect reading("f(Map<{maybe}, {maybe}>)") == "f(Map<Optional<Image>, Optional<Image>>)"
-  expect read_signature("f(a: {maybe} = None)").options
-    == [Parameter { name: "a", type_name: "Image" }]
+  expect read_alone("f(a: {maybe} = None)").options == [Parameter { name: "a", type_name: "Image" }]
 }
 
 test "an Optional that's spelled out, is a receiver or is in an array stays one" {
@@ -142,13 +146,13 @@ test "any other union is refused, wherever it stands" {
     "?",
   )
   line = each("f() -> _", "f(a: _)", "f(List<_>)").replace("_", union)
-  expect read_signature(line) fails Unreadable { .. }
+  expect read_alone(line) fails Unreadable { .. }
 }
 
-expect read_signature("f() -> A{"?".repeat(5000)}") fails Unreadable { .. }
+expect read_alone("f() -> A{"?".repeat(5000)}") fails Unreadable { .. }
 
 fn function_on(line: Str) -> Function? {
-  read_signature(line) catch Unreadable(_) { return none }
+  read_alone(line) catch Unreadable(_) { return none }
 }
 
 test "Optional in square brackets means just what | None does, as any parameter's whole type" {

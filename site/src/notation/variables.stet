@@ -3,7 +3,7 @@ import unicode
 import ../rules/function { Function }
 import ../rules/generic { Declaration }
 import ../rules/pattern { holds_all, is_wrapper, parts_of, words_in }
-import ../rules/scope { unit }
+import ../rules/scope { Scope, unit }
 import ./words { Unreadable, is_name, split_list }
 
 // The names that mean something else unless they're declared, and that this line declares.
@@ -17,14 +17,11 @@ pub fn declared_by(declaration: Declaration) -> List<Text> {
 
 fn is_capital(name: Str) -> Bool { name.char_count() == 1 and name.chars.all(unicode.is_upper) }
 
-// Returns no variables for a plain function.
-pub fn function_variables(function: Function, declared: Set<Text>) -> List<Text> {
-  written = function.as_written()
-  found = variables_in(written.types(), listed_variables(function.listed), declared)
+// Returns no variables for a plain function. `future` is what `async` will make of its result.
+pub fn function_variables(function: Function, future: read Text?, scope: Scope) -> List<Text> {
+  found = variables_in(function.types(), listed_variables(function.listed), scope.declared)
   if found.is_empty() { return [] }
-  if function.is_future_implied and found.has("Future") and function.returns is some(made) {
-    fail part_of_name("Future", made)
-  }
+  if found.has("Future") and future is some(made) { fail part_of_name("Future", made) }
 
   needed = function.needs.flat_map(need => parts_of(need.type_name))
   if found.first_where(name => not needed.has(name)) is some(free) {
@@ -32,7 +29,7 @@ pub fn function_variables(function: Function, declared: Set<Text>) -> List<Text>
   }
 
   variables = Set.of(needed).keys().filter(name => found.has(name))
-  if not written.main_types().any(name => holds_all(name, variables)) {
+  if not function.main_types().any(name => holds_all(name, variables)) {
     fail Unreadable {
       reason: "No type that it needs or returns has {found.join(" and ")} inside its brackets.",
     }
@@ -42,8 +39,8 @@ pub fn function_variables(function: Function, declared: Set<Text>) -> List<Text>
 }
 
 // Returns no variables for a plain `type` line.
-pub fn declaration_variables(declaration: Declaration, declared: Set<Text>) -> List<Text> {
-  found = variables_in([declaration.child] + declaration.parents, [], declared)
+pub fn declaration_variables(declaration: Declaration, scope: Scope) -> List<Text> {
+  found = variables_in([declaration.child] + declaration.parents, [], scope.declared)
   if found.first_where(name => not holds_all(declaration.child, [name])) is some(free) {
     fail Unreadable { reason: "A parent has the variable {free}, and {declaration.child} doesn't." }
   }

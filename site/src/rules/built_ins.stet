@@ -16,6 +16,7 @@ pub fn BuiltIn.generic(self) -> Generic {
   Generic {
     function: Function { name: @name, needs, returns: "T", is_built_in: true },
     variables: ["T"],
+    written_result: "T",
   }
 }
 

@@ -135,7 +135,7 @@ fn anchoring_types(statement: Statement) -> (List<Text>, Bool) {
     .map(need => need.type_name)
     .filter(name => holds_all(name, generic.variables))
   if not needs.is_empty() { return (needs, false) }
-  ([generic.function.as_written().returns else panic("a line with no anchor is refused")], true)
+  ([generic.written_result else panic("a line with no anchor is refused")], true)
 }
 
 // A type only matches an anchor if it has all of that one's keys.

@@ -1,6 +1,4 @@
 // A function, as its signature describes it.
-import ./built_ins { is_promise }
-import ./pattern { contents }
 
 // `name` is empty if the signature gave only a type.
 pub data Parameter { name: Text = "", type_name: Text }
@@ -13,15 +11,10 @@ pub data Function {
   kind: Kind = :plain,
   // The variables that follow the name, with their brackets, as in "<K, V>".
   listed: Text = "",
-  // The module that the name begins with, unless the line says `static`. It may yet prove to be
-  // the receiver's type.
-  module: Text? = none,
   needs: List<Parameter> = [],
   // Optional parameters are shown in the reference, but a call leaves them out.
   options: List<Parameter> = [],
   returns: Text? = none,
-  // Whether the result is in a Future only because the line says `async`.
-  is_future_implied: Bool = false,
   note: Text = "",
   // For a use, the signature of its generic function.
   origin: Text? = none,
@@ -38,27 +31,6 @@ pub fn Function.called(self) -> Text {
 // The name with its receiver's type, as in "Image.resize".
 pub fn Function.title(self) -> Text {
   if @is_method() { "{@needs[0].type_name}.{@name}" } else { @called() }
-}
-
-// Takes its module, if it has one, for its receiver's type.
-pub fn Function.make_method(edit self) {
-  type_name = @module.take() else return
-  @name = Text(@name[type_name.size + 1..])
-  @needs.insert(0, Parameter { type_name })
-  @kind = :method
-}
-
-// The function once it's marked `async`.
-pub fn Function.as_async(self) -> Function {
-  made = @returns else return self
-  if is_promise(made) { return self }
-  Function { ..self, returns: "Future<{made}>", is_future_implied: true }
-}
-
-// The function with its result as its line has it, which is what decides its variables and uses.
-pub fn Function.as_written(self) -> Function {
-  if not @is_future_implied { return self }
-  Function { ..self, returns: @returns.map(made => contents(made)[0]), is_future_implied: false }
 }
 
 // The needs that are written between the parentheses.

@@ -3,8 +3,13 @@ import ./function { Function }
 import ./pattern { Pattern }
 import ./scope { Scope }
 
-// A function as it's written, and its variables in the order that its needs first have them.
-pub data Generic { function: Function, variables: List<Text> }
+pub data Generic {
+  function: Function,
+  // In the order that its needs first have them.
+  variables: List<Text>,
+  // Its result without any Future that `async` adds, which is what its uses go by.
+  written_result: Text?,
+}
 
 // The function with a type for each variable.
 pub fn Generic.filled(self, types: [Text]) -> Function {
@@ -61,6 +66,15 @@ pub fn Statement.types(self) -> List<Text> {
     :function(function) => function.types()
     :generic(generic) => generic.function.types()
     :declaration(declaration) => [declaration.child] + declaration.parents
+  }
+}
+
+// A `type` line has none, so it may be repeated.
+pub fn Statement.signature(self) -> Text? {
+  match self {
+    :function(function) => function.signature()
+    :generic(generic) => generic.signature()
+    :declaration(_) => none
   }
 }
 
