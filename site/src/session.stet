@@ -52,9 +52,6 @@ pub fn dismiss_unread() {
 live last_shelf = storage.slot<Text>("shelf", "")
 pub var shelf = Shelf.from_name(@last_shelf.value) else Shelf.imaging
 
-live stored = @saved.value.get(@shelf.name) else Workspace(@shelf.original())
-live current = @stored.reopened(@tray)
-
 // A shelf's Undo and Redo, and the workspace that this tab last saved there.
 data Past { history: undo.History<Workspace>, latest: Workspace }
 
@@ -63,17 +60,15 @@ pub live can_undo = @pasts.get(@shelf) is some(past) and past.history.can_undo()
 pub live can_redo = @pasts.get(@shelf) is some(past) and past.history.can_redo()
 
 // The source has a live value of its own, so that it's only read again when it has changed.
-pub live source = @stored.source
+pub live source = source_on(@shelf)
 pub live listing = read_listing(@source)
 pub live library = Frozen.of(@listing.library)
-pub live tray = @stored.trail.replay(@library)
-pub live chosen_names = @current.names
 
-pub live goal: Text? = if @current.goal is some(name) and @library.types.has(name) {
-  name
-} else {
-  none
-}
+live opened = (@saved.value.get(@shelf.name) else Workspace(@shelf.original())).opened(@library)
+live current = @opened.workspace
+pub live tray = @opened.tray
+pub live goal = @opened.goal
+pub live chosen_names = @current.names
 
 live avoided_signatures = @current.avoided
 live avoided_ids = avoidance.avoided_ids(@library, @avoided_signatures)

@@ -1,6 +1,7 @@
 // Everything that someone has chosen for one library. The rest of the page is derived from it.
 import json { Json }
 import ./notation/listing { Question, read_listing }
+import ./rules/avoidance { still_known }
 import ./rules/library { Library }
 import ./rules/names { Names }
 import ./rules/trail { Step, Trail, trail_of }
@@ -32,7 +33,7 @@ pub fn Workspace.revised(self, source: Str) -> Workspace {
   spec known = read_listing(source).library
   spec kept = trail_of(@trail.replay(Frozen.of(known)))
   claim result.source == source
-  claim result.plan == if source == @source { @plan } else { @plan?.revised(Frozen.of(known)) }
+  claim result.plan == if source == @source { @plan } else { @plan?.fitted(Frozen.of(known)) }
   claim if kept != Trail {} { result.trail == kept }
   claim if @goal is some(goal) and known.types.has(goal) { result.goal == goal }
   claim every signature: Text {
@@ -45,25 +46,32 @@ pub fn Workspace.revised(self, source: Str) -> Workspace {
   }
 
   listing = read_listing(source)
-  fitted = @fitted(Frozen.of(listing.library))
-  spec still_avoided = fitted.avoided
-  var next = Workspace { ..fitted, source, plan: none }
-  if next == Workspace { source } and listing.questions.first() is some(question) {
-    next.ask(question)
+  var next = Workspace { ..@fitted(Frozen.of(listing.library)), source }
+  if next.is_blank() and listing.questions.first() is some(question) {
+    next.trail = Trail { have: question.have }
+    next.goal = question.goal
   }
 
-  prove next.avoided == still_avoided
-  next.plan = if source == @source { @plan } else { fitted.plan }
+  // The same listing is no edit, so it can't end a plan, even one that older work has left stale.
+  if source == @source { next.plan = @plan }
   next
 }
 
-// Work may have been saved when one of its lines was read differently. If that has cost the tray
-// anything, the rest follows as it would after an edit.
-pub fn Workspace.reopened(self, tray: Tray) -> Workspace {
-  claim result.source == @source
+fn Workspace.is_blank(self) -> Bool { @trail == Trail {} and @goal is none and @avoided.is_empty() }
 
-  is_whole = tray.things.size == Set.of(@trail.have).size + @trail.steps.size
-  if is_whole { self } else { @fitted(tray.library) }
+// Saved work as the page shows it. `goal` is the workspace's, if the library has that type.
+pub data Opened { workspace: Workspace, tray: Tray, goal: Text? }
+
+// Work may have been saved when one of its lines was read differently. If that has cost the tray
+// anything, the rest follows as it would after an edit. Otherwise the work stays as it was saved,
+// which spares every click a fitting, and a goal that the library lacks is just not shown.
+pub fn Workspace.opened(take self, library: Frozen<Library>) -> Opened {
+  claim result.workspace.source == old @source
+  claim if result.goal is some(goal) { goal == old @goal and library.types.has(goal) }
+
+  tray = @trail.replay(library)
+  goal = known_goal(@goal, library)
+  Opened { workspace: if @trail.is_all_in(tray) { self } else { @fitted(library) }, tray, goal }
 }
 
 // Takes out whatever makes no sense with this library.
@@ -72,23 +80,26 @@ fn Workspace.fitted(self, library: Frozen<Library>) -> Workspace {
     result.avoided.has(signature) == (@avoided.has(signature) and library.knows(signature))
   }
 
-  ids = library.ids()
-  trail = trail_of(@trail.replay(library))
+  trail = @trail.fitted(library)
   Workspace {
     source: @source,
     trail,
     names: @names.only(trail.have),
-    goal: if @goal is some(name) and library.types.has(name) { name } else { none },
-    avoided: @avoided.filter(signature => ids.has(signature) or library.generics.has(signature)),
-    plan: @plan?.revised(library),
+    goal: known_goal(@goal, library),
+    avoided: still_known(library, @avoided),
+    plan: @plan?.fitted(library),
   }
+}
+
+fn known_goal(goal: read Text?, library: Library) -> Text? {
+  if goal is some(name) and library.types.has(name) { name } else { none }
 }
 
 fn Plan.whole(self) -> Trail { Trail { have: @trail.have, steps: @trail.steps + @steps } }
 
 // The same plan for another library, unless that lacks its goal or a starting thing, or one of the
 // calls that are left could no longer be made.
-fn Plan.revised(self, library: Frozen<Library>) -> Plan? {
+fn Plan.fitted(self, library: Frozen<Library>) -> Plan? {
   claim (result is not none)
     == (@goal is some(goal)
       and library.types.has(goal)
@@ -105,13 +116,11 @@ fn Plan.revised(self, library: Frozen<Library>) -> Plan? {
       }
   }
 
-  if not library.types.has(try @goal) { return none }
   if not @trail.have.all(name => library.types.has(name)) { return none }
-  ids = library.ids()
   Plan {
-    trail: trail_of(@trail.replay(library)),
-    goal: @goal,
-    avoided: @avoided.filter(signature => ids.has(signature) or library.generics.has(signature)),
+    goal: try known_goal(@goal, library),
+    trail: @trail.fitted(library),
+    avoided: still_known(library, @avoided),
     steps: try @whole().replay_from(@trail.steps.size, library),
   }
 }

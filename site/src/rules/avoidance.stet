@@ -27,6 +27,17 @@ pub fn avoided_ids(library: Library, signatures: [Text]) -> Set<Int> {
   ids
 }
 
+// Those of the signatures that this library still has, as a function, a use or a generic function.
+pub fn still_known(library: Library, signatures: [Text]) -> List<Text> {
+  claim every signature: Text {
+    result.has(signature) == (signatures.has(signature) and library.knows(signature))
+  }
+
+  if signatures.is_empty() { return [] }
+  ids = library.ids()
+  signatures.filter(signature => ids.has(signature) or library.generics.has(signature))
+}
+
 // A use isn't listed beside its generic function.
 pub fn list_avoided(library: Library, signatures: [Text]) -> List<Avoided> {
   if signatures.is_empty() { return [] }

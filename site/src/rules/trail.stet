@@ -118,6 +118,14 @@ pub fn Trail.replay(self, library: Frozen<Library>, skipped: Int? = none) -> Tra
   tray
 }
 
+// What's left of the trail with this library.
+pub fn Trail.fitted(self, library: Frozen<Library>) -> Trail { trail_of(@replay(library)) }
+
+// Whether the trail's replay has left nothing out.
+pub fn Trail.is_all_in(self, replayed: Tray) -> Bool {
+  @have.all(name => replayed.library.types.has(name)) and trail_of(replayed).steps == @steps
+}
+
 // The steps from `first` on, with their arguments numbered as they are after a replay. Returns none
 // if any of those steps can no longer be taken.
 pub fn Trail.replay_from(self, first: Size, library: Frozen<Library>) -> List<Step>? {
