@@ -3,6 +3,8 @@ import widgets/dialog
 import widgets/shortcuts { Command }
 import widgets/toasts
 import widgets/tooltips
+import ./damage
+import ./history
 import ./session
 import ./views/damage_notice { DamageNotice }
 import ./views/editor { Editor }
@@ -28,8 +30,8 @@ const commands: List<Command<Shortcut>> = [
 fn run_shortcut(shortcut: Shortcut) {
   match shortcut {
     :search => Window.focus("search")
-    :undo => session.step_back()
-    :redo => session.step_forward()
+    :undo => history.step_back()
+    :redo => history.step_forward()
   }
 }
 
@@ -42,7 +44,7 @@ view Page() {
   >
     <div>
       <Masthead/>
-      if session.unread is some(text) { <DamageNotice key={text} text={text}/> }
+      if damage.unread is some(text) { <DamageNotice key={text} text={text}/> }
     </div>
     is_empty = session.library.types.is_empty() and session.library.own_generic_count() == 0
     if is_empty { <Welcome/> } else { <Workbench key={session.shelf}/> }

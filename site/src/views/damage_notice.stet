@@ -1,6 +1,6 @@
 // Says that the saved work couldn't be read, and offers its text so that a listing can be rescued.
 import extra/code_view
-import ../session
+import ../damage
 
 pub view DamageNotice(text: Str) {
   var was_copied: Bool? = none
@@ -15,7 +15,7 @@ pub view DamageNotice(text: Str) {
     <div class="row">
       <p role="alert">"Your saved work couldn't be read."</p>
       <button class="small" on.click={copy_text()}>"Copy the old text"</button>
-      <button class="ghost small" on.click={session.dismiss_unread()}>"Dismiss"</button>
+      <button class="ghost small" on.click={damage.dismiss_unread()}>"Dismiss"</button>
       <span class="muted" role="status">
         match @was_copied {
           none => ""

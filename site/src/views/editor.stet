@@ -4,8 +4,9 @@ import uploads
 import extra/code_view { Mark }
 import widgets/dialog
 import widgets/toasts
+import ../actions
 import ../notation/listing { Listing, read_listing }
-import ../session
+import ../saving
 import ../shelf { Shelf }
 
 const max_problems_shown = 50
@@ -20,12 +21,12 @@ pub view Editor() {
 }
 
 view EditorDialog(shelf: Shelf) {
-  var first_draft = session.source_on(shelf)
+  var first_draft = saving.source_on(shelf)
   var draft = @first_draft
   live listing = read_listing(@draft)
   live marks =
     @listing.problems.map(problem => Mark { line: problem.line, start: 0, end: problem.width })
-  live is_changed = @draft != session.source_on(shelf)
+  live is_changed = @draft != saving.source_on(shelf)
 
   task guard_draft {
     run while @is_changed
@@ -69,7 +70,7 @@ view EditorDialog(shelf: Shelf) {
   action use_draft() {
     skip if running
 
-    if session.source_on(shelf) != @first_draft
+    if saving.source_on(shelf) != @first_draft
         and not await dialog.confirm(
           "Replace the other tab's signatures?",
           detail: "Another tab has changed them since you began editing.",
@@ -80,7 +81,7 @@ view EditorDialog(shelf: Shelf) {
       return
     }
 
-    lost = session.use_source(shelf, @draft) else return
+    lost = actions.use_source(shelf, @draft) else return
     if lost > 0 {
       toasts.show(
         "The change took {lost.with_noun("thing", "things")} out of your tray.",

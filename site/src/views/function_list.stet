@@ -1,5 +1,6 @@
 // Functions as the reference lists them.
 import icons { Icon }
+import ../actions
 import ../browsing
 import ../rules/function { Function, Parameter }
 import ../rules/generic { Generic }
@@ -60,7 +61,7 @@ view FunctionRow(id: Int) {
         on.click={
           // The second half of a double click lands on the entry that the first half opened.
           if event.click_count > 1 { return }
-          session.follow(id)
+          actions.follow(id)
           browsing.open(made)
         }
       >

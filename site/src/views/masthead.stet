@@ -1,4 +1,5 @@
 import icons { Icon }
+import ../history
 import ../session
 import ../shelf { Shelf }
 import ./editor
@@ -28,8 +29,8 @@ pub view Masthead() {
         class="ghost icon"
         aria-label="Undo"
         data-tip="Undo"
-        disabled={not session.can_undo}
-        on.click={session.step_back()}
+        disabled={not history.can_undo}
+        on.click={history.step_back()}
       >
         <Icon name={icons.undo_2}/>
       </button>
@@ -37,8 +38,8 @@ pub view Masthead() {
         class="ghost icon"
         aria-label="Redo"
         data-tip="Redo"
-        disabled={not session.can_redo}
-        on.click={session.step_forward()}
+        disabled={not history.can_redo}
+        on.click={history.step_forward()}
       >
         <Icon name={icons.redo_2}/>
       </button>

@@ -1,6 +1,7 @@
 // Where someone gives a starting thing their own name.
 import icons { Icon }
 import widgets/dialog
+import ../actions
 import ../session
 import ./question_bar { select_all }
 
@@ -26,7 +27,7 @@ view NameDialog(type_name: Str, on.close) {
   var reason: Text? = none
 
   fn save() {
-    is_saved = session.rename(type_name, @draft) catch e {
+    is_saved = actions.rename(type_name, @draft) catch e {
       @reason = e.reason()
       Window.focus("name")
       return

@@ -1,6 +1,7 @@
 // Where someone says what they have and what they need.
 import browser
 import widgets/combobox { Option }
+import ../actions
 import ../rules/lookup { type_options }
 import ../session
 
@@ -28,7 +29,7 @@ view Questions() {
     <span class="muted">"Try"</span>
     for question in session.listing.questions {
       is_asked = session.goal == question.goal and session.tray.given() == question.have
-      <button class="ghost small" aria-pressed={is_asked} on.click={session.ask(question)}>
+      <button class="ghost small" aria-pressed={is_asked} on.click={actions.ask(question)}>
         "{question.have.join(", ")} → {question.goal}"
       </button>
     }
@@ -40,7 +41,7 @@ view NeedField() {
   var typed: Text? = none
 
   fn stop_typing() {
-    if @typed is some(text) and text.is_blank() { session.aim_at(none) }
+    if @typed is some(text) and text.is_blank() { actions.aim_at(none) }
     @typed = none
   }
 
@@ -52,7 +53,7 @@ view NeedField() {
     mode={if (@typed else "").is_blank() { :suggest } else { :auto_highlight }}
     on.input={@typed = value}
     on.pick={
-      session.aim_at(value)
+      actions.aim_at(value)
       @typed = none
     }
     on.focus={select_all()}
@@ -76,7 +77,7 @@ view HaveField() {
     chosen={as_options(session.tray.given())}
     options={as_options(matching(@typed))}
     on.search={@typed = value}
-    on.change={session.start_with(value.map(option => option.value))}
+    on.change={actions.start_with(value.map(option => option.value))}
   />
 }
 

@@ -1,4 +1,5 @@
 // The middle of the page: one type's entry, what a search found, or the calls that are possible.
+import ../actions
 import ../browsing
 import ../rules/lookup { Group }
 import ../session
@@ -55,11 +56,11 @@ view TypeEntry(name: Str) {
       <button
         class="small"
         disabled={@given.has(name)}
-        on.click={session.start_with(@given + [name])}
+        on.click={actions.start_with(@given + [name])}
       >
         "I have this"
       </button>
-      <button class="small" disabled={session.goal == name} on.click={session.aim_at(name)}>
+      <button class="small" disabled={session.goal == name} on.click={actions.aim_at(name)}>
         "I need this"
       </button>
     </div>

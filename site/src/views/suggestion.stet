@@ -1,5 +1,6 @@
 // The calls that lead from the tray to the goal, or why there are none.
 import icons { Icon }
+import ../actions
 import ../rules/gaps { Gap }
 import ../rules/script { variable_names }
 import ../rules/tray { Tray }
@@ -73,7 +74,7 @@ view Steps(route: Tray) {
           on.click={
             // The second half of a double click lands on the call that has taken this one's place.
             if event.click_count > 1 { return }
-            session.avoid(call.function)
+            actions.avoid(call.function)
           }
         >
           <Icon name={icons.ban}/>
@@ -82,8 +83,8 @@ view Steps(route: Tray) {
     }
   </ol>
   <div class="row actions">
-    <button class="primary" on.click={session.follow_next()}>"Follow the next call"</button>
-    <button on.click={session.follow_all()}>"Follow all"</button>
+    <button class="primary" on.click={actions.follow_next()}>"Follow the next call"</button>
+    <button on.click={actions.follow_all()}>"Follow all"</button>
   </div>
 }
 
@@ -114,7 +115,7 @@ view MissingInputs(gaps: [Gap], goal: Str) {
       <button
         class="small"
         aria-label="Supply {gap.missing.join(" and ")}"
-        on.click={session.start_with(session.tray.given() + gap.missing)}
+        on.click={actions.start_with(session.tray.given() + gap.missing)}
       >
         "Supply"
       </button>
@@ -129,7 +130,7 @@ view Avoided() {
       <button
         class="link"
         aria-label="Allow {function.title}"
-        on.click={session.allow(function.signature)}
+        on.click={actions.allow(function.signature)}
       >
         "Allow"
       </button>

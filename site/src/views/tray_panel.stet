@@ -1,5 +1,6 @@
 // The things that someone has, and how each was made.
 import icons { Icon }
+import ../actions
 import ../rules/script { chosen_for, clash_of, variable_names }
 import ../rules/tray { Call, Thing }
 import ../session
@@ -40,7 +41,7 @@ pub view TrayPanel() {
               on.click={
                 // The second half of a double click lands on the thing that has moved up.
                 if event.click_count > 1 { return }
-                session.remove(at)
+                actions.remove(at)
               }
             >
               <Icon name={icons.x}/>
@@ -76,7 +77,7 @@ view ArgumentChoices(at: Int, call: Call, names: [Text]) {
       <select
         aria-label="{label} for {names[at]}"
         value={call.arguments[slot]}
-        on.change={session.pass(at, slot, value)}
+        on.change={actions.pass(at, slot, value)}
       >
         for source in sources { <option value="{source}">{names[source]}</option> }
       </select>
