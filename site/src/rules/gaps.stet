@@ -1,12 +1,20 @@
 // Explains a goal that's out of reach, by naming the inputs that are missing.
 //
 // To find them, pretend that the library has a costly function that makes each candidate from
-// nothing, and see which of those the cheapest recipe for the goal calls.
+// nothing, and see which of those the cheapest recipe for the goal calls. Each proposal is then
+// checked by a real search, and rid of any input that it can do without.
+//
+// The first candidates are the roots, which no allowed function makes. If those don't do, the types
+// that can only be made from each other join them, and the last resort is the goal itself.
+//
+// An input that would only be awaited or unwrapped is no answer. wrappers.stet has that rule, and
+// if it rules out every set that's found, the search is made again without those inputs.
 import ./function { Function }
 import ./library { Library }
 import ./reach { Reach, stays_within }
 import ./route { route_to, uses_first }
-import ./tray { Thing, Tray }
+import ./tray { Tray }
+import ./wrappers { Wrappers, first_taker, is_taken, only_opened }
 
 const max_gaps = 3
 
@@ -17,25 +25,7 @@ pub data Gap { missing: List<Text>, route: Tray }
 pub fn Gap.wanted_by(self, name: Str) -> Text? {
   claim (result is not none) == is_taken(@route, name)
 
-  input = Thing { type_name: name }
-  for thing in @route.things {
-    call = thing.call else continue
-    function = @route.library.functions[call.function]
-    if not function.is_built_in and call.arguments.any(at => @route.things[at] == input) {
-      return function.title()
-    }
-  }
-
-  none
-}
-
-// The inputs that would only be awaited or unwrapped.
-fn Gap.only_opened(self) -> List<Text> {
-  claim if result.is_empty() {
-    every name in @missing { is_taken(@route, name) }
-  }
-
-  @missing.filter(name => @wanted_by(name) is none)
+  @route.library.functions[try first_taker(@route, name)].title()
 }
 
 // Returns a few alternatives, any one of which would be enough.
@@ -46,39 +36,13 @@ pub fn find_gaps(reach: Reach, goal: Str) -> List<Gap> {
 
   if reach.has(goal) { return [] }
 
-  made = made_from_others(reach.start.library, reach.avoided)
-  var candidates = unmet_needs(reach, goal)
-  loop {
-    gaps = root_gaps(reach, goal, candidates, made)
-    if gaps.is_empty() { break }
-
-    // A wrapper is proposed for a function that takes it, but the way may open it as a short cut.
-    wanted = gaps.filter(gap => gap.only_opened().is_empty())
-    if not wanted.is_empty() { return wanted }
-    opened = gaps.flat_map(gap => gap.only_opened())
-    candidates.retain(name => not opened.has(name))
-  }
+  search = Search { reach, goal, wrappers: Wrappers(reach) }
+  gaps = search.wanted_gaps(unmet_needs(reach, goal))
+  if not gaps.is_empty() { return gaps }
 
   // Nothing makes the goal from anything else, so the goal itself is what's missing.
   proof is_short(reach, reach, goal, [])
   [gap_of(reach, goal, [goal]) else never]
-}
-
-// What no allowed function makes is the root of the trouble, and the most useful thing to name.
-fn root_gaps(reach: Reach, goal: Str, candidates: [Text], made: Set<Text>) -> List<Gap> {
-  proved require not reach.has(goal)
-  claim result.size <= max_gaps
-  claim every gap in result { is_real(gap, reach, goal) and is_lean(gap, reach, goal) }
-
-  barred = barred_from_proposals(reach, made)
-  roots = candidates.filter(name => not made.has(name))
-  gaps = gaps_among(reach, goal, barred, roots)
-  if not gaps.is_empty() { return gaps }
-
-  // Inputs that can only be made from each other have no root, so they're named beside the roots.
-  rooted = Reach(reach.start.supplied(roots), avoided: barred)
-  others = candidates.filter(name => not (made.has(name) and rooted.has(name)))
-  gaps_among(reach, goal, barred, others)
 }
 
 // None of the inputs can be made from the tray, and with them the goal is reached by allowed calls.
@@ -101,15 +65,6 @@ pub spec fn is_lean(gap: Gap, reach: Reach, goal: Str) -> Bool {
 // No input is there only to be awaited or unwrapped.
 pub spec fn is_wanted(gap: Gap, goal: Str) -> Bool {
   every input in gap.missing { input == goal or is_taken(gap.route, input) }
-}
-
-// The input itself is passed to one of the listing's own functions.
-spec fn is_taken(route: Tray, input: Str) -> Bool {
-  any thing in route.things {
-    thing.call is some(call)
-      and not route.library.functions[call.function].is_built_in
-      and any at in call.arguments { route.things[at] == Thing { type_name: input } }
-  }
 }
 
 spec fn is_needed(reach: Reach, goal: Str, inputs: [Text], input: Str) -> Bool {
@@ -163,67 +118,49 @@ fn unmet_needs(reach: Reach, goal: Str) -> List<Text> {
     .sorted_by(name => library.hierarchy.lineage(name).size)
 }
 
-// The types that one of the listing's allowed functions makes without needing one already. What's
-// in a wrapper counts on both sides, so neither Font.bold() -> Font? nor
-// Option<Font>.or_fail(Text) -> Font makes a Font.
-fn made_from_others(library: Library, avoided: Set<Int>) -> Set<Text> {
-  var insides = Map<Text, Text>()
-  for id, function in library.functions {
-    if function.is_built_in and not avoided.has(id) and function.returns is some(item) {
-      for need in function.needs { insides[need.type_name] = item }
-    }
-  }
+// All that stays the same while different candidates are tried.
+type Search { reach: read Reach, goal: Str, wrappers: Wrappers }
+  claim not @reach.has(@goal)
 
-  var names = Set<Text>()
-  for id, function in library.functions {
-    if function.is_built_in or avoided.has(id) { continue }
-    made = function.returns else continue
-    held = given_by(library, insides, function.needs.map(need => need.type_name))
-    for name in given_by(library, insides, [made]) {
-      if not held.has(name) { names.add(name) }
-    }
-  }
+// The gaps that have no input that's only opened.
+fn Search.wanted_gaps(self, take candidates: List<Text>) -> List<Gap> {
+  claim result.size <= max_gaps
+  claim every gap in result { is_real(gap, @reach, @goal) and is_lean(gap, @reach, @goal) }
+  claim every gap in result { is_wanted(gap, @goal) }
 
-  names
+  loop {
+    gaps = @root_gaps(candidates)
+    wanted = gaps.filter(gap => only_opened(gap.route, gap.missing).is_empty())
+    if gaps.is_empty() or not wanted.is_empty() { return wanted }
+
+    opened = gaps.flat_map(gap => only_opened(gap.route, gap.missing))
+    candidates.retain(name => not opened.has(name))
+  }
 }
 
-// The types that these stand in for, as they are or once they've been opened.
-fn given_by(library: Library, insides: Map<Text, Text>, types: [Text]) -> Set<Text> {
-  var names = Set.of(types.flat_map(name => library.hierarchy.lineage(name))), done = 0
-  while done < names.size {
-    if insides.get(names.key_at(done)) is some(item) {
-      names.extend(library.hierarchy.lineage(item))
-    }
+// What no allowed function makes is the root of the trouble, and the most useful thing to name.
+fn Search.root_gaps(self, candidates: [Text]) -> List<Gap> {
+  claim result.size <= max_gaps
+  claim every gap in result { is_real(gap, @reach, @goal) and is_lean(gap, @reach, @goal) }
 
-    done += 1
-  }
+  made = @wrappers.made
+  roots = candidates.filter(name => not made.has(name))
+  gaps = @gaps_among(roots)
+  if not gaps.is_empty() { return gaps }
 
-  names
-}
-
-// The functions that are avoided, and the built-in steps that could only open a missing input.
-fn barred_from_proposals(reach: Reach, made: Set<Text>) -> Set<Int> {
-  var barred = reach.avoided
-  for id, function in reach.start.library.functions {
-    if function.is_built_in
-        and not function.needs.all(need => made.has(need.type_name) or reach.has(need.type_name)) {
-      barred.add(id)
-    }
-  }
-
-  barred
+  // Inputs that can only be made from each other have no root, so they're named beside the roots.
+  rooted = Reach(@reach.start.supplied(roots), avoided: @wrappers.barred)
+  @gaps_among(candidates.filter(name => not (made.has(name) and rooted.has(name))))
 }
 
 // Each gap after the first does without one input of every gap before it.
-fn gaps_among(reach: Reach, goal: Str, barred: Set<Int>, take candidates: List<Text>) -> List<Gap> {
-  proved require not reach.has(goal)
+fn Search.gaps_among(self, take candidates: List<Text>) -> List<Gap> {
   claim result.size <= max_gaps
-  claim every gap in result { is_real(gap, reach, goal) and is_lean(gap, reach, goal) }
+  claim every gap in result { is_real(gap, @reach, @goal) and is_lean(gap, @reach, @goal) }
 
-  var gaps: List<Gap> = [cheapest_gap(reach, goal, barred, candidates) else return []]
+  var gaps: List<Gap> = [@cheapest_gap(candidates) else return []]
   while gaps.size < max_gaps {
-    other =
-      alternative(reach, goal, barred, edit candidates, gaps[gaps.size - 1].missing) else break
+    other = @alternative(edit candidates, gaps[gaps.size - 1].missing) else break
     gaps.push(other)
   }
 
@@ -231,19 +168,12 @@ fn gaps_among(reach: Reach, goal: Str, barred: Set<Int>, take candidates: List<T
 }
 
 // Looks for a gap that does without one of these inputs, and strikes that one from the candidates.
-fn alternative(
-  reach: Reach,
-  goal: Str,
-  barred: Set<Int>,
-  edit candidates: List<Text>,
-  inputs: [Text],
-) -> Gap? {
-  proved require not reach.has(goal)
-  claim if result is some(gap) { is_real(gap, reach, goal) and is_lean(gap, reach, goal) }
+fn Search.alternative(self, edit candidates: List<Text>, inputs: [Text]) -> Gap? {
+  claim if result is some(gap) { is_real(gap, @reach, @goal) and is_lean(gap, @reach, @goal) }
 
   for input in inputs {
-    rest = candidates.filter(name => not reach.start.library.fits(name, input))
-    gap = cheapest_gap(reach, goal, barred, rest) else continue
+    rest = candidates.filter(name => not @reach.start.library.fits(name, input))
+    gap = @cheapest_gap(rest) else continue
     candidates = rest
     return gap
   }
@@ -251,43 +181,42 @@ fn alternative(
   none
 }
 
-fn cheapest_gap(reach: Reach, goal: Str, barred: Set<Int>, candidates: [Text]) -> Gap? {
-  proved require not reach.has(goal)
-  claim if result is some(gap) { is_real(gap, reach, goal) and is_lean(gap, reach, goal) }
+fn Search.cheapest_gap(self, candidates: [Text]) -> Gap? {
+  claim if result is some(gap) { is_real(gap, @reach, @goal) and is_lean(gap, @reach, @goal) }
 
-  inputs = propose_inputs(reach, goal, barred, candidates)
-  var best = try gap_of(reach, goal, inputs)
+  inputs = @propose_inputs(candidates)
+  var best = try gap_of(@reach, @goal, inputs)
 
   // Each need chose its recipe alone, so one input may turn out to do the work of two.
   for done, input in inputs {
-    invariant is_real(best, reach, goal)
+    invariant is_real(best, @reach, @goal)
     invariant every name in best.missing {
-      inputs[done..].has(name) or is_needed(reach, goal, best.missing, name)
+      inputs[done..].has(name) or is_needed(@reach, @goal, best.missing, name)
     }
 
-    less = gap_of(reach, goal, best.missing.filter(name => name != input)) else continue
-    proof stays_needed(reach, goal, best.missing, less.missing)
+    less = gap_of(@reach, @goal, best.missing.filter(name => name != input)) else continue
+    proof stays_needed(@reach, @goal, best.missing, less.missing)
     best = less
   }
 
   best
 }
 
-fn propose_inputs(reach: Reach, goal: Str, barred: Set<Int>, candidates: [Text]) -> List<Text> {
-  var library: Library = reach.start.library
+fn Search.propose_inputs(self, candidates: [Text]) -> List<Text> {
+  var library: Library = @reach.start.library
   first = library.functions.size
   for name in candidates {
     library.add_function(Function { name: "pretend", returns: name })
   }
 
   pretended = Set.of(List.filled_by(candidates.size, at => Int(first + at)))
-  tray = Tray(Frozen.of(library), reach.start.things.map(thing => thing.type_name))
+  tray = Tray(Frozen.of(library), @reach.start.things.map(thing => thing.type_name))
 
   // An avoided id that's no real function's mustn't rule out a pretended one.
-  var avoided = barred
+  var avoided = @wrappers.barred
   avoided.retain(id => id < first)
-  search = Reach(tray, avoided: avoided, costly: pretended)
-  recipe = search.recipes.get(goal) else return []
+  pretense = Reach(tray, avoided: avoided, costly: pretended)
+  recipe = pretense.recipes.get(@goal) else return []
 
   var inputs = List<Text>()
   for id in recipe.calls {

@@ -1,5 +1,6 @@
 import ./helpers { Letter, Line, Picks, calls, filled_tray, generated_tray, source_of, tray_of }
 import ./lookup { ids_where }
+import ./tray { Thing }
 
 fn missing(source: Str, have: [Text], avoided: [Int] = []) -> List<Text> {
   reach = Reach(tray_of(source, have), avoided: Set.of(avoided))
@@ -61,6 +62,8 @@ test "the way is from what I have if it can be, and otherwise from a missing inp
   expect ways(source, ["Other"]) == ["blank() upload(1, 2)"]
 }
 
+// The tests below don't cover this one, which has listings of any length, and a starting thing or a
+// goal that the library may not know.
 test "every input that's named is needed" (lines: List<Line>, have: Letter, goal: Letter) {
   start = generated_tray(lines, [have])
   gaps = find_gaps(Reach(start), goal.name)

@@ -38,7 +38,7 @@ pub fn outlook_for(reach: Reach, goal: Str, promised: [Call]) -> Outlook {
     leads.lead_by,
     leads.trace_back,
     route.foothold,
-    gaps.propose_inputs,
+    gaps.Search.propose_inputs,
   ]
 
   if not promised.is_empty()
