@@ -21,10 +21,10 @@ pub fn follow(id: Int) {
   var next = copy session.tray
   if not next.follow(id, suggested: session.suggested_calls) { return }
 
-  // Making the promised call by hand is still following the suggestion. After an edit, though, the
+  // Making the planned call by hand is still following the suggestion. After an edit, though, the
   // page may be suggesting another way.
-  if session.promised == session.suggested_calls
-      and next.things.last()?.call == session.promised.first() {
+  if session.planned == session.suggested_calls
+      and next.things.last()?.call == session.planned.first() {
     follow_next()
   } else {
     keep_tray(next)

@@ -34,14 +34,14 @@ live avoided_ids = avoidance.avoided_ids(@library, @avoided_signatures)
 pub live avoided = avoidance.list_avoided(@library, @avoided_signatures)
 pub live reach = Reach(@tray, avoided: @avoided_ids)
 
-// The rest of a suggestion that's being followed.
-pub live promised: List<Call> = if @workspace.planned_trail() is some(whole) {
+// The calls of the workspace's plan, which is the rest of a suggestion that's being followed.
+pub live planned: List<Call> = if @workspace.planned_trail() is some(whole) {
   whole.replay(@library).things[@tray.things.size..].filter_map(thing => thing.call)
 } else {
   []
 }
 
-pub live answer: Outlook? = @goal.map(name => outlook_for(@reach, name, @promised))
+pub live answer: Outlook? = @goal.map(name => outlook_for(@reach, name, @planned))
 
 // The tray with any suggested calls added, those calls, and the ids of their functions.
 pub live sequence = if @answer is some(:route(route)) { route } else { @tray }

@@ -5,12 +5,12 @@ import ../rules/pattern { contents }
 pub data Unreadable { reason: Text }
 
 // Every byte outside ASCII counts as a letter, so that names can be in any alphabet.
-fn is_name_byte(byte: u8) -> Bool {
+fn is_word_byte(byte: u8) -> Bool {
   byte is 'a'..='z' | 'A'..='Z' | '0'..='9' | '_' | '$' or byte >= 128
 }
 
 pub fn is_name(text: Str) -> Bool {
-  not text.is_empty() and not text[0].is_digit() and text.bytes.all(is_name_byte)
+  not text.is_empty() and not text[0].is_digit() and text.bytes.all(is_word_byte)
 }
 
 // A name that may be inside modules, such as "os.path.join" or "fs::File".
@@ -107,7 +107,7 @@ fn spell_type(text: Str, levels_left: Int) -> Text? fails Unreadable {
 
 fn spell_member(text: Str, levels_left: Int) -> Text? fails Unreadable {
   // These mean another type on each line, so taking one for a name would mix those types up.
-  first_word = text[..text.bytes.find_where(byte => not is_name_byte(byte)) else text.size]
+  first_word = text[..text.bytes.find_where(byte => not is_word_byte(byte)) else text.size]
   if first_word is "Self" | "self" | "this" {
     fail Unreadable { reason: "Write the type's own name in place of “{first_word}”." }
   }

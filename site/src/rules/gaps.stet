@@ -14,7 +14,7 @@ import ./library { Library }
 import ./reach { Reach, stays_within }
 import ./route { route_to, uses_first }
 import ./tray { Tray }
-import ./wrappers { Wrappers, first_taker, is_taken, only_opened }
+import ./wrappers { Wrappers, first_taker, is_passed, only_opened }
 
 const max_gaps = 3
 
@@ -23,7 +23,7 @@ pub data Gap { missing: List<Text>, route: Tray }
 
 // The title of the first of the listing's own functions that this missing input would be passed to.
 pub fn Gap.wanted_by(self, name: Str) -> Text? {
-  claim (result is not none) == is_taken(@route, name)
+  claim (result is not none) == is_passed(@route, name)
 
   @route.library.functions[try first_taker(@route, name)].title()
 }
@@ -64,7 +64,7 @@ pub spec fn is_lean(gap: Gap, reach: Reach, goal: Str) -> Bool {
 
 // No input is there only to be awaited or unwrapped.
 pub spec fn is_wanted(gap: Gap, goal: Str) -> Bool {
-  every input in gap.missing { input == goal or is_taken(gap.route, input) }
+  every input in gap.missing { input == goal or is_passed(gap.route, input) }
 }
 
 spec fn is_needed(reach: Reach, goal: Str, inputs: [Text], input: Str) -> Bool {

@@ -194,12 +194,12 @@ fn wrapped_source(lines: [WrappedLine]) -> Text {
 }
 
 // Whether the listing's own function takes the input itself, in a call that the goal is made from.
-fn is_taken_on_the_way(route: Tray, input: Str) -> Bool {
+fn is_passed_on_the_way(route: Tray, input: Str) -> Bool {
   source = route.things.find(Thing { type_name: input }) else return false
   for at, thing in route.things {
     call = thing.call else continue
     is_own = route.library.functions[call.function].name is "one" | "two"
-    if is_own and call.arguments.has(source) and route.uses(at) { return true }
+    if is_own and call.arguments.has(source) and route.last_comes_from(at) { return true }
   }
 
   false
@@ -232,7 +232,7 @@ test "with wrappers too, each set is enough, and has nothing that's needless or 
 
       for input in inputs {
         expect not would_reach(start, avoided, inputs.filter(name => name != input), goal)
-        expect is_taken_on_the_way(gap.route, input)
+        expect is_passed_on_the_way(gap.route, input)
       }
     }
   }

@@ -6,13 +6,13 @@ import ./tray { Call, Tray }
 
 pub type Outlook = arrived | route(Tray) | blocked(List<Gap>)
 
-// `promised` is what's left of a suggestion that's being followed. It's kept to if it still works
+// `planned` is what's left of a suggestion that's being followed. It's kept to if it still works
 // and is still allowed, since a fresh search from the fuller tray might choose other arguments. It
 // runs to its end even if an earlier result has the goal's type.
-pub fn outlook_for(reach: Reach, goal: Str, promised: [Call]) -> Outlook {
+pub fn outlook_for(reach: Reach, goal: Str, planned: [Call]) -> Outlook {
   claim if result is :arrived { reach.start.has(goal) }
   claim if reach.start.has(goal) and result is not :arrived {
-    not promised.is_empty() and result is :route(route) and adds_just(reach.start, promised, route)
+    not planned.is_empty() and result is :route(route) and adds_just(reach.start, planned, route)
   }
 
   claim if result is :route(route) { route.continues(reach.start) and route.has(goal) }
@@ -41,9 +41,9 @@ pub fn outlook_for(reach: Reach, goal: Str, promised: [Call]) -> Outlook {
     gaps.Search.propose_inputs,
   ]
 
-  if not promised.is_empty()
-      and not promised.any(call => reach.avoided.has(call.function))
-      and after_calls(reach.start, promised) is some(route)
+  if not planned.is_empty()
+      and not planned.any(call => reach.avoided.has(call.function))
+      and after_calls(reach.start, planned) is some(route)
       and is_faithful(reach, goal, route) {
     proof misses_nothing(reach, route, goal)
     return :route(route)

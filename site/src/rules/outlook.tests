@@ -20,26 +20,26 @@ test "any suggestion that's followed a call at a time is kept to, and then the g
   }
 }
 
-test "a promise isn't kept if it would leave out what I have" {
+test "a plan isn't kept if it would leave out what I have" {
   start = tray_of("blank() -> Goal\nload(Name) -> Goal", ["Name"])
   expect outlook_for(Reach(start), "Goal", [Call { function: 0, arguments: [] }]) is :route(route)
     and helpers.calls(route) == ["load(0)"]
 }
 
-test "a promise isn't kept if it would call a function that's avoided" {
+test "a plan isn't kept if it would call a function that's avoided" {
   start = tray_of("open(Name) -> File\nread(File) -> Goal\nscan(File) -> Goal", ["Name"])
-  promised = [Call { function: 0, arguments: [0] }, Call { function: 1, arguments: [1] }]
-  expect outlook_for(Reach(start, avoided: Set.of([1])), "Goal", promised) is :route(route)
+  planned = [Call { function: 0, arguments: [0] }, Call { function: 1, arguments: [1] }]
+  expect outlook_for(Reach(start, avoided: Set.of([1])), "Goal", planned) is :route(route)
     and helpers.calls(route) == ["open(0)", "scan(1)"]
-  expect outlook_for(Reach(start, avoided: Set.of([0])), "Goal", promised) is :blocked([gap])
+  expect outlook_for(Reach(start, avoided: Set.of([0])), "Goal", planned) is :blocked([gap])
     and gap.missing == ["File"]
 }
 
-test "a promise is kept if the avoided call has been made already" {
+test "a plan is kept if the avoided call has been made already" {
   var start = tray_of("open(Name) -> File\nread(File) -> Goal\nscan(File) -> Goal", ["Name"])
   expect start.follow(0)
-  promised = [Call { function: 2, arguments: [1] }]
-  expect outlook_for(Reach(start, avoided: Set.of([0])), "Goal", promised) is :route(route)
+  planned = [Call { function: 2, arguments: [1] }]
+  expect outlook_for(Reach(start, avoided: Set.of([0])), "Goal", planned) is :route(route)
     and helpers.calls(route) == ["open(0)", "scan(1)"]
 }
 

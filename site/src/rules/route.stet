@@ -23,7 +23,7 @@ pub fn route_to(reach: Reach, goal: Str) -> Tray? {
   // The cheapest way stands, unless it overlooks a thing that the goal should be made from.
   var route = reach.start
   _ = obtain(reach, edit route, goal, taken: [], is_thrifty: false)
-  if route.is_given(0) and route.uses(0) { return route }
+  if route.is_given(0) and route.last_comes_from(0) { return route }
 
   leads = leads_to(reach, goal)
   if overlooked(reach.start, leads, route) is some(held) { route = carry(reach, goal, leads, held) }
@@ -37,7 +37,7 @@ pub fn is_faithful(reach: Reach, goal: Str, route: Tray) -> Bool {
   claim if result { uses_first(reach.start, reach.avoided, goal, route) }
 
   if not route.offers(route.things.size - 1, goal) { return false }
-  if route.is_given(0) and route.uses(0) { return true }
+  if route.is_given(0) and route.last_comes_from(0) { return true }
 
   leads = leads_to(reach, goal)
   proof is_first(reach, goal, leads, route)
@@ -90,7 +90,7 @@ spec fn none_leads(start: Tray, leads: Leads, end: Int) -> Bool {
 spec fn overlooks_nothing(start: Tray, leads: Leads, route: Tray) -> Bool {
   size = start.things.size
   none_leads(start, leads, size) or any first in 0..size {
-    start.is_given(first) and route.uses(first) and none_leads(start, leads, first)
+    start.is_given(first) and route.last_comes_from(first) and none_leads(start, leads, first)
   }
 }
 
@@ -109,7 +109,7 @@ fn overlooked(start: Tray, leads: Leads, route: Tray) -> Foothold? {
     invariant none_leads(start, leads, source)
 
     if not start.is_given(source) { continue }
-    if route.uses(source) { return none }
+    if route.last_comes_from(source) { return none }
     if foothold(start, leads, source) is some(held) { return held }
   }
 
@@ -149,7 +149,7 @@ fn carry(reach: Reach, goal: Str, leads: Leads, held: Foothold) -> Tray {
   proved require all_work(reach, goal, leads) and is_firm(reach.start, leads, held)
   proved require not reach.start.has(goal)
   claim result.continues(reach.start) and keeps_clear(reach, result)
-  claim result.offers(result.things.size - 1, goal) and result.uses(held.source)
+  claim result.offers(result.things.size - 1, goal) and result.last_comes_from(held.source)
 
   var route = reach.start, at = held.at, name = held.name
   while name != goal {

@@ -1,4 +1,5 @@
 // Writes a tray as code, with a variable for each thing.
+import ./function { Function }
 import ./library { Library }
 import ./names { Names }
 import ./tray { Call, Thing, Tray }
@@ -31,9 +32,7 @@ pub fn variable_names(tray: Tray, chosen: Names) -> List<Text> {
     is_first_free(tray.library, chosen, result[..at], tray.things[at], name)
   }
 
-  called = tray.library.functions
-    .filter(function => not function.is_method())
-    .map(function => first_word(function.name))
+  called = tray.library.functions.filter_map(hiding_name)
   var taken = Set.of(reserved_words + called)
   var names = List<Text>()
   for done, thing in tray.things {
@@ -86,11 +85,13 @@ pub fn clash_of(library: Library, name: Str) -> Clash? {
   claim (result == :hiding) == (hides(library, name) and not reserved_words.has(name))
 
   if reserved_words.has(Text(name)) { return :reserved }
-  if library.functions.any(it => not it.is_method() and first_word(it.name) == name) {
-    return :hiding
-  }
+  if library.functions.any(function => hiding_name(function) == name) { :hiding } else { none }
+}
 
-  none
+// The name that a variable would hide this function by. A method is found through its receiver, so
+// it has none.
+fn hiding_name(function: Function) -> Text? {
+  if function.is_method() { none } else { first_word(function.name) }
 }
 
 fn numbered(stem: Str, number: Int) -> Text {

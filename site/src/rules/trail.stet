@@ -264,7 +264,7 @@ pub proof fn comes_back(tray: Tray, count: Size) {
   again = trail.replay(tray.library)
   rule = Replay { trail, library: tray.library, skipped: none }
   given_first(tray.things, count)
-  keeps_names(tray.library, trail.have)
+  keeps_known_types(tray.library, trail.have)
   keeps_steps(tray, rule, trail.steps.size)
   prove every at in 0..tray.things.size { again.things[at] == tray.things[at] } by {
     same_thing(tray, rule, again, at)

@@ -105,7 +105,7 @@ pub fn Tray.offspring(self, source: Int) -> List<Bool> {
 }
 
 // Whether the last thing comes from the one at `source`.
-pub fn Tray.uses(self, source: Int) -> Bool {
+pub fn Tray.last_comes_from(self, source: Int) -> Bool {
   claim result == (@things.size > 0 and @comes_from(@things.size - 1, source))
 
   @offspring(source).last() == true
@@ -125,7 +125,7 @@ pub fn Tray.unused(self) -> List<Int> {
       sources.has(it) == (it < source and @is_given(it) and not @comes_from(@things.size - 1, it))
     }
 
-    if @is_given(source) and not @uses(source) { sources.push(source) }
+    if @is_given(source) and not @last_comes_from(source) { sources.push(source) }
   }
 
   sources

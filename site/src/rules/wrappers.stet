@@ -76,7 +76,7 @@ fn barred_from_proposals(reach: Reach, made: Set<Text>) -> Set<Int> {
 // Those of the inputs that this route would only await or unwrap.
 pub fn only_opened(route: Tray, inputs: [Text]) -> List<Text> {
   claim if result.is_empty() {
-    every input in inputs { is_taken(route, input) }
+    every input in inputs { is_passed(route, input) }
   }
 
   inputs.filter(input => first_taker(route, input) is none)
@@ -84,7 +84,7 @@ pub fn only_opened(route: Tray, inputs: [Text]) -> List<Text> {
 
 // The id of the first of the listing's own functions that the route passes this input to.
 pub fn first_taker(route: Tray, input: Str) -> Int? {
-  claim (result is not none) == is_taken(route, input)
+  claim (result is not none) == is_passed(route, input)
   claim if result is some(id) { 0 <= id < route.library.functions.size }
 
   given = Thing { type_name: input }
@@ -98,7 +98,7 @@ pub fn first_taker(route: Tray, input: Str) -> Int? {
 }
 
 // The input itself is passed to one of the listing's own functions.
-pub spec fn is_taken(route: Tray, input: Str) -> Bool {
+pub spec fn is_passed(route: Tray, input: Str) -> Bool {
   any thing in route.things {
     thing.call is some(call)
       and not route.library.functions[call.function].is_built_in

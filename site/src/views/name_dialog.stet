@@ -3,7 +3,7 @@ import icons { Icon }
 import widgets/dialog
 import ../actions
 import ../session
-import ./question_bar { select_all }
+import ./fields { select_all }
 
 // `shown` is what the thing of this type is called now.
 pub view NameButton(type_name: Str, shown: Str) {

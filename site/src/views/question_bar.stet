@@ -1,9 +1,9 @@
 // Where someone says what they have and what they need.
-import browser
 import widgets/combobox { Option }
 import ../actions
 import ../rules/lookup { type_options }
 import ../session
+import ./fields { select_all }
 
 const max_options = 100
 
@@ -61,11 +61,6 @@ view NeedField() {
   >
     view row(name) { {name} }
   </combobox.Combobox>
-}
-
-// With a field's old text selected, typing replaces it.
-pub fn select_all() {
-  if document.active_element?.as<HTMLInputElement>() is some(field) { field.select() }
 }
 
 view HaveField() {

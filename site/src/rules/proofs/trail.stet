@@ -9,11 +9,11 @@ proof fn given_first(things: [Thing], count: Size) {
   if things.size > count { given_first(things[..things.size - 1], count) }
 }
 
-proof fn keeps_names(library: Library, names: [Text]) {
+proof fn keeps_known_types(library: Library, names: [Text]) {
   require every at, name in names { library.types.has(name) and not names[..at].has(name) }
   claim known_once(library, names) == names
 
-  if names.size > 0 { keeps_names(library, names[..names.size - 1]) }
+  if names.size > 0 { keeps_known_types(library, names[..names.size - 1]) }
 }
 
 // This is a replay of the tray's own trail, in its own library.
