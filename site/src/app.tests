@@ -1,6 +1,31 @@
 import test_tabs { css, open_blank_tab, open_tab }
+import ./page_helpers { missing, pasted, pick, suggested }
 
 with test_tabs
+
+const readme: Str = embed "../../README.md"
+
+// The indented blocks under "An example", which are its listing and the code that comes out.
+fn example_blocks() -> List<Text> {
+  section = (readme.cut_text("## An example").1 else "").cut_text("\n## ").0
+  blocks = section.split_text("\n\n").list().filter(block => block.starts_with("    "))
+  blocks.map(block => block.lines().map(line => line.trim()).join("\n"))
+}
+
+test "the example in README.md runs as it's shown" {
+  set_time_limit(120s)
+  [listing, code] = example_blocks() else panic("the example has a listing and its code")
+  tab = pasted(listing)
+  pick(tab, "I have", "FileName")
+  pick(tab, "I need", "Thumbnail")
+  expect tab.is_visible("Thumbnail is out of reach")
+  expect missing(tab) == ["Missing Size", "for Image.shrink"]
+  tab.click("Supply Size")
+  expect suggested(tab).size == 3
+  for label in ["As code", "Copy code"] { tab.click(label) }
+
+  expect tab.copied() == code
+}
 
 test "the page fits a phone" {
   tab = open_blank_tab()
