@@ -177,10 +177,10 @@ fn read_declaration(text: Str, note: Str) -> Declaration {
 }
 
 fn Reader.read_function(edit self, text: Str, note: Str, line: Size) {
-  var draft = read_signature(text)
-  draft.function.note = note
-  owner = copy draft.owner
-  @add(draft.into_statement(@scope), line)
+  var parsed = read_signature(text)
+  parsed.function.note = note
+  owner = copy parsed.owner
+  @add(parsed.into_statement(@scope), line)
   if owner is some(it) and not it.is_surely_type() { @modules[line] = it }
 }
 

@@ -1,7 +1,7 @@
 // Reads one function's signature, such as "Image.resize(size: Size) -> Image".
 import ../rules/function { Function, Parameter }
 import ../rules/scope { is_nothing }
-import ./draft { Draft }
+import ./function_line { FunctionLine }
 import ./owner { owner_in }
 import ./words {
   Unreadable, is_name, is_path, mask_quotes, read_parameter_type, read_type, read_type_without_none,
@@ -16,7 +16,7 @@ const leading_words: List<Text> = [
 
 const words_for_receiver: List<Text> = ["self", "&self", "&mut self", "this"]
 
-pub fn read_signature(line: Str) -> Draft {
+pub fn read_signature(line: Str) -> FunctionLine {
   (head, some(rest)) = line.cut('(') else fail Unreadable {
     reason: "Write a function like open(FileName) -> File, or begin with “type”.",
   }
@@ -24,11 +24,11 @@ pub fn read_signature(line: Str) -> Draft {
   close = closing_parenthesis(rest) else fail Unreadable { reason: "A “)” is missing." }
 
   (name, is_async) = cut_leading_words(head)
-  var draft = Draft { ..read_name(name), is_async }
-  for item in split_list(rest[..close]) { add_parameter(edit draft, item) }
+  var parsed = FunctionLine { ..read_name(name), is_async }
+  for item in split_list(rest[..close]) { add_parameter(edit parsed, item) }
 
-  draft.function.returns = read_result(rest[close + 1..])
-  draft
+  parsed.function.returns = read_result(rest[close + 1..])
+  parsed
 }
 
 fn closing_parenthesis(text: Str) -> Int? {
@@ -52,21 +52,21 @@ fn cut_leading_words(head: Str) -> (Text, Bool) {
   (kept.join(" "), is_async)
 }
 
-fn read_name(text: Str) -> Draft {
+fn read_name(text: Str) -> FunctionLine {
   if text.is_empty() {
     fail Unreadable { reason: "The function's name is missing." }
   }
 
   if text.strip_prefix("new ") is some(made) {
-    return Draft { function: Function { name: read_type(made), kind: :constructor } }
+    return FunctionLine { function: Function { name: read_type(made), kind: :constructor } }
   }
 
   (path, listed) = cut_listed(text)
   if path.strip_prefix("static ") is some(name) and is_path(name) {
-    return Draft { function: Function { name, listed } }
+    return FunctionLine { function: Function { name, listed } }
   }
 
-  Draft { function: Function { name: path, listed }, owner: owner_in(path) }
+  FunctionLine { function: Function { name: path, listed }, owner: owner_in(path) }
 }
 
 // Cuts "first<T>" in two.
@@ -87,11 +87,11 @@ fn cut_listed(name: Str) -> (Str, Str) {
   (name, "")
 }
 
-fn add_parameter(edit draft: Draft, text: Str) {
+fn add_parameter(edit parsed: FunctionLine, text: Str) {
   if words_for_receiver.has(text) {
-    if edit draft.owner is some(owner) { return owner.list_self() }
+    if edit parsed.owner is some(owner) { return owner.list_self() }
     fail Unreadable {
-      reason: "Say whose method this is, as in Image.{draft.function.called()}(…).",
+      reason: "Say whose method this is, as in Image.{parsed.function.called()}(…).",
     }
   }
 
@@ -102,7 +102,7 @@ fn add_parameter(edit draft: Draft, text: Str) {
     fail Unreadable { reason: "“{label}” isn't a parameter's name." }
   }
 
-  if words_for_receiver.has(name) and edit draft.owner is some(owner) {
+  if words_for_receiver.has(name) and edit parsed.owner is some(owner) {
     owner.list_self()
     given = read_type_without_none(type_text)
     if given == owner.name or read_type(type_text) == owner.name { return }
@@ -111,9 +111,9 @@ fn add_parameter(edit draft: Draft, text: Str) {
 
   parameter = Parameter { name, type_name: read_parameter_type(type_text) }
   if default is not none or label.ends_with("?") {
-    draft.function.options.push(parameter)
-  } else if draft.function.options.is_empty() {
-    draft.function.needs.push(parameter)
+    parsed.function.options.push(parameter)
+  } else if parsed.function.options.is_empty() {
+    parsed.function.needs.push(parameter)
   } else {
     // A call leaves the optional ones out, which would move this one to the wrong position.
     fail Unreadable { reason: "Put the optional parameters last." }

@@ -6,7 +6,7 @@ import ../rules/scope { Scope }
 import ./owner { Owner }
 import ./variables { function_variables }
 
-pub data Draft {
+pub data FunctionLine {
   // It has no receiver yet, and its result is just what follows its parameters.
   function: Function,
   owner: Owner? = none,
@@ -14,7 +14,7 @@ pub data Draft {
 }
 
 // The function before `async` has had its effect.
-pub fn Draft.as_written(take self, scope: Scope) -> Function {
+pub fn FunctionLine.as_written(take self, scope: Scope) -> Function {
   var function = take @function
   if @owner is some(owner) { _ = owner.settle(edit function, scope.written, []) }
   if function.returns is some(made) and scope.is_undeclared_unit(made) { function.returns = none }
@@ -25,7 +25,7 @@ pub fn Draft.as_written(take self, scope: Scope) -> Function {
 }
 
 // A line's variables and uses go by its result as it's written, so the Future goes on last.
-pub fn Draft.into_statement(take self, scope: Scope) -> Statement {
+pub fn FunctionLine.into_statement(take self, scope: Scope) -> Statement {
   is_async = @is_async
   var function = @as_written(scope)
   future = if is_async { future_of(function.returns) } else { none }
